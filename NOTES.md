@@ -1,0 +1,47 @@
+# Notes
+
+## Open questions for the owner
+
+- **Is the day that the outcome became known scored?** We say no. The last scored day is the one before, since nobody could have revised on the day itself.
+- **What ranks the leaderboard?** The brief gives each day's squared error, but not how days add up. An average would let someone win with one safe forecast on the last day. So each scored day earns `25 − 100 × squared error` points, and people are ranked by their total. A long question therefore weighs more than a short one. The average error is shown too.
+- **Whose day is it?** Each question has one time zone, which the moderator picks when posting it. Its days end at midnight there, for everyone.
+- **May moderators compete?** We say yes. They can't see forecasts early, but they do choose the outcome and its day, so every ruling shows who made it.
+- **Who is an employee?** Whoever a moderator has invited. Nobody can join by themselves, since questions may be confidential.
+
+## Rules that must always hold
+
+Who may see and do what:
+
+- A visitor sees only the forms for signing in and choosing a password.
+- A forecaster sees every question, their own forecasts, and everyone's forecasts and scores on resolved questions. They forecast only in their own name.
+- A moderator also posts, edits, clarifies, resolves and cancels questions, and invites and disables forecasters. Nobody below a moderator can.
+- An admin is a moderator who also gives out roles.
+
+Forecasts:
+
+- Nobody sees another person's forecast until the question is resolved. That includes moderators and admins.
+- A forecast is never changed or removed. Revising adds a new one after it.
+- The server dates each forecast, so nobody can backdate one.
+- Only an open question takes forecasts, and a question that has closed never opens again.
+- A question's wording can't change once anyone has forecast on it. Its time zone and its first day never change, and it's never removed.
+
+Scores:
+
+- Each day's standing forecast is scored by its squared error against the outcome. A forecast stands from the day that it's entered until it's replaced.
+- Only a person's last forecast of a day counts for that day.
+- A forecast that's entered on or after the day that the outcome became known never counts.
+- That day is never before the question was posted, or after forecasting closed. So nobody is scored for a day on which they couldn't revise.
+- A ruling or a clarification is never changed or removed. A correction is added after it, in the name of whoever made it.
+
+## Other rules that a user would notice
+
+- A probability is a whole percentage from 0 to 100. It may have a reason, which is revealed with it.
+- Everyone can see how many people have forecast on an open question, but not who.
+- A day before someone's first forecast earns them nothing, just as a forecast of 50% would, and isn't in their average error.
+- People with equal points share a rank. Someone with no scored day has no rank.
+- A question's expected date is only a guide, and can't be set in the past. Forecasting goes on until a moderator closes the question.
+- A canceled question isn't scored, and its forecasts aren't shown to anyone else.
+- A moderator has to say why they cancel a question or correct a ruling. Scores follow the latest ruling.
+- Confidence is the probability given to the likelier side, so 20% is 80% confident of no. A forecast of 50% takes no side, and is left out of the confidence figures. The rest count once for each day that they stood.
+- Someone's confidence is justified if their average is within 10 percentage points of how often they were right. That's only judged once they've taken a side on three scored questions.
+- Someone whose account is disabled keeps their forecasts and their place on the leaderboard.
