@@ -22,7 +22,7 @@ fn sample_state() -> State {
 
 // Returns whether the rules let someone make this edit on March 10. Only Mo is a moderator.
 fn is_allowed(user_id: Str, make_edit: fn(edit State)) -> Bool {
-  role = if user_id == "mo" { Role.staff } else { Role.member }
+  role = if user_id == "mo" { Role.moderator } else { Role.forecaster }
   before = sample_state()
   var after = copy before, tx = saved_state.fake_tx(user_id, march(10).start_of_day(), role.rank())
   make_edit(edit after)
