@@ -8,6 +8,8 @@
 }
 
 .person { display: inline-flex; align-items: center; gap: 0.6rem; color: inherit; font-weight: 500; text-decoration: none }
+.prose { max-width: 46rem; white-space: pre-line; overflow-wrap: anywhere }
+.question-heading h1 { overflow-wrap: anywhere }
 .form-column { max-width: 40rem }
 
 .welcome { display: grid; grid-template-columns: repeat(auto-fit, minmax(min(20rem, 100%), 1fr)); gap: 2.5rem; place-content: center; align-items: center; min-height: 100dvh; max-width: 60rem; margin-inline: auto; padding: 1.5rem }

@@ -1,4 +1,5 @@
-import server/scenarios { TestClient, anonymous }
+import test_tabs { css }
+import server/scenarios { TestClient, anonymous, becomes_true }
 import ./account { joined, signed_in }
 import ./main { play }
 import ./questions
@@ -31,5 +32,32 @@ test "a question needs a real time zone, and a date that hasn't passed there" wi
 
     // At 09:00 UTC, it's still the evening before in Honolulu.
     _ = admin.send(Server.moderation.post(last_night, "Pacific/Honolulu"))
+  })
+}
+
+test "a moderator posts a question by the form, which keeps the last time zone"
+    with scenarios, test_tabs {
+  play(() => {
+    (tab, ann) = (signed_in("admin").open_tab("/"), joined("ann").open_tab("/"))
+    expect ann.is_visible("No questions are open right now.")
+      and not ann.is_visible("Post a question")
+
+    tab.click("Post a question")
+    tab.type("Question", "Will it snow?")
+    tab.type("What counts as yes?", "A flake on the roof.")
+    tab.type("Answer expected by", "2027-02-20")
+    tab.type("Time zone", "America/New York")
+    tab.click("Post question")
+    expect tab.is_visible("That date has already passed.")
+    tab.type("Answer expected by", "2027-03-20")
+    tab.click("Post question")
+    expect tab.is_visible("A flake on the roof.")
+    expect tab.has_text(css("hgroup"), "Posted Mar 1, 2027 · Answer expected by Mar 20, 2027")
+    expect becomes_true(5s, () => ann.is_visible("Will it snow?"))
+
+    tab.visit("/new")
+    expect tab.value("Question") == "" and tab.value("Time zone") == "America/New York"
+    ann.visit("/questions/nothing")
+    expect ann.is_visible("There's no such question.")
   })
 }

@@ -5,6 +5,8 @@ import site
 import ./layout { Layout }
 import ./account_screen
 import ./people_screen
+import ./question_forms
+import ./question_screen
 import ./questions_screen
 import ./reset_screens
 import ./sign_in { Welcome }

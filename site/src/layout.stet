@@ -56,3 +56,8 @@ pub view Shell(children: view()) in Layout {
 // An input and its label. If what's typed is refused, Stet puts the reason after the label, inside
 // the div.
 pub view Field(label: Str, ...input) {<div><label>{label} <input .../></label></div>}
+
+// A field of any kind, with a hint under it.
+pub view Hinted(label: Str, hint: Str, children: view()) {
+  <div><label>{label} children()</label><small class="muted">{hint}</small></div>
+}

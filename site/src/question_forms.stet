@@ -1,0 +1,71 @@
+// The forms in which a moderator words a question.
+import editing { Draft }
+import locale
+import router
+import text_search
+import widgets/combobox
+import ../../src/moderation
+import ../../src/rows { Wording }
+import ./layout { Field, Hinted, Shell }
+
+view NewQuestionScreen() at "/new" in Shell {
+  live zones = await Server.moderation.zones()
+  var draft = Draft<Wording>.blank()
+
+  <title>"Post a question"</title>
+  <h1>"Post a question"</h1>
+  <form
+    class="card form-column"
+    edits={edit @draft}
+    key={1}
+    on.submit={
+      id = await Server.moderation.post(form)
+      router.push("/questions/{id}")
+    }
+  >
+    <WordingFields wording={edit @draft}/>
+    <ZoneField zones={@zones}/>
+    <footer><button class="primary">"Post question"</button></footer>
+  </form>
+}
+
+view WordingFields(edit wording: Draft<Wording>) {
+  <Field
+    label="Question"
+    value={edit @wording.title}
+    placeholder="Will the new office open by June?"
+    required
+  />
+  <Hinted
+    label="What counts as yes?"
+    hint="Be exact. The wording is fixed as soon as someone forecasts."
+  >
+    <textarea value={edit @wording.details}></textarea>
+  </Hinted>
+  <Hinted
+    label="Answer expected by"
+    hint="This is a guide. Forecasting goes on until you record the outcome."
+  >
+    <input type="date" value={edit @wording.expected_on} required/>
+  </Hinted>
+}
+
+view ZoneField(zones: moderation.Zones) {
+  var typed = ""
+  var usual = zones.last_used else locale.zone_name() else "UTC"
+  live options = zones.names.map(zone_option).filter(it => text_search.contains(it.label, @typed))
+
+  <Hinted label="Time zone" hint="Each day of this question ends at midnight here, for everyone.">
+    <combobox.SearchableSelect
+      name="zone"
+      options={@options}
+      initial={zone_option(@usual)}
+      on.search={@typed = value}
+      required
+    />
+  </Hinted>
+}
+
+fn zone_option(name: Text) -> combobox.Option {
+  combobox.Option { value: name, label: name.replace("_", " ") }
+}
