@@ -14,3 +14,5 @@ pub fn play(scene: fn()) {
 
   scenarios.run(main, settings: settings, scene)
 }
+
+pub fn skip_days(count: Int) { scenarios.wait(24h * count) }

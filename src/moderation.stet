@@ -1,10 +1,10 @@
 // What moderators do to questions. Each export takes `Staff`, so it refuses anyone else.
-import calls
+import calls { Seen }
 import time { Date }
 import tzdata
 import server/backend { Staff, Tx }
 import ./access
-import ./rows { Question, Wording }
+import ./rows { Note, Outcome, Question, Ruling, Wording }
 import ./state { State }
 
 pub data Zones { names: List<Text>, last_used: Text? }
@@ -27,5 +27,58 @@ export mutation post(_: Staff, edit db: State, edit tx: Tx, wording: Wording, zo
 fn check_not_past(expected_on: Date, today: Date) {
   if expected_on < today {
     fail calls.invalid("That date has already passed.", field: "expected_on")
+  }
+}
+
+// What a moderator was looking at when they ruled. If another has ruled or reworded the question
+// since, they have to look again.
+pub data Basis { id: Text, wording: Wording, ruling_count: Int }
+
+// Resolves a question, or cancels it if there's no outcome. A later ruling corrects an earlier one.
+export mutation rule(
+  _: Staff,
+  edit db: State,
+  edit tx: Tx,
+  seen: Seen<Basis>,
+  outcome: Outcome?,
+  note: Note,
+) {
+  id = seen.value.id
+  var question = access.question(db, id)
+  seen.check_unchanged(
+    Basis { id, wording: question.wording, ruling_count: question.rulings.size },
+    message: "Another moderator has just changed this question. Check what they did first.",
+  )
+
+  today = question.day_at(tx.now)
+  if outcome is some(known) { check_known_day(question, known.known_on, today) }
+  if note.is_blank() and (outcome is none or not question.is_open()) {
+    fail calls.invalid("Say why, since everyone's scores depend on it.", field: "note")
+  }
+
+  question.rulings.push(Ruling { outcome, note, moderator_id: tx.user_id, made_on: today })
+  db.questions.put(id, question)
+}
+
+fn check_known_day(question: Question, known_on: Date, today: Date) {
+  claim succeeds
+    == (question.opened_on <= known_on <= question.last_day(today) and known_on <= today)
+
+  if known_on > today {
+    fail calls.invalid("That day hasn't come yet.", field: "known_on")
+  }
+
+  if known_on > question.last_day(today) {
+    fail calls.invalid(
+      "Forecasting had closed by then. Choose the day it closed, or an earlier one.",
+      field: "known_on",
+    )
+  }
+
+  if known_on < question.opened_on {
+    fail calls.invalid(
+      "That's before the question was posted. If the answer was already known, cancel it.",
+      field: "known_on",
+    )
   }
 }

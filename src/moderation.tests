@@ -1,14 +1,31 @@
+import tasks
 import test_tabs { css }
 import server/scenarios { TestClient, anonymous, becomes_true }
 import ./account { joined, signed_in }
-import ./main { play }
+import ./main { play, skip_days }
+import ./people { invited }
 import ./questions
-import ./rows { Title }
+import ./rows { Answer, Title }
 import ./state { march, worded }
 
 // Posts a question whose days are UTC's, and returns its id.
 pub fn posted(moderator: TestClient, title: Title = "Will the office open?") -> Text {
   moderator.send(Server.moderation.post(worded(title), "UTC"))
+}
+
+fn basis(viewer: TestClient, id: Str) -> Seen<Basis> {
+  page = viewer.send(Server.questions.one(id))
+  Seen.of(Basis { id, wording: page.summary.wording, ruling_count: page.rulings.size })
+}
+
+// `known` is a day of March.
+pub fn resolve(moderator: TestClient, id: Str, answer: Answer, known: Int, note: Note = "") {
+  outcome = Outcome { answer, known_on: march(known) }
+  moderator.send(Server.moderation.rule(basis(moderator, id), outcome, note))
+}
+
+pub fn cancel(moderator: TestClient, id: Str, note: Note = "It was unclear.") {
+  moderator.send(Server.moderation.rule(basis(moderator, id), none, note))
 }
 
 test "a moderator posts questions, and everyone who is signed in sees them" with scenarios {
@@ -59,5 +76,43 @@ test "a moderator posts a question by the form, which keeps the last time zone"
     expect tab.value("Question") == "" and tab.value("Time zone") == "America/New York"
     ann.visit("/questions/nothing")
     expect ann.is_visible("There's no such question.")
+  })
+}
+
+test "only a moderator rules, and only with a day on which the question was open" with scenarios {
+  play(() => {
+    (admin, ann) = (signed_in("admin"), joined("ann"))
+    id = posted(admin)
+    skip_days(2)
+    expect resolve(ann, id, :yes, 2) fails e and e.kind is :forbidden
+    expect cancel(ann, id) fails e and e.kind is :forbidden
+    expect resolve(admin, id, :yes, 4) fails e and e.message == "That day hasn't come yet."
+    expect resolve(admin, id, :yes, 0) fails e
+      and e.message.contains("before the question was posted")
+    resolve(admin, id, :yes, 3)
+
+    skip_days(2)
+    expect resolve(admin, id, :no, 4, "Oops.") fails e and e.message.contains("had closed by then")
+    expect resolve(admin, id, :no, 2) fails e and e.message.starts_with("Say why")
+    expect cancel(admin, posted(admin), " ") fails e and e.message.starts_with("Say why")
+    resolve(admin, id, :no, 2, "Oops.")
+    page = ann.send(Server.questions.one(id))
+    expect page.summary.status == :resolved(Outcome { answer: :no, known_on: march(2) })
+    expect page.rulings.map(it => it.made_on) == [march(3), march(5)]
+  })
+}
+
+test "of two moderators who rule at once, one is told to look again" with scenarios {
+  play(() => {
+    moderators = [signed_in("admin"), invited("mo", :moderator).0]
+    id = posted(moderators[0])
+    seen = basis(moderators[0], id)
+    replies = tasks.map_index(2, i => {
+      outcome = Outcome { answer: Answer.all[i], known_on: march(1) }
+      moderators[i].post_call(Server.moderation.rule(seen, outcome, "I saw it."))
+    })
+
+    expect replies.count(reply => reply.contains("Another moderator has just changed")) == 1
+    expect moderators[0].send(Server.questions.one(id)).rulings.size == 1
   })
 }

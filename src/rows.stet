@@ -10,11 +10,28 @@ pub type Details = Text where it.char_count() <= 2_000, "Keep this to 2,000 char
 // What a forecast is about. `details` says what will count as yes.
 pub data Wording { title: Title, details: Details, expected_on: Date }
 
+pub type Note = Text where it.char_count() <= 500, "Keep this to 500 characters."
+
+pub type Answer = yes | no
+pub data Outcome { answer: Answer, known_on: Date }
+
+// A moderator's decision. One that has no outcome cancels the question.
+pub data Ruling { outcome: Outcome?, note: Note, moderator_id: Text, made_on: Date }
+
 pub data Question {
   wording: Wording,
   zone: Text,  // The question's days end at midnight in this time zone.
   opened_on: Date,
+  rulings: List<Ruling> = [],  // The first closes the question, and the last is in force.
 }
+
+pub fn Question.is_open(self) -> Bool { @rulings.is_empty() }
+
+// This is none while the question is open, and if it's canceled.
+pub fn Question.outcome(self) -> Outcome? { (try @rulings.last()).outcome }
+
+// The last day on which anyone could have forecast.
+pub fn Question.last_day(self, today: Date) -> Date { @rulings.first()?.made_on else today }
 
 pub fn Question.day_at(self, moment: Moment) -> Date {
   day_in(@zone, moment) else panic("a question is only posted with a known time zone")

@@ -3,6 +3,7 @@
 import server/members
 import server/saved_state
 import server/store
+import ./changes
 import ./roles { Role }
 import ./rows { Question }
 
@@ -51,15 +52,19 @@ pub State is saved_state.Stored {
     )
     proved require kept_moderation
 
-    keeps_calendar = questions.all_changes(before.questions, (_, old_question, new_question) => {
-      was = old_question else return true
-      new_question is some(now) and now.zone == was.zone and now.opened_on == was.opened_on
-    })
-
     kept_calendar = tx.keeps_rule(
       "a question is never removed, and keeps its time zone and its first day",
-      keeps_calendar,
+      questions.all_changes(before.questions, (_, was, now) => changes.keeps_calendar(was, now)),
     )
     proved require kept_calendar
+
+    kept_rulings = tx.keeps_rule(
+      "a ruling is only added, in its maker's name, with a known day on which the question was open",
+      questions.all_changes(
+        before.questions,
+        (_, was, now) => changes.only_adds_ruling(was, now, tx.user_id, tx.now),
+      ),
+    )
+    proved require kept_rulings
   }
 }

@@ -1,7 +1,7 @@
 // These tests break each rule in `State.rules` on purpose. The mutations never do, so nothing else
 // would notice if a rule were weakened or removed.
 import time { Date }
-import ./rows { Title, Wording }
+import ./rows { Outcome, Ruling, Title, Wording }
 
 // Scenes start on March 1, 2027. The count goes on past the month's ends, so day 32 is April 1.
 pub fn march(day: Int) -> Date {
@@ -14,9 +14,15 @@ fn opened(day: Int) -> Question {
   Question { wording: worded("Will it?"), zone: "UTC", opened_on: march(day) }
 }
 
+fn ruling(known: Int, made: Int) -> Ruling {
+  outcome = Outcome { answer: :yes, known_on: march(known) }
+  Ruling { outcome, note: "", moderator_id: "mo", made_on: march(made) }
+}
+
 fn sample_state() -> State {
   var sample = State {}
   sample.questions.insert("new", opened(2))
+  sample.questions.insert("closed", Question { ..opened(2), rulings: [ruling(5, 7)] })
   sample
 }
 
@@ -48,4 +54,28 @@ test "a question is never removed, and keeps its time zone and its first day" {
   expect not is_allowed("mo", db => db.questions.remove("new"))
   expect not is_allowed("mo", db => db.questions.put("new", opened(1)))
   expect not is_allowed("mo", db => db.questions.put("new", in_tokyo))
+}
+
+fn may_set_rulings(id: Str, rulings: List<Ruling>) -> Bool {
+  is_allowed("mo", db => db.questions.put(id, Question { ..opened(2), rulings }))
+}
+
+test "a ruling is never changed or removed" {
+  expect may_set_rulings("closed", [ruling(5, 7), ruling(4, 10)])
+  expect not may_set_rulings("closed", [])
+  expect not may_set_rulings("closed", [ruling(4, 10)])
+  expect not may_set_rulings("closed", [ruling(6, 7), ruling(4, 10)])
+}
+
+test "a ruling is made today, in its maker's name" {
+  expect not may_set_rulings("new", [ruling(5, each(9, 11))])
+  expect not may_set_rulings("new", [Ruling { ..ruling(5, 10), moderator_id: "ann" }])
+  expect not may_set_rulings("another", [ruling(5, 10)])
+}
+
+test "an outcome became known while its question was open" {
+  expect may_set_rulings("new", [ruling(each(2, 10), 10)])
+  expect not may_set_rulings("new", [ruling(each(1, 11), 10)])
+  expect may_set_rulings("closed", [ruling(5, 7), ruling(7, 10)])
+  expect not may_set_rulings("closed", [ruling(5, 7), ruling(8, 10)])
 }

@@ -4,7 +4,8 @@ import ../../src/questions { Summary }
 import ./layout { Shell }
 
 view QuestionScreen(id: Text) at "/questions/{id}" in Shell {
-  live question = await Server.questions.one(id)
+  live page = await Server.questions.one(id)
+  live question = @page.summary
 
   <title>{@question.wording.title}</title>
   <Heading question={@question}/>
