@@ -1,6 +1,8 @@
 // Who may see what. Queries and mutations get their rows from these functions.
 import calls
-import ./rows { Question }
+import server/backend { User }
+import server/private_rows
+import ./rows { Forecast, ForecastKey, Question }
 import ./state { State }
 
 // Everyone who is signed in may see every question. The newest come first.
@@ -8,4 +10,21 @@ pub fn questions(db: State) -> List<(Text, Question)> { db.questions.all().rever
 
 pub fn question(db: State, id: Str) -> Question {
   db.questions.get(id) else fail calls.not_found("There's no such question.")
+}
+
+pub fn forecaster_count(db: State, question_id: Str) -> Int {
+  Set.of(db.forecasts.all().under(question_id).keys().map(key => key.1)).size
+}
+
+// The oldest comes first.
+pub fn own_history(db: State, user: User, question_id: Str) -> List<Forecast> {
+  keys = db.forecasts.all().under((question_id, user.id)).keys()
+  keys.filter_map(key => own_forecast(db, user, key))
+}
+
+pub fn own_forecast(db: State, user: User, key: ForecastKey) -> Forecast? {
+  claim (result is not none) == (db.forecasts.row(key)?.owner == user.id)
+
+  stored = try db.forecasts.get(key)
+  stored.read(private_rows.read_as(user.id))
 }

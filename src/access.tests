@@ -2,8 +2,9 @@ import server/access_test { Customer }
 import server/scenarios { anonymous }
 import server/two_worlds
 import ./account { joined, signed_in }
-import ./main { play }
-import ./moderation { posted }
+import ./forecasts { entering, forecast }
+import ./main { play, skip_days }
+import ./moderation { cancel, posted, resolve }
 import ./people { invited }
 
 // This fails if a user can see or change what's another's, or use what's only for staff. It finds
@@ -14,6 +15,7 @@ test "each route keeps users apart" with scenarios {
     :shared("/_calls/account/join"),
     :shared("/_calls/reset/*"),
     :shared("/_calls/questions/*"),
+    :shared_input("/_calls/forecasts/*", "question_id"),
   ])
 }
 
@@ -33,6 +35,34 @@ test "only moderators can tell what a forecaster's email address is" with scenar
   })
 }
 
+// Ann also has a forecast on a resolved question, so the routes that reveal forecasts have
+// something to say about her.
+test "nobody can tell what Ann forecast on an open or a canceled question" with scenarios {
+  set_time_limit(5m)
+  two_worlds.run(play, worlds => {
+    (admin, ann, bo) = (signed_in("admin"), joined("ann"), joined("bo"))
+    (open, canceled, resolved) = (posted(admin), posted(admin), posted(admin))
+    forecast(ann, resolved, 60)
+    _ = worlds.secretly_either(
+      owner: ann,
+      outsiders: [bo, admin, anonymous()],
+      () => {
+        forecast(ann, canceled, 85, "Likely.")
+        ann.post_call(entering(ann, open, 95, "Certain."))
+      },
+      () => {
+        forecast(ann, canceled, 15, "Unlikely.")
+        ann.post_call(entering(ann, open, 5, "Hopeless."))
+      },
+    )
+
+    for id in [open, canceled, resolved] { forecast(bo, id, 40) }
+    skip_days(1)
+    cancel(admin, canceled)
+    resolve(admin, resolved, :yes, 2)
+  })
+}
+
 // List what a lower role may use after `except`, so that a route that's added later is refused too.
 const only_for_admins = """
   /_calls/people/* except /_calls/people/list /_calls/people/invite /_calls/people/withdraw
@@ -46,7 +76,7 @@ fn set_up_users(name: Str) -> Customer {
   expect signed_out.post("/_calls/sign_out", "").status() == 204
   ((clerk, _), (leaver, leaver_id)) =
     (invited("clerk-{name}", :moderator), invited("left-{name}", :moderator))
-  _ = posted(admin)
+  forecast(user, posted(admin), 70, "What {name} heard.")
   Customer {
     people: [user],
     staff: [copy admin, copy clerk],  // They may see every user's data.

@@ -3,7 +3,7 @@ import time { Date }
 import server/backend { Now, User }
 import ./access
 import ./account
-import ./rows { Outcome, Question, Wording }
+import ./rows { Outcome, Percent, Question, Wording }
 import ./state { State }
 
 pub type Status = open | resolved(Outcome) | canceled
@@ -15,19 +15,21 @@ pub data Summary {
   zone: Text,
   opened_on: Date,
   last_day: Date,  // This is today in the question's time zone, or else the day that it closed.
+  forecaster_count: Int,
+  my_percent: Percent?,  // the user's latest forecast
 }
 
 pub data ShownRuling { outcome: Outcome?, note: Text, moderator: Text, made_on: Date }
 pub data QuestionPage { summary: Summary, rulings: List<ShownRuling> }
 
-export query list(_: User, db: State, now: Now) -> List<Summary> {
-  access.questions(db).map(((id, question)) => summarize(id, question, now))
+export query list(user: User, db: State, now: Now) -> List<Summary> {
+  access.questions(db).map(((id, question)) => summarize(db, user, id, question, now))
 }
 
-export query one(_: User, db: State, now: Now, id: Text) -> QuestionPage {
+export query one(user: User, db: State, now: Now, id: Text) -> QuestionPage {
   question = access.question(db, id)
   QuestionPage {
-    summary: summarize(id, question, now),
+    summary: summarize(db, user, id, question, now),
     rulings: question.rulings.map(ruling => ShownRuling {
       outcome: ruling.outcome,
       note: ruling.note,
@@ -37,7 +39,7 @@ export query one(_: User, db: State, now: Now, id: Text) -> QuestionPage {
   }
 }
 
-fn summarize(id: Str, question: Question, now: Moment) -> Summary {
+fn summarize(db: State, user: User, id: Str, question: Question, now: Moment) -> Summary {
   Summary {
     id,
     wording: question.wording,
@@ -45,6 +47,8 @@ fn summarize(id: Str, question: Question, now: Moment) -> Summary {
     zone: question.zone,
     opened_on: question.opened_on,
     last_day: question.last_day(question.day_at(now)),
+    forecaster_count: access.forecaster_count(db, id),
+    my_percent: access.own_history(db, user, id).last()?.percent,
   }
 }
 

@@ -39,3 +39,11 @@ pub fn Question.day_at(self, moment: Moment) -> Date {
 
 // Returns none if there's no such time zone.
 pub fn day_in(zone: Str, moment: Moment) -> Date? { tzdata.load(zone)?.to_local(moment).date }
+
+pub type Percent = Int where 0 <= it <= 100, "Enter a whole number from 0 to 100."
+
+// `percent` is the chance of yes, and `day` is when it was entered.
+pub data Forecast { percent: Percent, reason: Note, day: Date }
+
+// The question's id, the forecaster's id, and how many they had already entered on that question.
+pub type ForecastKey = (Text, Text, Int)

@@ -1,11 +1,12 @@
 // What the server saves, and the rules that it follows. Rows are held in memory, and each change is
 // synced to a log on disk before the reply is sent.
 import server/members
+import server/private_rows { Private }
 import server/saved_state
 import server/store
 import ./changes
 import ./roles { Role }
-import ./rows { Question }
+import ./rows { Forecast, ForecastKey, Question }
 
 // A form shows the message that follows each `where`.
 pub type UserName = Text
@@ -15,6 +16,7 @@ pub type State {
   // By user id. Show these to others, and not email addresses.
   pub names: store.Table<Text, UserName> = store.Table(),
   pub questions: store.Table<Text, Question> = store.Table(),  // by id
+  pub forecasts: store.Table<ForecastKey, Private<Forecast>> = store.Table(),
 }
 
 pub State is store.Tables
@@ -40,7 +42,7 @@ pub State is saved_state.Stored {
   // This runs after every change. If a rule is broken, nothing is saved. Each `proved require` also
   // has `stet prove` show that no mutation can break its rule.
   fn rules(before: State, after: State, edit tx: saved_state.Tx) {
-    State { names, questions } = after
+    State { names, questions, forecasts } = after
     is_moderator = tx.role >= Role.moderator.rank()
 
     only_own_name = names.all_changes(before.names, (member_id, _, _) => member_id == tx.user_id)
@@ -66,5 +68,30 @@ pub State is saved_state.Stored {
       ),
     )
     proved require kept_rulings
+
+    kept_forecasts = tx.keeps_rule(
+      "a forecast is never changed or removed",
+      forecasts.all_old_rows(before.forecasts, _ => false),
+    )
+    proved require kept_forecasts
+
+    are_own = forecasts.all_changes(before.forecasts, (key, _, stored) => {
+      key.1 == tx.user_id
+        and stored?.owner == tx.user_id
+        and key.2 == before.forecasts.count_under((key.0, key.1))
+    })
+
+    kept_own = tx.keeps_rule("a forecast goes at the end of its author's own history", are_own)
+    proved require kept_own
+
+    are_timely = forecasts.all_changes(before.forecasts, (key, _, new_row) => {
+      question = before.questions.get(key.0) else return false
+      stored = new_row else return false
+      day = stored.read(private_rows.read_as(tx.user_id))?.day
+      question.is_open() and day == question.day_at(tx.now)
+    })
+
+    kept_timely = tx.keeps_rule("a forecast is dated today, and its question is open", are_timely)
+    proved require kept_timely
   }
 }
