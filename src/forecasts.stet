@@ -3,8 +3,9 @@ import calls { Seen }
 import time { Date }
 import server/backend { Tx, User }
 import server/private_rows { Private }
+import ../share/points { Percent }
 import ./access
-import ./rows { Forecast, Note, Percent, Wording }
+import ./rows { Forecast, Note, Wording }
 import ./state { State }
 
 pub data Entry { percent: Percent, reason: Text, day: Date }

@@ -1,11 +1,12 @@
 import tasks
 import test_tabs { css }
 import server/scenarios { TestClient, anonymous, becomes_true }
+import ../share/points { Answer }
 import ./account { joined, signed_in }
 import ./main { play, skip_days }
 import ./people { invited }
 import ./questions
-import ./rows { Answer, Title }
+import ./rows { Title }
 import ./state { march, worded }
 
 // Posts a question whose days are UTC's, and returns its id.

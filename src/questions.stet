@@ -1,9 +1,10 @@
 // The questions, as each person sees them.
 import time { Date }
 import server/backend { Now, User }
+import ../share/points { Percent }
 import ./access
 import ./account
-import ./rows { Outcome, Percent, Question, Wording }
+import ./rows { Outcome, Question, Wording }
 import ./state { State }
 
 pub type Status = open | resolved(Outcome) | canceled

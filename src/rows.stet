@@ -1,6 +1,7 @@
 // The rows that the server saves. A form shows the message that follows each `where`.
 import time { Date }
 import tzdata
+import ../share/points { Answer, Percent }
 
 pub type Title = Text
   where not it.is_blank() and it.char_count() <= 200, "Enter a question of up to 200 characters."
@@ -12,7 +13,6 @@ pub data Wording { title: Title, details: Details, expected_on: Date }
 
 pub type Note = Text where it.char_count() <= 500, "Keep this to 500 characters."
 
-pub type Answer = yes | no
 pub data Outcome { answer: Answer, known_on: Date }
 
 // A moderator's decision. One that has no outcome cancels the question.
@@ -39,8 +39,6 @@ pub fn Question.day_at(self, moment: Moment) -> Date {
 
 // Returns none if there's no such time zone.
 pub fn day_in(zone: Str, moment: Moment) -> Date? { tzdata.load(zone)?.to_local(moment).date }
-
-pub type Percent = Int where 0 <= it <= 100, "Enter a whole number from 0 to 100."
 
 // `percent` is the chance of yes, and `day` is when it was entered.
 pub data Forecast { percent: Percent, reason: Note, day: Date }
