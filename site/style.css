@@ -10,6 +10,9 @@
 .person { display: inline-flex; align-items: center; gap: 0.6rem; color: inherit; font-weight: 500; text-decoration: none }
 .prose { max-width: 46rem; white-space: pre-line; overflow-wrap: anywhere }
 .question-heading h1 { overflow-wrap: anywhere }
+.points { font-weight: 600; font-variant-numeric: tabular-nums }
+.columns { --column-width: 22rem; align-items: start }
+.history > li > strong { width: 3.2rem; font-size: 1.2em; font-variant-numeric: tabular-nums }
 .form-column { max-width: 40rem }
 
 .welcome { display: grid; grid-template-columns: repeat(auto-fit, minmax(min(20rem, 100%), 1fr)); gap: 2.5rem; place-content: center; align-items: center; min-height: 100dvh; max-width: 60rem; margin-inline: auto; padding: 1.5rem }

@@ -1,7 +1,8 @@
 import tasks
-import server/scenarios { TestClient, anonymous, kill, start, wait }
+import test_tabs { css }
+import server/scenarios { TestClient, anonymous, becomes_true, kill, start, wait }
 import ./account { joined, signed_in }
-import ./main { play, skip_days }
+import ./main { play, rows_of, skip_days }
 import ./moderation { cancel, posted, resolve }
 import ./questions
 import ./state { march, worded }
@@ -99,5 +100,70 @@ test "a forecast is saved once, even if the server crashes or its disk fails" wi
     _ = simulate(() => same_key.post_call(call))
     same_key.send(call)
     expect percents(ann, id) == [70]
+  })
+}
+
+// ## Through the page
+
+test "someone sees what's at stake, forecasts, and revises" with scenarios, test_tabs {
+  play(() => {
+    _ = posted(signed_in("admin"))
+    tab = joined("ann").open_tab("/")
+    expect tab.is_visible("Needs your forecast")
+    tab.click("Will the office open?")
+    tab.type("Chance of yes", "101")
+    tab.click("Save forecast")
+    expect tab.is_visible("Enter a whole number from 0 to 100.")
+
+    tab.type("Chance of yes", "70")
+    expect rows_of(tab, ".stakes > div")
+      == ["If it's no | −24.00 points a day", "If it's yes | +16.00 points a day"]
+    tab.type("Why? (optional)", "The lease is signed.")
+    tab.click("Save forecast")
+    expect tab.value("Chance of yes") == "70" and tab.value("Why? (optional)") == ""
+    tab.type("Chance slider", "75")
+    tab.click("Save forecast")
+    tab.hide()
+    skip_days(1)
+    tab.show()
+    tab.type("Chance slider", "20")
+    tab.click("Save forecast")
+    expect rows_of(tab, ".history > li") == [
+      "20% | Mar 2, 2027 | Standing",
+      "75% | Mar 1, 2027",
+      "70% | Mar 1, 2027 The lease is signed. | Replaced that day",
+    ]
+
+    tab.click("Questions")
+    expect tab.is_visible("You say 20%")
+      and tab.is_visible("Expected by Mar 20, 2027 · 1 forecaster")
+  })
+}
+
+test "a forecast is saved once, whatever the network does" with scenarios, test_tabs {
+  play(() => {
+    (ann, id) = (joined("ann"), posted(signed_in("admin")))
+    tab = ann.open_tab("/questions/{id}")
+    tab.type("Chance of yes", "70")
+    tab.set_network(
+      each(:lost_request(1), :lost_reply(1), :repeat(5s)),
+      only: "/_calls/forecasts/enter",
+    )
+    tab.click("Save forecast")
+    wait(45s)
+    expect percents(ann, id) == [70] and tab.count(css(".history > li")) == 1
+  })
+}
+
+test "someone whose forecast is overtaken by the ruling is told so" with scenarios, test_tabs {
+  play(() => {
+    (admin, ann) = (signed_in("admin"), joined("ann"))
+    id = posted(admin)
+    tab = ann.open_tab("/questions/{id}")
+    tab.set_network(:late_request(2s), only: "/_calls/forecasts/enter")
+    tab.click("Save forecast")
+    resolve(admin, id, :yes, 1)
+    expect becomes_true(10s, () => tab.has_text(css("body"), "your forecast wasn't saved"))
+    expect percents(ann, id).is_empty()
   })
 }

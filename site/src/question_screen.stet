@@ -1,14 +1,22 @@
 // One question.
 import locale
+import ../../src/forecasts
 import ../../src/questions { Summary }
+import ./forecast_form { ForecastForm }
 import ./layout { Shell }
+import ./own_history { OwnHistory }
 
 view QuestionScreen(id: Text) at "/questions/{id}" in Shell {
   live page = await Server.questions.one(id)
+  live mine = await Server.forecasts.mine(id)
   live question = @page.summary
 
   <title>{@question.wording.title}</title>
   <Heading question={@question}/>
+  <div class="columns">
+    if @question.status is :open { <ForecastForm key={id} question={@question}/> }
+    <OwnHistory question={@question} entries={@mine}/>
+  </div>
 }
 
 view Heading(question: Summary) {
@@ -17,6 +25,7 @@ view Heading(question: Summary) {
     <p>
       "Posted {locale.date(question.opened_on)}"
       " · Answer expected by {locale.date(question.wording.expected_on)}"
+      " · {question.forecaster_count.with_noun("forecaster", "forecasters")}"
     </p>
   </hgroup>
   if not question.wording.details.is_blank() { <p class="prose">{question.wording.details}</p> }

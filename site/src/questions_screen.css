@@ -6,3 +6,7 @@
 
 /* This makes the whole card the link. */
 .card h2 a::after { content: ""; position: absolute; inset: 0 }
+
+.standing { margin-top: auto; padding-top: 0.75rem }
+.gauge { flex: 1; height: 0.5rem; overflow: hidden; border-radius: 1rem; background: var(--border) }
+.gauge span { display: block; height: 100%; background: var(--primary-text) }

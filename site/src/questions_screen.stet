@@ -29,6 +29,17 @@ view QuestionsScreen() at "/" in Shell {
 view QuestionCard(question: Summary) {
   <li class="card">
     <h2><a href="/questions/{question.id}">{question.wording.title}</a></h2>
-    <small class="muted">"Expected by {locale.date(question.wording.expected_on)}"</small>
+    <small class="muted">
+      "Expected by {locale.date(question.wording.expected_on)}"
+      " · {question.forecaster_count.with_noun("forecaster", "forecasters")}"
+    </small>
+    <div class="row standing">
+      if question.my_percent is some(percent) {
+        <span>"You say " <strong>"{percent}%"</strong></span>
+        <span class="gauge"><span style.width="{percent}%"></span></span>
+      } else {
+        <span class="badge warning">"Needs your forecast"</span>
+      }
+    </div>
   </li>
 }
