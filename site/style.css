@@ -25,4 +25,6 @@
 .sign-in-again[open] { display: grid; gap: 1rem }
 .sign-in-again > .row { order: -1 }
 .sign-in-again::backdrop { background: var(--background) }
-fieldset[name=code] { display: contents }
+
+/* A named fieldset stands in for a field that isn't always drawn. */
+fieldset[name] { display: contents }

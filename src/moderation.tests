@@ -3,7 +3,7 @@ import test_tabs { css }
 import server/scenarios { TestClient, anonymous, becomes_true }
 import ../share/points { Answer }
 import ./account { joined, signed_in }
-import ./main { play, skip_days }
+import ./main { play, rows_of, skip_days }
 import ./people { invited }
 import ./questions
 import ./rows { Title }
@@ -115,5 +115,37 @@ test "of two moderators who rule at once, one is told to look again" with scenar
 
     expect replies.count(reply => reply.contains("Another moderator has just changed")) == 1
     expect moderators[0].send(Server.questions.one(id)).rulings.size == 1
+  })
+}
+
+test "a moderator rules by the form, and everyone sees each correction" with scenarios, test_tabs {
+  play(() => {
+    (admin, ann) = (signed_in("admin"), joined("ann"))
+    address = "/questions/{posted(admin)}"
+    skip_days(2)
+    (tab, watching) = (admin.open_tab(address), ann.open_tab(address))
+    expect watching.is_visible("Save forecast") and not watching.is_visible("Record outcome")
+
+    tab.click("Record outcome")
+    tab.click("No, it didn't")
+    tab.type("Day it became known", "2027-03-04")
+    tab.click("Save ruling")
+    expect tab.is_visible("That day hasn't come yet.")
+    tab.type("Day it became known", "2027-03-02")
+    tab.click("Save ruling")
+    expect becomes_true(5s, () => watching.texts(css(".verdict")) == ["No"])
+    expect not watching.is_visible("Save forecast")
+
+    tab.click("Correct ruling")
+    tab.click("Cancel the question, and score nobody")
+    tab.click("Save ruling")
+    expect tab.is_visible("Say why, since everyone's scores depend on it.")
+    tab.type("Note", "It was unclear.")
+    tab.click("Save ruling")
+    expect becomes_true(5s, () => watching.texts(css(".verdict")) == ["Canceled"])
+    expect rows_of(watching, ".rulings li") == [
+      "Nobody is scored on this question | It was unclear. | Recorded by Admin on Mar 3, 2027",
+      "Known to be no on Mar 2, 2027 | Recorded by Admin on Mar 3, 2027",
+    ]
   })
 }

@@ -1,18 +1,24 @@
 // One question.
 import locale
+import ../../src/account
 import ../../src/forecasts
 import ../../src/questions { Summary }
 import ./forecast_form { ForecastForm }
 import ./layout { Shell }
+import ./moderator_tools { ModeratorTools }
 import ./own_history { OwnHistory }
+import ./rulings { Rulings }
 
 view QuestionScreen(id: Text) at "/questions/{id}" in Shell {
+  live me = await Server.account.me()
   live page = await Server.questions.one(id)
   live mine = await Server.forecasts.mine(id)
   live question = @page.summary
 
   <title>{@question.wording.title}</title>
   <Heading question={@question}/>
+  <Rulings rulings={@page.rulings}/>
+  if @me.is_moderator { <ModeratorTools key={id} page={@page}/> }
   <div class="columns">
     if @question.status is :open { <ForecastForm key={id} question={@question}/> }
     <OwnHistory question={@question} entries={@mine}/>
