@@ -2,7 +2,7 @@
 import calls
 import server/backend { User }
 import server/private_rows
-import ./rows { Forecast, ForecastKey, Question }
+import ./rows { Clarification, Forecast, ForecastKey, Question }
 import ./state { State }
 
 // Everyone who is signed in may see every question. The newest come first.
@@ -10,6 +10,10 @@ pub fn questions(db: State) -> List<(Text, Question)> { db.questions.all().rever
 
 pub fn question(db: State, id: Str) -> Question {
   db.questions.get(id) else fail calls.not_found("There's no such question.")
+}
+
+pub fn clarifications(db: State, question_id: Str) -> List<Clarification> {
+  db.clarifications.all().under(question_id).values()
 }
 
 pub fn forecaster_count(db: State, question_id: Str) -> Int {

@@ -1,10 +1,10 @@
 // What moderators do to questions. Each export takes `Staff`, so it refuses anyone else.
-import calls { Seen }
+import calls { Edit, Seen }
 import time { Date }
 import tzdata
 import server/backend { Staff, Tx }
 import ./access
-import ./rows { Note, Outcome, Question, Ruling, Wording }
+import ./rows { Clarification, Note, Outcome, Question, Remark, Ruling, Wording }
 import ./state { State }
 
 pub data Zones { names: List<Text>, last_used: Text? }
@@ -22,6 +22,41 @@ export mutation post(_: Staff, edit db: State, edit tx: Tx, wording: Wording, zo
   id = tx.new_id()
   db.questions.insert(id, Question { wording, zone, opened_on: today })
   id
+}
+
+export mutation reword(
+  _: Staff,
+  edit db: State,
+  edit tx: Tx,
+  id: Text,
+  change: Edit<Wording>,
+) -> Wording {
+  question = open_question(db, id)
+  if db.forecasts.count_under(id) > 0 {
+    fail calls.invalid(
+      "Someone has forecast on this wording, so it's fixed. Add a clarification instead."
+    )
+  }
+
+  wording = change.over(question.wording)
+  check_not_past(wording.expected_on, question.day_at(tx.now))
+  db.questions.put(id, Question { ..question, wording })
+  wording
+}
+
+export mutation clarify(_: Staff, edit db: State, edit tx: Tx, id: Text, text: Remark) {
+  made_on = open_question(db, id).day_at(tx.now)
+  db.clarifications.insert((id, tx.new_id()), Clarification {
+    text,
+    moderator_id: tx.user_id,
+    made_on,
+  })
+}
+
+fn open_question(db: State, id: Str) -> Question {
+  question = access.question(db, id)
+  if not question.is_open() { fail calls.invalid("This question has closed.") }
+  question
 }
 
 fn check_not_past(expected_on: Date, today: Date) {

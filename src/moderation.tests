@@ -3,6 +3,7 @@ import test_tabs { css }
 import server/scenarios { TestClient, anonymous, becomes_true }
 import ../share/points { Answer }
 import ./account { joined, signed_in }
+import ./forecasts { entering, forecast }
 import ./main { play, rows_of, skip_days }
 import ./people { invited }
 import ./questions
@@ -147,5 +148,46 @@ test "a moderator rules by the form, and everyone sees each correction" with sce
       "Nobody is scored on this question | It was unclear. | Recorded by Admin on Mar 3, 2027",
       "Known to be no on Mar 2, 2027 | Recorded by Admin on Mar 3, 2027",
     ]
+  })
+}
+
+test "a question is edited until it has a forecast, and then only clarified"
+    with scenarios, test_tabs {
+  play(() => {
+    (admin, ann) = (signed_in("admin"), joined("ann"))
+    id = posted(admin)
+    (tab, on_old_wording) = (admin.open_tab("/questions/{id}"), entering(ann, id, 90))
+    tab.click("Edit")
+    tab.type("Question", "Will the office close?")
+    tab.click("Save question")
+    expect tab.texts(css("h1")) == ["Will the office close?"]
+    expect ann.send(on_old_wording) fails e and e.message.contains("has been reworded")
+
+    forecast(ann, id, 10)
+    tab.reload()
+    expect not tab.is_visible("Edit")
+    undoing =
+      Server.moderation.reword(id, Edit.of(worded("Will the office close?"), worded("Will it?")))
+    expect admin.send(undoing) fails e and e.message.contains("so it's fixed")
+
+    tab.click("Clarify")
+    tab.type("Clarification", "Holidays don't count.")
+    tab.click("Add clarification")
+    expect ann.open_tab("/questions/{id}").texts(css(".clarification > *"))
+      == ["Clarified by Admin on Mar 1, 2027", "Holidays don't count."]
+  })
+}
+
+test "only a moderator edits or clarifies a question, and only while it's open" with scenarios {
+  play(() => {
+    (admin, ann) = (signed_in("admin"), joined("ann"))
+    id = posted(admin, "Will it?")
+    rewording = Server.moderation.reword(id, Edit.of(worded("Will it?"), worded("Won't it?")))
+    clarifying = Server.moderation.clarify(id, "By noon.")
+    expect ann.send(rewording) fails e and e.kind is :forbidden
+    expect ann.send(clarifying) fails e and e.kind is :forbidden
+    cancel(admin, id)
+    expect admin.send(rewording) fails e and e.message == "This question has closed."
+    expect admin.send(clarifying) fails e and e.message == "This question has closed."
   })
 }

@@ -21,7 +21,13 @@ pub data Summary {
 }
 
 pub data ShownRuling { outcome: Outcome?, note: Text, moderator: Text, made_on: Date }
-pub data QuestionPage { summary: Summary, rulings: List<ShownRuling> }
+pub data ShownClarification { text: Text, moderator: Text, made_on: Date }
+
+pub data QuestionPage {
+  summary: Summary,
+  clarifications: List<ShownClarification>,
+  rulings: List<ShownRuling>,
+}
 
 export query list(user: User, db: State, now: Now) -> List<Summary> {
   access.questions(db).map(((id, question)) => summarize(db, user, id, question, now))
@@ -31,6 +37,11 @@ export query one(user: User, db: State, now: Now, id: Text) -> QuestionPage {
   question = access.question(db, id)
   QuestionPage {
     summary: summarize(db, user, id, question, now),
+    clarifications: access.clarifications(db, id).map(clarification => ShownClarification {
+      text: clarification.text,
+      moderator: account.name_of(db, clarification.moderator_id),
+      made_on: clarification.made_on,
+    }),
     rulings: question.rulings.map(ruling => ShownRuling {
       outcome: ruling.outcome,
       note: ruling.note,

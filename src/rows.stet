@@ -13,6 +13,11 @@ pub data Wording { title: Title, details: Details, expected_on: Date }
 
 pub type Note = Text where it.char_count() <= 500, "Keep this to 500 characters."
 
+pub type Remark = Text
+  where not it.is_blank() and it.char_count() <= 1_000, "Enter up to 1,000 characters."
+
+pub data Clarification { text: Remark, moderator_id: Text, made_on: Date }
+
 pub data Outcome { answer: Answer, known_on: Date }
 
 // A moderator's decision. One that has no outcome cancels the question.

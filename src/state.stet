@@ -6,7 +6,7 @@ import server/saved_state
 import server/store
 import ./changes
 import ./roles { Role }
-import ./rows { Forecast, ForecastKey, Question }
+import ./rows { Clarification, Forecast, ForecastKey, Question }
 
 // A form shows the message that follows each `where`.
 pub type UserName = Text
@@ -16,6 +16,8 @@ pub type State {
   // By user id. Show these to others, and not email addresses.
   pub names: store.Table<Text, UserName> = store.Table(),
   pub questions: store.Table<Text, Question> = store.Table(),  // by id
+  // By the question's id, and then an id of its own.
+  pub clarifications: store.Table<(Text, Text), Clarification> = store.Table(),
   pub forecasts: store.Table<ForecastKey, Private<Forecast>> = store.Table(),
 }
 
@@ -42,7 +44,7 @@ pub State is saved_state.Stored {
   // This runs after every change. If a rule is broken, nothing is saved. Each `proved require` also
   // has `stet prove` show that no mutation can break its rule.
   fn rules(before: State, after: State, edit tx: saved_state.Tx) {
-    State { names, questions, forecasts } = after
+    State { names, questions, clarifications, forecasts } = after
     is_moderator = tx.role >= Role.moderator.rank()
 
     only_own_name = names.all_changes(before.names, (member_id, _, _) => member_id == tx.user_id)
@@ -68,6 +70,24 @@ pub State is saved_state.Stored {
       ),
     )
     proved require kept_rulings
+
+    is_worded_in_time = questions.all_changes(before.questions, (id, was, now) => {
+      was is none or was?.wording == now?.wording or forecasts.count_under(id) == 0
+    })
+
+    kept_wording =
+      tx.keeps_rule("a question isn't reworded once it has a forecast", is_worded_in_time)
+    proved require kept_wording
+
+    are_only_added = clarifications.all_changes(before.clarifications, (_, was, now) => {
+      was is none and is_moderator and now?.moderator_id == tx.user_id
+    })
+
+    kept_clarifications = tx.keeps_rule(
+      "a clarification is only added, by a moderator in their own name",
+      are_only_added,
+    )
+    proved require kept_clarifications
 
     kept_forecasts = tx.keeps_rule(
       "a forecast is never changed or removed",

@@ -19,10 +19,21 @@ fn ruling(known: Int, made: Int) -> Ruling {
   Ruling { outcome, note: "", moderator_id: "mo", made_on: march(made) }
 }
 
+fn forecast_by(owner: Str, day: Int) -> Private<Forecast> {
+  Private(owner, Forecast { percent: 70, reason: "", day: march(day) })
+}
+
+fn clarification_by(moderator_id: Str, text: rows.Remark = "By noon.") -> Clarification {
+  Clarification { text, moderator_id, made_on: march(10) }
+}
+
 fn sample_state() -> State {
   var sample = State {}
   sample.questions.insert("new", opened(2))
   sample.questions.insert("closed", Question { ..opened(2), rulings: [ruling(5, 7)] })
+  sample.questions.insert("busy", opened(2))
+  sample.forecasts.insert(("busy", "ann", 0), forecast_by("ann", 3))
+  sample.clarifications.insert(("busy", "1"), clarification_by("mo"))
   sample
 }
 
@@ -78,4 +89,43 @@ test "an outcome became known while its question was open" {
   expect not may_set_rulings("new", [ruling(each(1, 11), 10)])
   expect may_set_rulings("closed", [ruling(5, 7), ruling(7, 10)])
   expect not may_set_rulings("closed", [ruling(5, 7), ruling(8, 10)])
+}
+
+test "a question isn't reworded once it has a forecast" {
+  reworded = Question { ..opened(2), wording: worded("Won't it?") }
+  expect not is_allowed("mo", db => db.questions.put("busy", reworded))
+}
+
+test "a clarification is only added, by a moderator in their own name" {
+  expect is_allowed("mo", db => db.clarifications.put(("busy", "2"), clarification_by("mo")))
+  expect not is_allowed(
+    each("mo", "ann"),
+    db => db.clarifications.put(("busy", "2"), clarification_by("ann")),
+  )
+  expect not is_allowed(
+    "mo",
+    db => db.clarifications.put(("busy", "1"), clarification_by("mo", "By dusk.")),
+  )
+  expect not is_allowed("mo", db => db.clarifications.remove(("busy", "1")))
+}
+
+fn may_ann_put(key: ForecastKey, owner: Str = "ann", day: Int = 10) -> Bool {
+  is_allowed("ann", db => db.forecasts.put(key, forecast_by(owner, day)))
+}
+
+test "a forecast is never changed or removed" {
+  expect not may_ann_put(("busy", "ann", 0))
+  expect not is_allowed(each("ann", "mo"), db => db.forecasts.remove(("busy", "ann", 0)))
+}
+
+test "a forecast goes at the end of its author's own history" {
+  expect may_ann_put(("busy", "ann", 1))
+  expect not may_ann_put(("busy", "ann", each(-1, 2)))
+  expect not may_ann_put(("busy", "ann", 1), owner: "bo")
+  expect not may_ann_put(("busy", "bo", 0), owner: each("ann", "bo"))
+}
+
+test "a forecast is dated today, and its question is open" {
+  expect not may_ann_put(("busy", "ann", 1), day: each(9, 11))
+  expect not may_ann_put((each("closed", "missing"), "ann", 0))
 }

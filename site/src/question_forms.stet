@@ -4,7 +4,9 @@ import locale
 import router
 import text_search
 import widgets/combobox
+import widgets/dialog
 import ../../src/moderation
+import ../../src/questions { Summary }
 import ../../src/rows { Wording }
 import ./layout { Field, Hinted, Shell }
 
@@ -27,6 +29,28 @@ view NewQuestionScreen() at "/new" in Shell {
     <ZoneField zones={@zones}/>
     <footer><button class="primary">"Post question"</button></footer>
   </form>
+}
+
+pub view RewordDialog(question: Summary, on.close) {
+  var draft = Draft.of(question.wording)
+
+  <dialog.Dialog aria-label="Edit the question" on.close={on.close()}>
+    <form
+      edits={edit @draft}
+      key={question.id}
+      on.submit={
+        await Server.moderation.reword(question.id, form)
+        await on.close()
+      }
+    >
+      <h2>"Edit the question"</h2>
+      <WordingFields wording={edit @draft}/>
+      <footer>
+        <button type="button" on.click={on.close()}>"Not now"</button>
+        <button class="primary">"Save question"</button>
+      </footer>
+    </form>
+  </dialog.Dialog>
 }
 
 view WordingFields(edit wording: Draft<Wording>) {

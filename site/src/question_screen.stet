@@ -3,6 +3,7 @@ import locale
 import ../../src/account
 import ../../src/forecasts
 import ../../src/questions { Summary }
+import ./clarifications { Clarifications }
 import ./forecast_form { ForecastForm }
 import ./layout { Shell }
 import ./moderator_tools { ModeratorTools }
@@ -16,9 +17,13 @@ view QuestionScreen(id: Text) at "/questions/{id}" in Shell {
   live question = @page.summary
 
   <title>{@question.wording.title}</title>
-  <Heading question={@question}/>
+  <header>
+    <Heading question={@question}/>
+    if @me.is_moderator { <ModeratorTools key={id} page={@page}/> }
+  </header>
+  if not @question.wording.details.is_blank() { <p class="prose">{@question.wording.details}</p> }
+  <Clarifications clarifications={@page.clarifications}/>
   <Rulings rulings={@page.rulings}/>
-  if @me.is_moderator { <ModeratorTools key={id} page={@page}/> }
   <div class="columns">
     if @question.status is :open { <ForecastForm key={id} question={@question}/> }
     <OwnHistory question={@question} entries={@mine}/>
@@ -34,5 +39,4 @@ view Heading(question: Summary) {
       " · {question.forecaster_count.with_noun("forecaster", "forecasters")}"
     </p>
   </hgroup>
-  if not question.wording.details.is_blank() { <p class="prose">{question.wording.details}</p> }
 }
