@@ -32,3 +32,30 @@ pub fn own_forecast(db: State, user: User, key: ForecastKey) -> Forecast? {
   stored = try db.forecasts.get(key)
   stored.read(private_rows.read_as(user.id))
 }
+
+// Everyone's forecasts on a resolved question, by their id.
+pub fn revealed_histories(db: State, question_id: Str) -> Map<Text, List<Forecast>> {
+  var histories = Map<Text, List<Forecast>>()
+  for key in db.forecasts.all().under(question_id).keys() {
+    if revealed_forecast(db, key) is some(forecast) {
+      histories.get_or_insert(key.1, []).push(forecast)
+    }
+  }
+
+  histories
+}
+
+// This is the only way to read someone else's forecast.
+pub fn revealed_forecast(db: State, key: ForecastKey) -> Forecast? {
+  claim (result is not none) == (db.forecasts.row(key) is not none and is_resolved(db, key.0))
+
+  if db.questions.read(key.0, question => question.outcome() is not none) != true { return none }
+  stored = try db.forecasts.get(key)
+  stored.read(private_rows.read_as(stored.owner))
+}
+
+spec fn is_resolved(db: State, question_id: Str) -> Bool {
+  db.questions.row(question_id) is some(question)
+    and question.rulings.last() is some(ruling)
+    and ruling.outcome is not none
+}

@@ -10,13 +10,13 @@ import ./state { State }
 
 pub data Entry { percent: Percent, reason: Text, day: Date }
 
+pub fn Entry.new(forecast: Forecast) -> Entry {
+  Entry { percent: forecast.percent, reason: forecast.reason, day: forecast.day }
+}
+
 // The oldest comes first.
 export query mine(user: User, db: State, question_id: Text) -> List<Entry> {
-  access.own_history(db, user, question_id).map(forecast => Entry {
-    percent: forecast.percent,
-    reason: forecast.reason,
-    day: forecast.day,
-  })
+  access.own_history(db, user, question_id).map(forecast => Entry(forecast))
 }
 
 // `seen` keeps anyone from forecasting on a wording that they haven't read.

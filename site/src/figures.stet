@@ -22,3 +22,22 @@ pub table answer_text(answer: Answer) -> Str {
   :yes => "Yes"
   :no  => "No"
 }
+
+const no_figure = "–"
+
+pub fn error_text(thousandths: Int?) -> Text {
+  error = thousandths else return no_figure
+  "{error / 1_000}.{(error % 1_000).zero_pad(3)}"
+}
+
+pub fn percent_text(percent: Int?) -> Text { "{percent else return no_figure}%" }
+
+pub fn days_text(days: Int) -> Text { days.with_noun("day", "days") }
+
+pub view Rank(rank: Int?) {
+  if rank is some(place) {
+    <span class="rank rank-{place}">"{place}"</span>
+  } else {
+    <span class="rank">{no_figure}</span>
+  }
+}

@@ -20,6 +20,7 @@ pub view ForecastForm(question: Summary) {
     toasts.show("Your forecast of {chosen}% is saved.", kind: :success)
   }
 
+  // allow(unchecked-edit): saving adds a new forecast, and changes no earlier one.
   <form
     class="card"
     on.submit={

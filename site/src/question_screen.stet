@@ -3,17 +3,21 @@ import locale
 import ../../src/account
 import ../../src/forecasts
 import ../../src/questions { Summary }
+import ../../src/results
 import ./clarifications { Clarifications }
 import ./forecast_form { ForecastForm }
 import ./layout { Shell }
 import ./moderator_tools { ModeratorTools }
 import ./own_history { OwnHistory }
+import ./question_results { QuestionResults }
 import ./rulings { Rulings }
 
-view QuestionScreen(id: Text) at "/questions/{id}" in Shell {
+// `person` is the id of the forecaster whose history is shown, once the question is resolved.
+view QuestionScreen(id: Text, edit person: Text? = none) at "/questions/{id}" in Shell {
   live me = await Server.account.me()
   live page = await Server.questions.one(id)
   live mine = await Server.forecasts.mine(id)
+  live everyone = await Server.results.of_question(id)
   live question = @page.summary
 
   <title>{@question.wording.title}</title>
@@ -24,10 +28,19 @@ view QuestionScreen(id: Text) at "/questions/{id}" in Shell {
   if not @question.wording.details.is_blank() { <p class="prose">{@question.wording.details}</p> }
   <Clarifications clarifications={@page.clarifications}/>
   <Rulings rulings={@page.rulings}/>
-  <div class="columns">
-    if @question.status is :open { <ForecastForm key={id} question={@question}/> }
-    <OwnHistory question={@question} entries={@mine}/>
-  </div>
+  if @question.status is :resolved(outcome) {
+    <QuestionResults
+      outcome={outcome}
+      results={@everyone}
+      picked_id={@person else @me.id}
+      on.pick={@person = value}
+    />
+  } else {
+    <div class="columns">
+      if @question.status is :open { <ForecastForm key={id} question={@question}/> }
+      <OwnHistory question={@question} entries={@mine}/>
+    </div>
+  }
 }
 
 view Heading(question: Summary) {
