@@ -3,6 +3,7 @@
 @palette { color: #4338ca }
 
 :root {
+  --crowd: light-dark(#b45309, #fbbf24);
   --radius: 0.6rem;
   --font-heading: "Iowan Old Style", Charter, Georgia, serif;
 }
@@ -12,7 +13,15 @@
 .question-heading h1 { overflow-wrap: anywhere }
 .points { font-weight: 600; font-variant-numeric: tabular-nums }
 .columns { --column-width: 22rem; align-items: start }
+.own-history { --plot-height: 8rem }
 .history > li > strong { width: 3.2rem; font-size: 1.2em; font-variant-numeric: tabular-nums }
+figure { margin: 0 }
+figcaption { justify-content: center; font-size: 0.8rem }
+.rank { display: inline-grid; flex: none; place-items: center; min-width: 1.5rem; height: 1.5rem; border-radius: 0.4rem; color: var(--muted-foreground); font-size: 0.8rem; font-weight: 650 }
+.rank-1 { background: #fcd34d; color: #422006 }
+.rank-2 { background: #d4d4d8; color: #18181b }
+.rank-3 { background: #f0bf9b; color: #431407 }
+tr:has(.person[aria-pressed=true]) { --row-background: color-mix(in srgb, var(--primary) 9%, var(--background)) }
 .form-column { max-width: 40rem }
 
 .welcome { display: grid; grid-template-columns: repeat(auto-fit, minmax(min(20rem, 100%), 1fr)); gap: 2.5rem; place-content: center; align-items: center; min-height: 100dvh; max-width: 60rem; margin-inline: auto; padding: 1.5rem }

@@ -133,6 +133,7 @@ test "someone sees what's at stake, forecasts, and revises" with scenarios, test
       "75% | Mar 1, 2027",
       "70% | Mar 1, 2027 The lease is signed. | Replaced that day",
     ]
+    expect tab.attribute(css("polyline"), "points") == "0,25 1,25 1,80 2,80"
 
     tab.click("Questions")
     expect tab.is_visible("You say 20%")

@@ -74,3 +74,22 @@ test "a resolved question that nobody forecast on says so" with scenarios, test_
     expect admin.open_tab("/questions/{id}").is_visible("Nobody forecast on this question.")
   })
 }
+
+test "the chart draws each day's last forecast, the average, and the days that weren't scored"
+    with scenarios, test_tabs {
+  play(() => {
+    id = played_question()
+    tab = signed_in("bo").open_tab("/questions/{id}")
+    expect tab.attribute(css("figure svg"), "viewBox") == "0 0 6 100"
+    expect tab.texts(css(".tick")) == ["Mar 1", "Mar 3", "Mar 5"]
+    expect tab.count(css("polyline.anyone")) == 3
+    expect tab.attribute(css("polyline.picked"), "points") == "0,40 3,40 3,10 4,10 4,0 6,0"
+    expect (tab.attribute(css(".unscored"), "style") else "").contains("left: 66.66")
+
+    // It's 60% with Bo alone, 45% once Ann joins, 60% and 65% as Bo revises, and 77% with Cy.
+    expect tab.attribute(css("polyline.average"), "points")
+      == "0,40 1,40 1,55 3,55 3,40 4,40 4,35 5,35 5,23 6,23"
+    tab.click("Show ann's history")
+    expect tab.attribute(css("polyline.picked"), "points") == "1,70 6,70"
+  })
+}

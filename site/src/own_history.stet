@@ -2,12 +2,15 @@
 import locale
 import ../../src/forecasts { Entry }
 import ../../src/questions { Summary }
+import ./history_chart { HistoryChart }
 
 pub view OwnHistory(question: Summary, entries: List<Entry>) {
-  <section class="card stack">
+  <section class="card stack own-history">
     <h2>"Your history"</h2>
     if entries.is_empty() {
       <p class="empty">"You haven't forecast on this question."</p>
+    } else {
+      <HistoryChart question={question} name="You" history={entries}/>
     }
     <ol class="list history">
       for i in reverse 0..entries.size {

@@ -2,12 +2,16 @@
 import avatar { Avatar }
 import fields
 import extra/data_table
+import ../../src/forecasts { Entry }
+import ../../src/questions { Summary }
 import ../../src/results { PersonResult, ScoredEntry }
 import ../../src/rows { Outcome }
 import ./figures { Points, Rank, days_text, error_text, percent_text }
+import ./history_chart { HistoryChart }
 import ./own_history { EntryRow }
 
 pub view QuestionResults(
+  question: Summary,
   outcome: Outcome,
   results: List<PersonResult>,
   picked_id: Text,
@@ -17,6 +21,15 @@ pub view QuestionResults(
     results.first_where(it => it.person_id == picked_id) else results.first()
 
   if @picked is some(picked) {
+    <div class="card stack">
+      <h2>"How the forecasts moved"</h2>
+      <HistoryChart
+        question={question}
+        name={picked.name}
+        history={entries_of(picked)}
+        everyone={results.map(entries_of)}
+      />
+    </div>
     <div class="columns">
       <section class="wide stack">
         <h2>"Scores"</h2>
@@ -28,6 +41,8 @@ pub view QuestionResults(
     <p class="empty">"Nobody forecast on this question."</p>
   }
 }
+
+fn entries_of(person: PersonResult) -> List<Entry> { person.history.map(it => it.entry) }
 
 data Row { id: Text, rank: Int?, name: Text, last: Int?, days: Int, error: Int?, points: Int }
 

@@ -30,6 +30,7 @@ view QuestionScreen(id: Text, edit person: Text? = none) at "/questions/{id}" in
   <Rulings rulings={@page.rulings}/>
   if @question.status is :resolved(outcome) {
     <QuestionResults
+      question={@question}
       outcome={outcome}
       results={@everyone}
       picked_id={@person else @me.id}
