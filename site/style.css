@@ -5,7 +5,7 @@
 :root {
   --crowd: light-dark(#b45309, #fbbf24);
   --radius: 0.6rem;
-  --font-heading: "Iowan Old Style", Charter, Georgia, serif;
+  --font-size: 15px;
 }
 
 .person { display: inline-flex; align-items: center; gap: 0.6rem; color: inherit; font-weight: 500; text-decoration: none }
@@ -16,12 +16,14 @@
 .own-history { --plot-height: 8rem }
 .history > li > strong { width: 3.2rem; font-size: 1.2em; font-variant-numeric: tabular-nums }
 figure { margin: 0 }
-figcaption { justify-content: center; font-size: 0.8rem }
+figcaption { gap: 0.25rem 1.25rem; justify-content: center; font-size: 0.8rem }
 .rank { display: inline-grid; flex: none; place-items: center; min-width: 1.5rem; height: 1.5rem; border-radius: 0.4rem; color: var(--muted-foreground); font-size: 0.8rem; font-weight: 650 }
 .rank-1 { background: #fcd34d; color: #422006 }
 .rank-2 { background: #d4d4d8; color: #18181b }
 .rank-3 { background: #f0bf9b; color: #431407 }
 tr:has(.person[aria-pressed=true]) { --row-background: color-mix(in srgb, var(--primary) 9%, var(--background)) }
+.earnings { text-align: end }
+.clarification { padding-inline-start: 0.9rem; border-inline-start: 3px solid var(--primary-text) }
 .form-column { max-width: 40rem }
 
 .welcome { display: grid; grid-template-columns: repeat(auto-fit, minmax(min(20rem, 100%), 1fr)); gap: 2.5rem; place-content: center; align-items: center; min-height: 100dvh; max-width: 60rem; margin-inline: auto; padding: 1.5rem }

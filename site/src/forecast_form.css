@@ -1,5 +1,5 @@
 .chance { display: flex; flex-wrap: wrap; align-items: center; gap: 0.5rem }
-.chance input { width: 5.5rem; height: auto; padding-block: 0.25rem; font-size: 2.25rem; font-weight: 650; text-align: center }
+.chance input { width: 5.5rem; height: auto; padding: 0.25rem; font-size: 2.25rem; font-weight: 650; text-align: center }
 input[type=range] { width: 100% }
 .stakes { display: grid; grid-template-columns: 1fr 1fr; gap: 0.75rem }
 .stakes div { padding: 0.6rem 0.8rem; border-radius: var(--radius); background: var(--muted) }

@@ -31,8 +31,8 @@ pub view QuestionResults(
       />
     </div>
     <div class="columns">
-      <section class="wide stack">
-        <h2>"Scores"</h2>
+      <section class="card wide stack">
+        <hgroup><h2>"Scores"</h2><p>"Pick a name to see their line and their reasons."</p></hgroup>
         <ScoreTable results={results} picked_id={picked.person_id} on.pick={on.pick(value)}/>
       </section>
       <History person={picked} outcome={outcome}/>
