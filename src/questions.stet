@@ -1,10 +1,11 @@
 // The questions, as each person sees them.
 import time { Date }
 import server/backend { Now, User }
-import ../share/points { Percent }
+import ../share/points { Percent, Score }
 import ./access
 import ./account
 import ./rows { Outcome, Question, Wording }
+import ./scoring
 import ./state { State }
 
 pub type Status = open | resolved(Outcome) | canceled
@@ -18,6 +19,7 @@ pub data Summary {
   last_day: Date,  // This is today in the question's time zone, or else the day that it closed.
   forecaster_count: Int,
   my_percent: Percent?,  // the user's latest forecast
+  my_score: Score,
 }
 
 pub data ShownRuling { outcome: Outcome?, note: Text, moderator: Text, made_on: Date }
@@ -52,6 +54,7 @@ export query one(user: User, db: State, now: Now, id: Text) -> QuestionPage {
 }
 
 fn summarize(db: State, user: User, id: Str, question: Question, now: Moment) -> Summary {
+  history = access.own_history(db, user, id)
   Summary {
     id,
     wording: question.wording,
@@ -60,7 +63,9 @@ fn summarize(db: State, user: User, id: Str, question: Question, now: Moment) ->
     opened_on: question.opened_on,
     last_day: question.last_day(question.day_at(now)),
     forecaster_count: access.forecaster_count(db, id),
-    my_percent: access.own_history(db, user, id).last()?.percent,
+    my_percent: history.last()?.percent,
+    my_score: question.outcome().map(outcome => scoring.total(scoring.score_each(history, outcome)))
+      else Score {},
   }
 }
 

@@ -1,17 +1,26 @@
 // The first screen, which lists the questions.
 import icons { Icon }
-import locale
+import text_search
+import widgets/tabs
 import ../../src/account
 import ../../src/questions { Summary }
 import ./layout { Shell }
+import ./question_cards { QuestionCards }
 
-view QuestionsScreen() at "/" in Shell {
+table Shelf | label: Str | when_empty: Str {
+  open      | "Open"     | "No questions are open right now."
+  closed    | "Closed"   | "No question has closed yet."
+}
+
+view QuestionsScreen(edit show: Shelf = :open, edit search: Text = "") at "/" in Shell {
   live me = await Server.account.me()
   live listed = await Server.questions.list()
+  live found = @listed.filter(it => text_search.contains(it.wording.title, @search))
+  live shown = on_shelf(@found, @show)
 
   <header>
     <hgroup>
-      <h1>"Questions"</h1>
+      <h1>"What do you think will happen?"</h1>
       <p>
         "Your forecast is scored for every day that it stands, so start early and keep it fresh."
       </p>
@@ -20,26 +29,39 @@ view QuestionsScreen() at "/" in Shell {
       <a class="button primary" href="/new"><Icon name={icons.plus}/>"Post a question"</a>
     }
   </header>
-  if @listed.is_empty() { <p class="empty">"No questions are open right now."</p> }
-  <ul class="questions">
-    for question in @listed { <QuestionCard question={question}/> }
-  </ul>
+  <div class="row">
+    <tabs.Tabs
+      id="shelves"
+      aria-label="Which questions"
+      items={Shelf.all}
+      selected={@show}
+      on.select={@show = value}
+    >
+      view label(shelf) { "{shelf.label} ({on_shelf(@found, shelf).size})" }
+    </tabs.Tabs>
+    <div class="end">
+      <input type="search" aria-label="Search" placeholder="Search" value={edit @search}/>
+    </div>
+  </div>
+  <tabs.Panel id="shelves">
+    if @shown.is_empty() {
+      <p class="empty">
+        if @search.is_blank() {
+          {@show.when_empty}
+        } else {
+          "No {@show.name} question matches that."
+        }
+      </p>
+    }
+    <QuestionCards listed={@shown}/>
+  </tabs.Panel>
 }
 
-view QuestionCard(question: Summary) {
-  <li class="card">
-    <h2><a href="/questions/{question.id}">{question.wording.title}</a></h2>
-    <small class="muted">
-      "Expected by {locale.date(question.wording.expected_on)}"
-      " · {question.forecaster_count.with_noun("forecaster", "forecasters")}"
-    </small>
-    <div class="row standing">
-      if question.my_percent is some(percent) {
-        <span>"You say " <strong>"{percent}%"</strong></span>
-        <span class="gauge"><span style.width="{percent}%"></span></span>
-      } else {
-        <span class="badge warning">"Needs your forecast"</span>
-      }
-    </div>
-  </li>
+// The open question that's due soonest comes first, and so does the one that closed last.
+fn on_shelf(listed: [Summary], shelf: Shelf) -> List<Summary> {
+  match shelf {
+    :open => listed.filter(it => it.status is :open).sorted_by(it => it.wording.expected_on)
+    :closed =>
+      listed.filter(it => it.status is not :open).sorted_by(it => -it.last_day.day_number())
+  }
 }
