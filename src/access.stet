@@ -45,6 +45,11 @@ pub fn revealed_histories(db: State, question_id: Str) -> Map<Text, List<Forecas
   histories
 }
 
+pub fn revealed_history(db: State, question_id: Str, person_id: Str) -> List<Forecast> {
+  keys = db.forecasts.all().under((question_id, person_id)).keys()
+  keys.filter_map(key => revealed_forecast(db, key))
+}
+
 // This is the only way to read someone else's forecast.
 pub fn revealed_forecast(db: State, key: ForecastKey) -> Forecast? {
   claim (result is not none) == (db.forecasts.row(key) is not none and is_resolved(db, key.0))

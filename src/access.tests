@@ -16,6 +16,7 @@ test "each route keeps users apart" with scenarios {
     :shared("/_calls/reset/*"),
     :shared("/_calls/questions/*"),
     :shared("/_calls/results/*"),
+    :shared("/_calls/leaderboard/*"),
     :shared_input("/_calls/forecasts/*", "question_id"),
   ])
 }

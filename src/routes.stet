@@ -4,6 +4,7 @@ import server/http
 import ./account
 import ./account_mail
 import ./forecasts
+import ./leaderboard
 import ./moderation
 import ./people
 import ./questions
@@ -22,6 +23,7 @@ pub fn config() -> http.Config {
 pub fn add(edit router: backend.Router) {
   account.add_routes(edit router)
   forecasts.add_routes(edit router)
+  leaderboard.add_routes(edit router)
   moderation.add_routes(edit router)
   people.add_routes(edit router)
   questions.add_routes(edit router)

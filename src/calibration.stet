@@ -1,0 +1,57 @@
+// Compares how sure people were with how often they were right. A forecast counts once for each day
+// that it was scored, and one of 50% is left out, since it takes no side.
+import ./scoring { Scored }
+
+// `confidence` is the average percentage given to the likelier side, and `right` is the percentage
+// of `days` on which that side went on to win.
+pub data Calibration { days: Int, confidence: Int, right: Int }
+
+// The forecasts whose confidence was from `low` to `high`.
+pub data Band { key low: Int, high: Int, calibration: Calibration }
+
+pub type Judgment = justified | too_modest | overconfident | too_early
+
+const band_limits = [(51, 59), (60, 69), (70, 79), (80, 89), (90, 100)]
+const questions_to_judge = 3
+const justified_gap = 10
+
+fn confidence(forecast: Scored) -> Int { max(forecast.percent, 100 - forecast.percent) }
+
+fn was_right(forecast: Scored) -> Bool { (forecast.percent > 50) == (forecast.answer is :yes) }
+
+// Returns none if no forecast took a side on a scored day.
+pub fn overall(forecasts: [Scored]) -> Calibration? {
+  sided = forecasts.filter(it => it.percent != 50)
+  days = sided.sum(it => it.days)
+  if days == 0 { return none }
+  Calibration {
+    days,
+    confidence: rounded(sided.sum(it => it.days * confidence(it)), days),
+    right: rounded(100 * sided.filter(was_right).sum(it => it.days), days),
+  }
+}
+
+fn rounded(total: Int, days: Int) -> Int { (total + days / 2) / days }
+
+// Leaves out the bands that are empty.
+pub fn bands(forecasts: [Scored]) -> List<Band> {
+  band_limits.filter_map(((low, high)) => {
+    within = forecasts.filter(it => low <= confidence(it) <= high)
+    overall(within).map(calibration => Band { low, high, calibration })
+  })
+}
+
+// This goes by the rounded figures, so that it agrees with those that are shown.
+pub fn judge(by_question: [List<Scored>]) -> Judgment {
+  all = overall(by_question.flat_map(it => it)) else return :too_early
+  if by_question.count(it => overall(it) is not none) < questions_to_judge { return :too_early }
+
+  gap = all.confidence - all.right
+  if gap > justified_gap {
+    :overconfident
+  } else if gap < -justified_gap {
+    :too_modest
+  } else {
+    :justified
+  }
+}

@@ -1,0 +1,28 @@
+import ../share/points { Answer, Percent }
+
+fn stood(percent: Percent, days: Int, answer: Answer) -> Scored { Scored { percent, days, answer } }
+
+test "confidence is in either side, and is weighted by days" {
+  forecasts = [stood(20, 2, :no), stood(60, 1, :no), stood(50, 9, :no), stood(100, 0, :no)]
+  expect overall(forecasts) == Calibration { days: 3, confidence: 73, right: 67 }
+  expect overall(forecasts[2..]) is none
+  expect bands(forecasts).map(it => (it.low, it.calibration.right)) == [(60, 0), (80, 100)]
+}
+
+test "each forecast that takes a side is in exactly one band" {
+  percent = Percent(each(0..=100))
+  expect bands([stood(percent, 1, :yes)]).size == if percent == 50 { 0 } else { 1 }
+}
+
+// Judges someone who was right on seven days of ten.
+fn judged_at(percent: Percent) -> Judgment {
+  judge([[stood(percent, 4, :yes)], [stood(percent, 3, :yes)], [stood(percent, 3, :no)]])
+}
+
+expect judged_at(59) is :too_modest and judged_at(60) is :justified
+expect judged_at(80) is :justified and judged_at(81) is :overconfident
+
+test "nobody is judged until they've taken a side on three scored questions" {
+  wrong = stood(99, 5, :no)
+  expect judge([[wrong, wrong], [wrong], [stood(50, 5, :no)], [stood(99, 0, :no)]]) is :too_early
+}
