@@ -21,7 +21,7 @@ figcaption { gap: 0.25rem 1.25rem; justify-content: center; font-size: 0.8rem }
 .rank-1 { background: #fcd34d; color: #422006 }
 .rank-2 { background: #d4d4d8; color: #18181b }
 .rank-3 { background: #f0bf9b; color: #431407 }
-tr:has(.person[aria-pressed=true]) { --row-background: color-mix(in srgb, var(--primary) 9%, var(--background)) }
+tr:has(.person[aria-pressed=true], .person.picked) { --row-background: color-mix(in srgb, var(--primary) 9%, var(--background)) }
 .earnings { text-align: end }
 .clarification { padding-inline-start: 0.9rem; border-inline-start: 3px solid var(--primary-text) }
 .form-column { max-width: 40rem }

@@ -1,7 +1,8 @@
+import test_tabs { BrowserTab, css }
 import server/scenarios { anonymous, kill, start }
 import ./account { joined, signed_in }
 import ./forecasts { forecast }
-import ./main { play, skip_days }
+import ./main { play, rows_of, skip_days }
 import ./moderation { cancel, posted, resolve }
 
 // Rain is yes after four days, Snow is no after two, and Hail is no after one. Nothing else counts.
@@ -43,5 +44,45 @@ test "the standings add up resolved questions, and last through a restart" with 
     expect anonymous().send(Server.leaderboard.current()) fails e and e.kind is :signed_out
     expect anonymous().send(Server.leaderboard.track_record(standings[0].person_id)) fails e
       and e.kind is :signed_out
+  })
+}
+
+// ## Through the page
+
+// Returns whether the mark with this tip is drawn there, in percentages of the chart's size.
+fn has_mark(tab: BrowserTab, tip: Str, left: Int, bottom: Int) -> Bool {
+  style = tab.attribute(css(".mark[data-tip='{tip}']"), "style") else return false
+  style.contains("left: {left}%") and style.contains("bottom: {bottom}%")
+}
+
+test "the leaderboard shows each figure, and draws confidence against results"
+    with scenarios, test_tabs {
+  play(() => {
+    play_season()
+    tab = signed_in("cy").open_tab("/leaderboard")
+    expect rows_of(tab, "tbody tr") == [
+      "1 a ann | +105.00 | 0.100 | 3 | 7 | 74% | 86% | Too modest",
+      "2 c cy | +63.00 | 0.040 | 1 | 3 | 80% | 100% | Too early to say",
+      "3 b bo | −91.00 | 0.380 | 3 | 7 | 91% | 57% | Overconfident",
+    ]
+
+    expect tab.count(css(".mark")) == 7 and tab.texts(css(".mark.mine")) == ["c"]
+    expect has_mark(tab, "ann: 74% sure, and right on 86% of 7 days", 48, 86)
+    expect has_mark(tab, "bo: 91% sure, and right on 57% of 7 days", 82, 57)
+    expect has_mark(tab, "cy: 80% sure, and right on 100% of 3 days", 60, 100)
+    expect has_mark(tab, "60% sure, and right on 0% of 1 day", 20, 0)
+    expect has_mark(tab, "70% sure, and right on 100% of 2 days", 40, 100)
+    expect has_mark(tab, "80% sure, and right on 100% of 7 days", 60, 100)
+    expect has_mark(tab, "91% sure, and right on 57% of 7 days", 82, 57)
+  })
+}
+
+test "an empty leaderboard says so, and leads to how scoring works" with scenarios, test_tabs {
+  play(() => {
+    tab = joined("ann").open_tab("/leaderboard")
+    expect tab.has_text(css(".empty"), "Nobody has been scored yet.")
+    tab.click("How scoring works")
+    expect rows_of(tab, "tbody tr")[..3]
+      == ["100% | +25.00 | −75.00", "95% | +24.75 | −65.25", "80% | +21.00 | −39.00"]
   })
 }

@@ -4,11 +4,13 @@ import calls { CallError }
 import site
 import ./layout { Layout }
 import ./account_screen
+import ./leaderboard_screen
 import ./people_screen
 import ./question_forms
 import ./question_screen
 import ./questions_screen
 import ./reset_screens
+import ./scoring_screen
 import ./sign_in { Welcome }
 
 // The page's settings, which an ordinary app leaves as they are.

@@ -1,5 +1,6 @@
 // How numbers and answers are written.
 import ../../share/points { Answer }
+import ../../src/calibration { Judgment }
 
 // Points are kept in hundredths, so 1875 is "+18.75".
 pub fn points_text(hundredths: Int) -> Text {
@@ -39,5 +40,14 @@ pub view Rank(rank: Int?) {
     <span class="rank rank-{place}">"{place}"</span>
   } else {
     <span class="rank">{no_figure}</span>
+  }
+}
+
+pub view JudgmentBadge(judgment: Judgment) {
+  match judgment {
+    :justified => <span class="badge success">"Justified"</span>
+    :too_modest => <span class="badge primary">"Too modest"</span>
+    :overconfident => <span class="badge warning">"Overconfident"</span>
+    :too_early => <span class="badge">"Too early to say"</span>
   }
 }

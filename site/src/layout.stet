@@ -38,6 +38,9 @@ pub view Shell(children: view()) in Layout {
         <a href="/" aria-current={if @section == "questions" { "page" }}>
           <Icon name={icons.list_checks}/>"Questions"
         </a>
+        <a href="/leaderboard" aria-current={if @section == "leaderboard" { "page" }}>
+          <Icon name={icons.trophy}/>"Leaderboard"
+        </a>
         if @me.is_moderator {
           <a href="/people" aria-current={if @section == "people" { "page" }}>
             <Icon name={icons.users}/>"People"

@@ -28,7 +28,8 @@ pub view OwnHistory(question: Summary, entries: List<Entry>) {
     if question.status is :open {
       <small class="muted">
         "Your last forecast of each day is the one that counts, and it stands until you change it. "
-        "Days end at midnight in {question.zone.replace("_", " ")}."
+        "Days end at midnight in {question.zone.replace("_", " ")}. "
+        <a href="/scoring">"How scoring works"</a>
       </small>
     }
   </section>

@@ -1,0 +1,106 @@
+// The standings, and everyone's confidence against their results.
+import avatar { Avatar }
+import fields
+import extra/data_table
+import ../../src/account
+import ../../src/calibration { Judgment }
+import ../../src/leaderboard { Standing }
+import ./confidence_charts { BandChart, PeopleChart }
+import ./figures { JudgmentBadge, Points, Rank, error_text, percent_text }
+import ./layout { Shell }
+
+view LeaderboardScreen() at "/leaderboard" in Shell {
+  live me = await Server.account.me()
+  live board = await Server.leaderboard.current()
+
+  <title>"Leaderboard"</title>
+  <hgroup>
+    <h1>"Leaderboard"</h1>
+    <p>
+      "Points from every scored day of every resolved question. "
+      <a href="/scoring">"How scoring works"</a>
+    </p>
+  </hgroup>
+  if @board.standings.is_empty() {
+    <p class="empty">"Nobody has been scored yet. Come back when a question is resolved."</p>
+  } else {
+    <StandingsTable standings={@board.standings} my_id={@me.id}/>
+    <div class="columns">
+      <section class="card stack">
+        <hgroup>
+          <h2>"Whose confidence was justified?"</h2>
+          <p>"Those in the stripe were right about as often as they said."</p>
+        </hgroup>
+        <PeopleChart standings={@board.standings} my_id={@me.id}/>
+      </section>
+      <section class="card stack">
+        <hgroup>
+          <h2>"All of us together"</h2>
+          <p>"Forecasts grouped by confidence. A larger dot has more days."</p>
+        </hgroup>
+        <BandChart bands={@board.bands}/>
+      </section>
+    </div>
+  }
+}
+
+data Row {
+  id: Text,
+  rank: Int?,
+  name: Text,
+  points: Int,
+  error: Int?,
+  questions: Int,
+  days: Int,
+  sure: Int?,
+  right: Int?,
+  judgment: Judgment,
+}
+
+Row is fields.Fields
+
+fn row_for(standing: Standing) -> Row {
+  Row {
+    id: standing.person_id,
+    rank: standing.rank,
+    name: standing.name,
+    points: standing.score.points(),
+    error: standing.score.average_error(),
+    questions: standing.question_count,
+    days: standing.score.days,
+    sure: standing.calibration?.confidence,
+    right: standing.calibration?.right,
+    judgment: standing.judgment,
+  }
+}
+
+view StandingsTable(standings: List<Standing>, my_id: Text) {
+  live columns = [
+    data_table.column("name", "Forecaster"),
+    data_table.column("points", "Points", cell_class: "card-top"),
+    data_table.column("error", "Avg. error"),
+    data_table.column("questions", "Questions", cell_class: "wide-only"),
+    data_table.column("days", "Days", cell_class: "wide-only"),
+    data_table.column("sure", "Sure"),
+    data_table.column("right", "Right"),
+    data_table.column("judgment", "Confidence"),
+  ]
+  live table = data_table.table(standings.map(row_for), row => row.id, @columns)
+
+  <data_table.Table table={@table} label="Standings">
+    view cell(row, field) {
+      match field {
+        "name" => <span class="person" class.picked={row.id == my_id}>
+          <Rank rank={row.rank}/><Avatar name={row.name}/><span>{row.name}</span>
+        </span>
+        "points" => <Points hundredths={row.points}/>
+        "error" => "{error_text(row.error)}"
+        "sure" => "{percent_text(row.sure)}"
+        "right" => "{percent_text(row.right)}"
+        "judgment" => <JudgmentBadge judgment={row.judgment}/>
+        else => "{@table.cell_text(row, field)}"
+      }
+    }
+  </data_table.Table>
+  if @table.page_count > 1 { <data_table.Footer table={@table}/> }
+}

@@ -1,0 +1,66 @@
+// Explains the scores to the people who get them.
+import fields
+import extra/data_table
+import ../../share/points { Percent }
+import ./figures { Points }
+import ./layout { Shell }
+
+view ScoringScreen() at "/scoring" in Shell {
+  <title>"How scoring works"</title>
+  <h1>"How scoring works"</h1>
+  <div class="columns">
+    <div class="wide stack">
+      <h2>"Every day counts"</h2>
+      <p>
+        "Your forecast stands until you change it, and your last one of a day is the one for that day. "
+        "Scoring stops on the day before the answer became known, so rushing in with the news earns nothing."
+      </p>
+      <h2>"Closer is better"</h2>
+      <p>
+        "A day's error is your miss, squared. Say 80% and it happens, and that's 0.2 × 0.2 = 0.04. "
+        "The day earns 25 points, less 100 times its error, which makes 21. "
+        "Saying 50% earns nothing, and nor does a day without a forecast."
+      </p>
+      <h2>"Say what you believe"</h2>
+      <p>
+        "You can't expect to gain by hedging or by exaggerating. "
+        "If you're 80% sure, you should turn out right on about 80% of days. "
+        "Once you've taken a side on three scored questions, we call your confidence justified if those two figures are within 10 points."
+      </p>
+    </div>
+    <section class="card stack"><h2>"Points for one day"</h2><PayoffTable/></section>
+  </div>
+}
+
+data Payoff { percent: Text, yes: Int, no: Int }
+
+Payoff is fields.Fields
+
+const examples: List<Percent> = [100, 95, 80, 65, 50, 35, 20, 5, 0]
+
+fn payoff(percent: Percent) -> Payoff {
+  Payoff {
+    percent: "{percent}%",
+    yes: points.points_per_day(percent, :yes),
+    no: points.points_per_day(percent, :no),
+  }
+}
+
+view PayoffTable() {
+  live columns = [
+    data_table.column("percent", "You say", sortable: false),
+    data_table.column("yes", "If it's yes", sortable: false),
+    data_table.column("no", "If it's no", sortable: false),
+  ]
+  live table = data_table.table(examples.map(payoff), row => row.percent, @columns)
+
+  <data_table.Table table={@table} label="Points for one day" cards={false}>
+    view cell(row, field) {
+      match field {
+        "yes" => <Points hundredths={row.yes}/>
+        "no" => <Points hundredths={row.no}/>
+        else => "{row.percent}"
+      }
+    }
+  </data_table.Table>
+}
