@@ -9,6 +9,7 @@
 }
 
 .person { display: inline-flex; align-items: center; gap: 0.6rem; color: inherit; font-weight: 500; text-decoration: none }
+.person:hover .name { text-decoration: underline }
 .prose { max-width: 46rem; white-space: pre-line; overflow-wrap: anywhere }
 .question-heading h1 { overflow-wrap: anywhere }
 .points { font-weight: 600; font-variant-numeric: tabular-nums }

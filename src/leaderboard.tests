@@ -86,3 +86,29 @@ test "an empty leaderboard says so, and leads to how scoring works" with scenari
       == ["100% | +25.00 | −75.00", "95% | +24.75 | −65.25", "80% | +21.00 | −39.00"]
   })
 }
+
+test "a person's record has their totals, questions and confidence" with scenarios, test_tabs {
+  play(() => {
+    play_season()
+    tab = signed_in("di").open_tab("/leaderboard")
+    tab.click(css("tbody tr:first-child a"))
+    expect rows_of(tab, ".stats > div") == [
+      "Rank | 1 | of 3",
+      "Points | +105.00 | in 7 days",
+      "Average error | 0.100 | Saying 50% gets 0.250",
+      "Sure / right | 74% / 86% | Too modest",
+    ]
+    expect rows_of(tab, "tbody tr")
+      == ["Hail? | No | 1 | −11.00", "Snow? | No | 2 | +32.00", "Rain? | Yes | 4 | +84.00"]
+    expect tab.count(css(".mark")) == 3
+      and has_mark(tab, "80% sure, and right on 100% of 4 days", 60, 100)
+
+    tab.click("Rain?")
+    expect tab.is_visible("ann's history")
+    tab.click("My record")
+    expect tab.texts(css("h1")) == ["di"]
+      and tab.has_text(css(".empty"), "Nothing has been scored yet.")
+    tab.visit("/forecasters/nobody")
+    expect tab.is_visible("There's no such forecaster.")
+  })
+}

@@ -9,6 +9,7 @@ import ./people_screen
 import ./question_forms
 import ./question_screen
 import ./questions_screen
+import ./record_screen
 import ./reset_screens
 import ./scoring_screen
 import ./sign_in { Welcome }

@@ -41,6 +41,9 @@ pub view Shell(children: view()) in Layout {
         <a href="/leaderboard" aria-current={if @section == "leaderboard" { "page" }}>
           <Icon name={icons.trophy}/>"Leaderboard"
         </a>
+        <a href="/forecasters/{@me.id}" aria-current={if router.segments().last() == @me.id { "page" }}>
+          <Icon name={icons.chart_line}/>"My record"
+        </a>
         if @me.is_moderator {
           <a href="/people" aria-current={if @section == "people" { "page" }}>
             <Icon name={icons.users}/>"People"

@@ -90,9 +90,9 @@ view StandingsTable(standings: List<Standing>, my_id: Text) {
   <data_table.Table table={@table} label="Standings">
     view cell(row, field) {
       match field {
-        "name" => <span class="person" class.picked={row.id == my_id}>
-          <Rank rank={row.rank}/><Avatar name={row.name}/><span>{row.name}</span>
-        </span>
+        "name" => <a class="person" class.picked={row.id == my_id} href="/forecasters/{row.id}">
+          <Rank rank={row.rank}/><Avatar name={row.name}/><span class="name">{row.name}</span>
+        </a>
         "points" => <Points hundredths={row.points}/>
         "error" => "{error_text(row.error)}"
         "sure" => "{percent_text(row.sure)}"
