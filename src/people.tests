@@ -1,7 +1,7 @@
 import test_tabs { open_tab }
 import server/scenarios { TestClient, anonymous, checkpoint }
 import ./account { mailed_code, signed_in }
-import ./main { play }
+import ./main { play, rows_of }
 import ./people
 import ./reset
 import ./roles { Role }
@@ -31,9 +31,12 @@ test "an admin invites a moderator, demotes them, and disables them" with scenar
 
     ann = signed_in("ann")
     expect ann.send(Server.people.list()).size == 2
-    office.click("Make ann@example.com forecaster")
+    expect rows_of(office, "tbody tr")[1].starts_with("a ann | ann@example.com | moderator")
+    office.click("Change ann@example.com")
+    office.click("Make forecaster")
     expect ann.send(Server.people.list()) fails e and e.kind is :forbidden
-    office.click("Disable ann@example.com")
+    office.click("Change ann@example.com")
+    office.click("Disable")
     expect ann.send(Server.people.list()) fails e and e.kind is :signed_out
   })
 }
