@@ -1,10 +1,10 @@
-figure { --plot-height: 19rem }
+figure { --plot-height: 21rem }
 svg { position: absolute; inset: 0; width: 100%; height: 100% }
 polygon { fill: color-mix(in srgb, var(--success) 14%, transparent) }
 line { stroke: var(--success); stroke-dasharray: 4 4; vector-effect: non-scaling-stroke }
 
 .region { position: absolute; font-style: italic }
-.above { top: 0.4rem; left: 0.4rem }
+.above { top: 15%; left: 0.4rem }
 .below { right: 0.4rem; bottom: 0.4rem }
 
 .mark { position: absolute; display: flex; border-radius: 50%; outline: 2px solid var(--card); font-size: var(--font-size); translate: -50% 50% }

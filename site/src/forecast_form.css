@@ -4,4 +4,5 @@ input[type=range] { width: 100% }
 .stakes { display: grid; grid-template-columns: 1fr 1fr; gap: 0.75rem }
 .stakes div { padding: 0.6rem 0.8rem; border-radius: var(--radius); background: var(--muted) }
 .stakes dt { color: var(--muted-foreground); font-size: 0.85em }
-.stakes dd { margin: 0 }
+.stakes dd { margin: 0; font-size: 0.85em }
+.stakes :global(.points) { display: block; font-size: 1.25rem }

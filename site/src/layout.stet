@@ -41,7 +41,10 @@ pub view Shell(children: view()) in Layout {
         <a href="/leaderboard" aria-current={if @section == "leaderboard" { "page" }}>
           <Icon name={icons.trophy}/>"Leaderboard"
         </a>
-        <a href="/forecasters/{@me.id}" aria-current={if router.segments().last() == @me.id { "page" }}>
+        <a
+          href="/forecasters/{@me.id}"
+          aria-current={if router.segments().last() == @me.id { "page" }}
+        >
           <Icon name={icons.chart_line}/>"My record"
         </a>
         if @me.is_moderator {

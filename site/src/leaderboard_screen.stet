@@ -78,11 +78,11 @@ view StandingsTable(standings: List<Standing>, my_id: Text) {
   live columns = [
     data_table.column("name", "Forecaster"),
     data_table.column("points", "Points", cell_class: "card-top"),
-    data_table.column("error", "Avg. error"),
+    data_table.column("error", "Avg. error", cell_class: "wide-only"),
     data_table.column("questions", "Questions", cell_class: "wide-only"),
     data_table.column("days", "Days", cell_class: "wide-only"),
-    data_table.column("sure", "Sure"),
-    data_table.column("right", "Right"),
+    data_table.column("sure", "How sure"),
+    data_table.column("right", "How often right"),
     data_table.column("judgment", "Confidence"),
   ]
   live table = data_table.table(standings.map(row_for), row => row.id, @columns)

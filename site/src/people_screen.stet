@@ -55,7 +55,14 @@ data Row { id: Text, name: Text, email: Text, role: Text }
 Row is fields.Fields
 
 fn row_for(person: Person) -> Row {
-  status = if person.is_disabled { " (disabled)" } else if person.is_invited { " (invited)" } else { "" }
+  status = if person.is_disabled {
+    " (disabled)"
+  } else if person.is_invited {
+    " (invited)"
+  } else {
+    ""
+  }
+
   Row { id: person.id, name: person.name, email: person.email, role: "{person.role.name}{status}" }
 }
 
@@ -66,13 +73,15 @@ view PeopleTable(everyone: List<Person>, is_admin: Bool) {
     data_table.column("role", "Role"),
     data_table.actions_column("Changes"),
   ]
-  live table = data_table.table(everyone.map(row_for), row => row.id, @columns, default_sort: "name")
+  live table =
+    data_table.table(everyone.map(row_for), row => row.id, @columns, default_sort: "name")
 
   <DataTable table={@table} label="People">
     view cell(row, field) {
       match field {
         "name" => <span class="person"><Avatar name={row.name}/>{row.name}</span>
-        "actions" => if everyone.first_where(it => it.id == row.id and it.may_change) is some(person) {
+        "actions" => if everyone.first_where(it => it.id == row.id and it.may_change)
+            is some(person) {
           <PersonMenu person={person} is_admin={is_admin}/>
         }
         else => "{@table.cell_text(row, field)}"
@@ -85,7 +94,9 @@ view PersonMenu(person: Person, is_admin: Bool) {
   <Menu class="ghost icon" aria-label="Change {person.email}">
     view label() { <Icon name={icons.ellipsis}/> }
     for role in Role.all.filter(it => is_admin and it != person.role) key role {
-      <MenuItem on.click={await Server.people.set_role(person.id, role)}>"Make {role.name}"</MenuItem>
+      <MenuItem on.click={await Server.people.set_role(person.id, role)}>
+        "Make {role.name}"
+      </MenuItem>
     }
     <MenuItem on.click={await Server.people.set_disabled(person.id, not person.is_disabled)}>
       if person.is_disabled { "Enable" } else { "Disable" }

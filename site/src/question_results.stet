@@ -63,7 +63,7 @@ fn row_for(person: PersonResult) -> Row {
 view ScoreTable(results: List<PersonResult>, picked_id: Text, on.pick: Text) {
   live columns = [
     data_table.column("name", "Forecaster"),
-    data_table.column("points", "Points"),
+    data_table.column("points", "Points", cell_class: "card-top"),
     data_table.column("error", "Avg. error"),
     data_table.column("days", "Days"),
     data_table.column("last", "Last counted"),

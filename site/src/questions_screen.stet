@@ -39,7 +39,7 @@ view QuestionsScreen(edit show: Shelf = :open, edit search: Text = "") at "/" in
     >
       view label(shelf) { "{shelf.label} ({on_shelf(@found, shelf).size})" }
     </tabs.Tabs>
-    <div class="end">
+    <div class="end search">
       <input type="search" aria-label="Search" placeholder="Search" value={edit @search}/>
     </div>
   </div>

@@ -16,7 +16,7 @@ view RecordScreen(id: Text) at "/forecasters/{id}" in Shell {
   if @board.standings.first_where(it => it.person_id == id) is some(standing) {
     <Totals standing={standing} ranked_count={@board.standings.size}/>
     <div class="columns">
-      <section class="card wide stack">
+      <section class="card stack">
         <h2>"Scored questions"</h2>
         <QuestionTable questions={@record.questions} person_id={id}/>
       </section>
@@ -29,15 +29,27 @@ view RecordScreen(id: Text) at "/forecasters/{id}" in Shell {
       </section>
     </div>
   } else {
-    <p class="empty">"Nothing has been scored yet. Forecasts show up here once their questions are resolved."</p>
+    <p class="empty">
+      "Nothing has been scored yet. Forecasts show up here once their questions are resolved."
+    </p>
   }
 }
 
 view Totals(standing: Standing, ranked_count: Int) {
   <dl class="stats">
-    if standing.rank is some(rank) { <div><dt>"Rank"</dt><dd>"{rank}"</dd><dd>"of {ranked_count}"</dd></div> }
-    <div><dt>"Points"</dt><dd><Points hundredths={standing.score.points()}/></dd><dd>"in {days_text(standing.score.days)}"</dd></div>
-    <div><dt>"Average error"</dt><dd>{error_text(standing.score.average_error())}</dd><dd>"Saying 50% gets 0.250"</dd></div>
+    if standing.rank is some(rank) {
+      <div><dt>"Rank"</dt><dd>"{rank}"</dd><dd>"of {ranked_count}"</dd></div>
+    }
+    <div>
+      <dt>"Points"</dt>
+      <dd><Points hundredths={standing.score.points()}/></dd>
+      <dd>"in {days_text(standing.score.days)}"</dd>
+    </div>
+    <div>
+      <dt>"Average error"</dt>
+      <dd>{error_text(standing.score.average_error())}</dd>
+      <dd>"Saying 50% gets 0.250"</dd>
+    </div>
     if standing.calibration is some(calibration) {
       <div>
         <dt>"Sure / right"</dt>
@@ -53,7 +65,13 @@ data Row { id: Text, title: Text, answer: Answer, days: Int, points: Int }
 Row is fields.Fields
 
 fn row_for(question: ScoredQuestion) -> Row {
-  Row { id: question.id, title: question.title, answer: question.outcome.answer, days: question.score.days, points: question.score.points() }
+  Row {
+    id: question.id,
+    title: question.title,
+    answer: question.outcome.answer,
+    days: question.score.days,
+    points: question.score.points(),
+  }
 }
 
 view QuestionTable(questions: List<ScoredQuestion>, person_id: Text) {

@@ -9,7 +9,7 @@ view ScoringScreen() at "/scoring" in Shell {
   <title>"How scoring works"</title>
   <h1>"How scoring works"</h1>
   <div class="columns">
-    <div class="wide stack">
+    <div class="wide">
       <h2>"Every day counts"</h2>
       <p>
         "Your forecast stands until you change it, and your last one of a day is the one for that day. "
@@ -25,7 +25,7 @@ view ScoringScreen() at "/scoring" in Shell {
       <p>
         "You can't expect to gain by hedging or by exaggerating. "
         "If you're 80% sure, you should turn out right on about 80% of days. "
-        "Once you've taken a side on three scored questions, we call your confidence justified if those two figures are within 10 points."
+        "Once you've taken a side on three scored questions, we call your confidence justified if those two figures are within 10 percentage points."
       </p>
     </div>
     <section class="card stack"><h2>"Points for one day"</h2><PayoffTable/></section>
