@@ -17,7 +17,7 @@ pub fn clarifications(db: State, question_id: Str) -> List<Clarification> {
 }
 
 pub fn forecaster_count(db: State, question_id: Str) -> Int {
-  Set.of(db.forecasts.all().under(question_id).keys().map(key => key.1)).size
+  db.forecasts.count_by(it => it.first, question_id)
 }
 
 // The oldest comes first.

@@ -12,13 +12,24 @@ import ./rows { Clarification, Forecast, ForecastKey, Question }
 pub type UserName = Text
   where not it.is_blank() and it.char_count() <= 100, "Enter a name of up to 100 characters."
 
+// `first` has each person's first forecast under its question, so forecasters are cheap to count.
+pub data ForecastIndexes { first: store.Index<Text> }
+
+pub ForecastIndexes is store.Indexes<ForecastKey, Private<Forecast>> {
+  fn add_keys(edit self, key: ForecastKey, _forecast: Private<Forecast>) {
+    (question_id, _, number) = key
+    if number == 0 { @first.add(question_id) }
+  }
+}
+
 pub type State {
   // By user id. Show these to others, and not email addresses.
   pub names: store.Table<Text, UserName> = store.Table(),
   pub questions: store.Table<Text, Question> = store.Table(),  // by id
   // By the question's id, and then an id of its own.
   pub clarifications: store.Table<(Text, Text), Clarification> = store.Table(),
-  pub forecasts: store.Table<ForecastKey, Private<Forecast>> = store.Table(),
+  pub forecasts: store.Table<ForecastKey, Private<Forecast>, store.InMemory, ForecastIndexes> =
+    store.Table(),
 }
 
 pub State is store.Tables
