@@ -191,3 +191,23 @@ test "only a moderator edits or clarifies a question, and only while it's open" 
     expect admin.send(clarifying) fails e and e.message == "This question has closed."
   })
 }
+
+test "a moderator who has the form open doesn't overrule another unawares"
+    with scenarios, test_tabs {
+  play(() => {
+    (admin, (mo, _)) = (signed_in("admin"), invited("mo", :moderator))
+    id = posted(admin)
+    tab = mo.open_tab("/questions/{id}")
+    tab.click("Record outcome")
+    tab.click("No, it didn't")
+    tab.type("Day it became known", "2027-03-01")
+    tab.type("Note", "The door is locked.")
+    resolve(admin, id, :yes, 1)
+    scenarios.wait(each(1s, 1m))
+    tab.click("Save ruling")
+
+    // The page has heard of the other ruling by now, so it stops the press itself.
+    expect tab.has_text(css("dialog"), "has changed since")
+    expect admin.send(Server.questions.one(id)).rulings.size == 1
+  })
+}

@@ -30,13 +30,22 @@ pub data Question {
   rulings: List<Ruling> = [],  // The first closes the question, and the last is in force.
 }
 
-pub fn Question.is_open(self) -> Bool { @rulings.is_empty() }
+pub fn Question.is_open(self) -> Bool {
+  // The rules and the mutations both call this, so only a claim of its own would notice a slip.
+  claim result == (@rulings.size == 0)
+
+  @rulings.is_empty()
+}
 
 // This is none while the question is open, and if it's canceled.
 pub fn Question.outcome(self) -> Outcome? { (try @rulings.last()).outcome }
 
 // The last day on which anyone could have forecast.
-pub fn Question.last_day(self, today: Date) -> Date { @rulings.first()?.made_on else today }
+pub fn Question.last_day(self, today: Date) -> Date {
+  claim result == if @rulings.size == 0 { today } else { @rulings[0].made_on }
+
+  @rulings.first()?.made_on else today
+}
 
 pub fn Question.day_at(self, moment: Moment) -> Date {
   day_in(@zone, moment) else panic("a question is only posted with a known time zone")

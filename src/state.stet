@@ -41,8 +41,7 @@ pub const store_options: saved_state.Options = saved_state.Options {
   members: members.Options {
     token_transport: :cookie,
     names: :confirmed_emails,
-    // So that an admin who leaves can be removed by another. Any admin can then demote or disable
-    // the rest, so say that in your README.
+    // So that an admin who leaves can be removed by another.
     top_role: Role.admin.rank(),
   },
 }
@@ -107,9 +106,10 @@ pub State is saved_state.Stored {
     proved require kept_forecasts
 
     are_own = forecasts.all_changes(before.forecasts, (key, _, stored) => {
-      key.1 == tx.user_id
+      (question_id, person_id, number) = key
+      person_id == tx.user_id
         and stored?.owner == tx.user_id
-        and key.2 == before.forecasts.count_under((key.0, key.1))
+        and number == before.forecasts.count_under((question_id, person_id))
     })
 
     kept_own = tx.keeps_rule("a forecast goes at the end of its author's own history", are_own)
