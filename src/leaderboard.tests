@@ -1,9 +1,12 @@
 import test_tabs { BrowserTab, css }
-import server/scenarios { anonymous, kill, start }
+import server/scenarios { TestClient, anonymous, kill, start }
 import ./account { joined, signed_in }
 import ./forecasts { forecast }
 import ./main { play, rows_of, skip_days }
 import ./moderation { cancel, posted, resolve }
+import ./people { invited }
+import ./questions
+import ./results { PersonResult }
 
 // Rain is yes after four days, Snow is no after two, and Hail is no after one. Nothing else counts.
 //
@@ -45,6 +48,83 @@ test "the standings add up resolved questions, and last through a restart" with 
     expect anonymous().send(Server.leaderboard.track_record(standings[0].person_id)) fails e
       and e.kind is :signed_out
   })
+}
+
+// Ann revises on both questions, and no one of her forecasts gives these totals by itself.
+//
+//          March 1         March 2   March 3     March 4   March 5
+//   Rain   10%, then 60%   stands    90%         stands    100%, and known to be yes
+//          9               9         24          24                            66 points
+//   Snow   70%             20%       stands      known to be no
+//          -24             21        21                                        18 points
+test "revisions count alike on the question, its card, the leaderboard and the record"
+    with scenarios {
+  play(() => {
+    (admin, (ann, ann_id)) = (signed_in("admin"), invited("ann"))
+    (rain, snow) = (posted(admin, "Rain?"), posted(admin, "Snow?"))
+    forecast(ann, rain, 10)
+    forecast(ann, rain, 60)
+    forecast(ann, snow, 70)
+    skip_days(1)
+    forecast(ann, snow, 20)
+    skip_days(1)
+    forecast(ann, rain, 90)
+    skip_days(2)
+    forecast(ann, rain, 100)
+    resolve(admin, rain, :yes, 5)
+    resolve(admin, snow, :no, 4)
+
+    scores = [snow, rain].map(id => ann.send(Server.results.of_question(id))[0].score)
+    expect scores.map(it => (it.days, it.points())) == [(3, 1_800), (4, 6_600)]
+    expect ann.send(Server.questions.list()).map(it => it.my_score) == scores
+    record = admin.send(Server.leaderboard.track_record(ann_id))
+    expect record.questions.map(it => it.score) == scores
+
+    board = admin.send(Server.leaderboard.current())
+    expect board.standings.map(it => (it.score.days, it.score.points())) == [(7, 8_400)]
+    expect board.standings[0].calibration == Calibration { days: 7, confidence: 76, right: 86 }
+    expect board.bands.map(it => (it.low, it.calibration.days, it.calibration.right))
+      == [(60, 2, 100), (70, 1, 0), (80, 2, 100), (90, 2, 100)]
+    expect record.bands == board.bands
+  })
+}
+
+test "someone who is disabled keeps their forecasts, their record and their place" with scenarios {
+  play(() => {
+    play_season()
+    (admin, ann, bo) = (signed_in("admin"), signed_in("ann"), signed_in("bo"))
+    ann_id = ann.send(Server.account.me()).id
+    before = all_results(bo, ann_id)
+    expect before.0.standings[0].name == "ann" and before.1.questions.size == 3
+
+    admin.send(Server.people.set_disabled(ann_id, true))
+    expect ann.send(Server.account.me()) fails e and e.kind is :signed_out
+    expect all_results(bo, ann_id) == before
+
+    // Either of these would take her name off her scores, if it treated her as never having joined.
+    expect admin.send(Server.people.withdraw(ann_id)) fails e and e.kind is :invalid
+    expect admin.send(Server.people.invite("Nobody", "ann@example.com", :forecaster)) fails e
+      and e.kind is :invalid
+    kill()
+    start([])
+    expect all_results(bo, ann_id) == before
+
+    admin.send(Server.people.set_disabled(ann_id, false))
+    expect signed_in("ann").send(Server.questions.list()).map(it => it.my_percent)
+      == [60, 60, 60, 30, 80]
+  })
+}
+
+// Returns the leaderboard, one person's record, and the results of each question.
+fn all_results(
+  viewer: TestClient,
+  person_id: Str,
+) -> (Leaderboard, TrackRecord, List<List<PersonResult>>) {
+  (
+    viewer.send(Server.leaderboard.current()),
+    viewer.send(Server.leaderboard.track_record(person_id)),
+    viewer.send(Server.questions.list()).map(it => viewer.send(Server.results.of_question(it.id))),
+  )
 }
 
 // ## Through the page
