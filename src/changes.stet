@@ -2,6 +2,11 @@
 import time { Date }
 import ./rows { Question, Ruling }
 
+pub fn opens_today(before: Question?, after: Question?, now: Moment) -> Bool {
+  question = after else return true
+  before is not none or rows.day_in(question.zone, now) == question.opened_on
+}
+
 pub fn keeps_calendar(before: Question?, after: Question?) -> Bool {
   was = before else return true
   after is some(now) and now.zone == was.zone and now.opened_on == was.opened_on

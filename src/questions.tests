@@ -1,5 +1,6 @@
+import calls { Edit }
 import test_tabs
-import server/scenarios
+import server/scenarios { wait }
 import ./account { joined, signed_in }
 import ./forecasts { forecast }
 import ./main { play, rows_of, skip_days }
@@ -40,5 +41,42 @@ test "the list has open and closed questions apart, and where one stands on each
     ]
     tab.type("Search", "snow")
     expect tab.is_visible("Open (1)") and tab.is_visible("No closed question matches that.")
+  })
+}
+
+// At 10:30 UTC on March 1, it's already March 2 in Kiritimati, and still February 28 in Pago Pago.
+test "every date on a question goes by its own time zone" with scenarios {
+  play(() => {
+    (admin, ann) = (signed_in("admin"), joined("ann"))
+    (zone, today) = each(("Pacific/Kiritimati", 2), ("Pacific/Pago_Pago", 0))
+    wait(90m)
+
+    due_today = Wording { ..worded("Will it?"), expected_on: march(today) }
+    overdue = Wording { ..due_today, expected_on: march(today - 1) }
+    expect admin.send(Server.moderation.post(overdue, zone)) fails e
+      and e.message == "That date has already passed."
+    id = admin.send(Server.moderation.post(worded("Will it?"), zone))
+    _ = admin.send(Server.moderation.reword(id, Edit.of(worded("Will it?"), due_today)))
+    expect admin.send(Server.moderation.reword(id, Edit.of(due_today, overdue))) fails e
+      and e.message == "That date has already passed."
+
+    summary = ann.send(Server.questions.one(id)).summary
+    expect summary.zone == zone
+    expect summary.opened_on == march(today) and summary.last_day == march(today)
+    expect ann.send(Server.questions.list()) == [summary]
+
+    forecast(ann, id, 70)
+    admin.send(Server.moderation.clarify(id, "By noon."))
+    expect resolve(admin, id, :yes, today + 1) fails e and e.message == "That day hasn't come yet."
+    skip_days(1)
+    forecast(ann, id, 100)  // The expected date has passed, but that's only a guide.
+    resolve(admin, id, :yes, today + 1)
+
+    skip_days(1)
+    page = ann.send(Server.questions.one(id))
+    expect page.clarifications.map(it => it.made_on) == [march(today)]
+    expect page.rulings.map(it => it.made_on) == [march(today + 1)]
+    expect page.summary.last_day == march(today + 1)
+    expect page.summary.my_score == Score { days: 1, error: 900 }
   })
 }

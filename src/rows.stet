@@ -38,7 +38,11 @@ pub fn Question.is_open(self) -> Bool {
 }
 
 // This is none while the question is open, and if it's canceled.
-pub fn Question.outcome(self) -> Outcome? { (try @rulings.last()).outcome }
+pub fn Question.outcome(self) -> Outcome? {
+  claim result == if @rulings.size == 0 { none } else { @rulings[@rulings.size - 1].outcome }
+
+  (try @rulings.last()).outcome
+}
 
 // The last day on which anyone could have forecast.
 pub fn Question.last_day(self, today: Date) -> Date {
@@ -48,6 +52,8 @@ pub fn Question.last_day(self, today: Date) -> Date {
 }
 
 pub fn Question.day_at(self, moment: Moment) -> Date {
+  claim day_in(@zone, moment) == result
+
   day_in(@zone, moment) else panic("a question is only posted with a known time zone")
 }
 

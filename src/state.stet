@@ -66,6 +66,15 @@ pub State is saved_state.Stored {
     )
     proved require kept_moderation
 
+    kept_opening = tx.keeps_rule(
+      "a new question's first day is today, in its own time zone",
+      questions.all_changes(
+        before.questions,
+        (_, was, now) => changes.opens_today(was, now, tx.now),
+      ),
+    )
+    proved require kept_opening
+
     kept_calendar = tx.keeps_rule(
       "a question is never removed, and keeps its time zone and its first day",
       questions.all_changes(before.questions, (_, was, now) => changes.keeps_calendar(was, now)),
@@ -98,6 +107,17 @@ pub State is saved_state.Stored {
       are_only_added,
     )
     proved require kept_clarifications
+
+    are_clarified_in_time = clarifications.all_changes(before.clarifications, (key, _, now) => {
+      question = before.questions.get(key.0) else return false
+      question.is_open() and now?.made_on == question.day_at(tx.now)
+    })
+
+    kept_clarified_in_time = tx.keeps_rule(
+      "a clarification is dated today, and its question is open",
+      are_clarified_in_time,
+    )
+    proved require kept_clarified_in_time
 
     kept_forecasts = tx.keeps_rule(
       "a forecast is never changed or removed",

@@ -37,7 +37,8 @@ fn sample_state() -> State {
   sample
 }
 
-// Returns whether the rules let someone make this edit on March 10. Only Mo is a moderator.
+// Returns whether the rules let someone make this edit as March 10 begins in UTC. Only Mo is a
+// moderator.
 fn is_allowed(user_id: Str, make_edit: fn(edit State)) -> Bool {
   role = if user_id == "mo" { Role.moderator } else { Role.forecaster }
   before = sample_state()
@@ -58,6 +59,16 @@ test "only a moderator can post or change a question" {
   expect is_allowed("mo", db => db.questions.put("new", reworded))
   expect not is_allowed("ann", db => db.questions.put("another", opened(10)))
   expect not is_allowed("ann", db => db.questions.put("new", reworded))
+}
+
+test "a new question's first day is today, in its own time zone" {
+  expect may_post("UTC", 10) and may_post("America/New_York", 9)
+  expect not may_post("UTC", each(9, 11))
+  expect not may_post("America/New_York", 10) and not may_post("Mars/Olympus", 10)
+}
+
+fn may_post(zone: Str, day: Int) -> Bool {
+  is_allowed("mo", db => db.questions.put("another", Question { ..opened(day), zone }))
 }
 
 test "a question is never removed, and keeps its time zone and its first day" {
@@ -82,6 +93,8 @@ test "a ruling is made today, in its maker's name" {
   expect not may_set_rulings("new", [ruling(5, each(9, 11))])
   expect not may_set_rulings("new", [Ruling { ..ruling(5, 10), moderator_id: "ann" }])
   expect not may_set_rulings("another", [ruling(5, 10)])
+  already_ruled = Question { ..opened(10), rulings: [ruling(10, 10)] }
+  expect not is_allowed("mo", db => db.questions.put("another", already_ruled))
 }
 
 test "an outcome became known while its question was open" {
@@ -107,6 +120,13 @@ test "a clarification is only added, by a moderator in their own name" {
     db => db.clarifications.put(("busy", "1"), clarification_by("mo", "By dusk.")),
   )
   expect not is_allowed("mo", db => db.clarifications.remove(("busy", "1")))
+}
+
+test "a clarification is dated today, and its question is open" {
+  misdated = Clarification { ..clarification_by("mo"), made_on: march(each(9, 11)) }
+  expect not is_allowed("mo", db => db.clarifications.put(("busy", "2"), misdated))
+  id = each("closed", "missing")
+  expect not is_allowed("mo", db => db.clarifications.put((id, "1"), clarification_by("mo")))
 }
 
 fn may_ann_put(key: ForecastKey, owner: Str = "ann", day: Int = 10) -> Bool {
