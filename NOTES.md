@@ -38,7 +38,7 @@ Scores:
 - A probability is a whole percentage from 0 to 100. It may have a reason, which is revealed with it.
 - Everyone can see how many people have forecast on an open question, but not who.
 - A day before someone's first forecast earns them nothing, just as a forecast of 50% would, and isn't in their average error.
-- People with equal points share a rank. Someone with no scored day has no rank.
+- People with equal points share a rank, and come in order of name, ignoring case and accents. Someone with no scored day has no rank: they come last on a question, and aren't on the leaderboard.
 - A question's expected date is only a guide, and can't be set in the past. Forecasting goes on until a moderator closes the question.
 - A canceled question isn't scored, and its forecasts aren't shown to anyone else.
 - A moderator has to say why they cancel a question or correct a ruling. Scores follow the latest ruling.

@@ -1,4 +1,5 @@
 // Puts scores in order, for one question or for the whole tournament.
+import extra/text_order
 import ../share/points { Score }
 
 // People with equal points share a rank, and someone with no scored day has none.
@@ -9,7 +10,7 @@ pub fn rank(score: Score, everyone: [Score]) -> Int? {
 
 // The best come first, and the unranked last. Names break ties.
 pub fn order(place: Int?, name: Str) -> (Int, Text) {
-  (place else Int.max_value(), name.lower_ascii())
+  (place else Int.max_value(), text_order.sort_key(name))
 }
 
 test "ties share a rank, and sitting out doesn't beat a bad score" {
