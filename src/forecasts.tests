@@ -1,11 +1,13 @@
+import calls { Edit }
 import tasks
 import test_tabs { css }
-import server/scenarios { TestClient, anonymous, becomes_true, kill, start, wait }
+import server/scenarios { TestClient, anonymous, becomes_true, kill, set_disk_fault, start, wait }
 import ./account { joined, signed_in }
 import ./main { play, rows_of, skip_days }
-import ./moderation { cancel, posted, resolve }
+import ./moderation { cancel, posted, resolve, resolving }
 import ./questions
 import ./state { march, worded }
+import ./results
 
 pub fn entering(
   person: TestClient,
@@ -72,23 +74,70 @@ test "a closed question takes no forecasts, and nor does an open one from a visi
   })
 }
 
+// Each run of a scene is long, so `simulate` tries few orders. Starting the ruling in each place
+// multiplies them. Its call is made beforehand, or the forecasts would all be a round trip ahead.
 test "forecasts that race each other and a ruling are each either saved or refused" with scenarios {
   play(() => {
     (admin, ann) = (signed_in("admin"), joined("ann"))
     id = posted(admin)
-    racing = [10, 20, 30, 40].map(percent => entering(ann, id, percent))
-    simulate(only: [], () => {
-      saved = tasks.map_index(5, i => {
-        if i < 4 { return ann.post_call(racing[i]).status() == 200 }
-        resolve(admin, id, :yes, 1)
-        false
-      })
+    (ruling, place) = (resolving(admin, id, :yes, 1), each(0..=4))
+    var racing = [10, 20, 30, 40].map(percent => entering(ann, id, percent))
+    racing.insert(place, ruling)
+    set_disk_fault(each(:ok, :slow(20ms)))
+    var replies = simulate(only: [], () => tasks.map_index(5, i => {
+      if i != place { return ann.post_call(racing[i]) }
+      admin.send(racing[i])
+      admin.post_call(Server.results.of_question(id))
+    }))
 
-      kept = percents(ann, id)
-      for i in 0..4 {
-        expect kept.count(it => it == 10 * (i + 1)) == if saved[i] { 1 } else { 0 }
-      }
+    // No forecast slips in once they've been revealed.
+    expect replies.remove(place).body == ann.post_call(Server.results.of_question(id)).body
+    kept = percents(ann, id)
+    for i, reply in replies {
+      is_saved = reply.status() == 200
+      expect is_saved or reply.contains("This question has closed")
+      expect kept.count(it => it == 10 * (i + 1)) == if is_saved { 1 } else { 0 }
+    }
+  })
+}
+
+test "just the forecasts that arrive before a ruling are kept, while it waits for the disk"
+    with scenarios {
+  play(() => {
+    admin = signed_in("admin")
+    (id, place) = (posted(admin), each(0..=4))
+    var racing = [10, 20, 30, 40].map(percent => entering(admin, id, percent))
+    racing.insert(place, resolving(admin, id, :yes, 1))
+    set_disk_fault(:slow(500ms))
+    replies = tasks.map_index(5, i => {
+      wait(20ms * i)
+      admin.post_call(racing[i])
     })
+
+    expect replies[..=place].all(reply => reply.status() == 200)
+    expect replies[place + 1..].all(reply => reply.contains("This question has closed"))
+    expect percents(admin, id) == [10, 20, 30, 40][..place]
+  })
+}
+
+test "of a forecast and a rewording that race, just one is saved" with scenarios {
+  play(() => {
+    admin = signed_in("admin")
+    id = posted(admin, "Will it?")
+    (forecasting, place) = (entering(admin, id, 90), each(0, 1))
+    rewording = Server.moderation.reword(id, Edit.of(worded("Will it?"), worded("Won't it?")))
+    replies = simulate(only: [], () => tasks.map_index(2, i => {
+      if i == place { admin.post_call(forecasting) } else { admin.post_call(rewording) }
+    }))
+
+    title = admin.send(Server.questions.one(id)).summary.wording.title
+    if replies[place].status() == 200 {
+      expect title == "Will it?" and percents(admin, id) == [90]
+      expect replies[1 - place].contains("so it's fixed")
+    } else {
+      expect title == "Won't it?" and percents(admin, id).is_empty()
+      expect replies[place].contains("has been reworded") and replies[1 - place].status() == 200
+    }
   })
 }
 

@@ -1,6 +1,6 @@
 import tasks
 import test_tabs { css }
-import server/scenarios { TestClient, anonymous, becomes_true }
+import server/scenarios { TestClient, anonymous, becomes_true, set_disk_fault }
 import ../share/points { Answer }
 import ./account { joined, signed_in }
 import ./forecasts { entering, forecast }
@@ -21,9 +21,18 @@ fn basis(viewer: TestClient, id: Str) -> Seen<Basis> {
 }
 
 // `known` is a day of March.
+pub fn resolving(
+  moderator: TestClient,
+  id: Str,
+  answer: Answer,
+  known: Int,
+  note: Note = "",
+) -> calls.ExportCall<()> {
+  Server.moderation.rule(basis(moderator, id), Outcome { answer, known_on: march(known) }, note)
+}
+
 pub fn resolve(moderator: TestClient, id: Str, answer: Answer, known: Int, note: Note = "") {
-  outcome = Outcome { answer, known_on: march(known) }
-  moderator.send(Server.moderation.rule(basis(moderator, id), outcome, note))
+  moderator.send(resolving(moderator, id, answer, known, note))
 }
 
 pub fn cancel(moderator: TestClient, id: Str, note: Note = "It was unclear.") {
@@ -106,16 +115,20 @@ test "only a moderator rules, and only with a day on which the question was open
 
 test "of two moderators who rule at once, one is told to look again" with scenarios {
   play(() => {
-    moderators = [signed_in("admin"), invited("mo", :moderator).0]
+    var moderators = [signed_in("admin"), invited("mo", :moderator).0]
+    if each(false, true) { moderators.reverse() }
+    set_disk_fault(each(:ok, :slow(20ms)))
     id = posted(moderators[0])
     seen = basis(moderators[0], id)
-    replies = tasks.map_index(2, i => {
+    replies = simulate(only: [], () => tasks.map_index(2, i => {
       outcome = Outcome { answer: Answer.all[i], known_on: march(1) }
       moderators[i].post_call(Server.moderation.rule(seen, outcome, "I saw it."))
-    })
+    }))
 
     expect replies.count(reply => reply.contains("Another moderator has just changed")) == 1
-    expect moderators[0].send(Server.questions.one(id)).rulings.size == 1
+    winner = replies.find_where(reply => reply.status() == 200) else panic("neither was saved")
+    rulings = moderators[0].send(Server.questions.one(id)).rulings
+    expect rulings.size == 1 and rulings[0].outcome?.answer == Answer.all[winner]
   })
 }
 
