@@ -1,0 +1,240 @@
+// Plays random tournaments on the server and on a plain model of NOTES.md, and compares every
+// figure. The model scores one day at a time, and calls none of the server's code.
+import random
+import server/scenarios { TestClient, kill, move_clock, start }
+import ../share/points { Answer, Percent, Score }
+import ./account { signed_in }
+import ./calibration { Band, Calibration, Judgment }
+import ./forecasts { forecast }
+import ./leaderboard { Standing }
+import ./main { play }
+import ./moderation { cancel, resolve }
+import ./people { invited }
+import ./questions
+import ./results
+import ./state { march, worded }
+
+// People are numbered in order of name, and days are those of March.
+const names = ["ann", "bo", "cy"]
+const zones = [("UTC", 0), ("Asia/Tokyo", 9), ("Pacific/Honolulu", -10), ("Pacific/Kiritimati", 14)]
+
+data Said { person: Int, day: Int, percent: Int }
+
+data ModelQuestion {
+  id: Text,
+  utc_offset: Int,  // in hours
+  opened: Int,
+  closed: Int? = none,
+  outcome: (Answer, Int)? = none,
+  said: List<Said> = [],
+}
+
+// `hour` counts from the start of March in UTC.
+fn local_day(hour: Int, utc_offset: Int) -> Int { 1 + (hour + utc_offset).floor_div(24) }
+
+// `entry` says which of the person's forecasts stood that day.
+data ScoredDay { entry: Int, percent: Int, truth: Int }
+
+fn ModelQuestion.history(self, person: Int) -> List<Said> {
+  @said.filter(it => it.person == person)
+}
+
+fn ModelQuestion.scored_days(self, person: Int) -> List<ScoredDay> {
+  (answer, known) = @outcome else return []
+  history = @history(person)
+  var days = List<ScoredDay>()
+  for day in @opened..known {
+    entry = history.find_last_where(it => it.day <= day) else continue
+    truth = if answer is :yes { 100 } else { 0 }
+    days.push(ScoredDay { entry, percent: history[entry].percent, truth })
+  }
+
+  days
+}
+
+fn miss(day: ScoredDay) -> Int { (day.percent - day.truth).abs() }
+
+fn sureness(day: ScoredDay) -> Int { 50 + (day.percent - 50).abs() }
+
+fn score_of(days: [ScoredDay]) -> Score {
+  Score { days: days.size, error: days.sum(it => miss(it) * miss(it)) }
+}
+
+// Takes each person's days, and returns each person and their rank, best first.
+fn ranked(by_person: [List<ScoredDay>]) -> List<(Int, Int?)> {
+  everyone = List.filled_by(names.size, person => person)
+  totals = by_person.map(days => days.sum(it => 2_500 - miss(it) * miss(it)))
+  scored = everyone.filter(it => not by_person[it].is_empty()).sorted_by(it => -totals[it])
+  (scored + everyone.filter(it => by_person[it].is_empty())).map(person => {
+    place = scored.find_where(it => scored.has(person) and totals[it] == totals[person])
+    (person, place.map(it => it + 1))
+  })
+}
+
+fn calibration_of(days: [ScoredDay]) -> Calibration? {
+  sided = days.filter(it => it.percent != 50)
+  Calibration {
+    days: sided.size,
+    confidence: try average(sided.map(sureness)),
+    right: try average(sided.map(it => if miss(it) < 50 { 100 } else { 0 })),
+  }
+}
+
+fn average(numbers: [Int]) -> Int? {
+  if numbers.is_empty() { return none }
+  (F64(numbers.sum()) / F64(numbers.size) + 0.5).floor().to_int()
+}
+
+fn bands_of(days: [ScoredDay]) -> List<Band> {
+  [5, 6, 7, 8, 9].filter_map(tens => {
+    calibration_of(days.filter(it => min(sureness(it) / 10, 9) == tens)).map(calibration => Band {
+      low: max(10 * tens, 51),
+      high: if tens == 9 { 100 } else { 10 * tens + 9 },
+      calibration,
+    })
+  })
+}
+
+fn judgment_of(by_question: [List<ScoredDay>]) -> Judgment {
+  if by_question.count(days => days.any(it => it.percent != 50)) < 3 { return :too_early }
+  overall = calibration_of(by_question.flat_map(it => it)) else panic("they've taken a side")
+  if (overall.confidence - overall.right).abs() <= 10 { return :justified }
+  if overall.confidence > overall.right { :overconfident } else { :too_modest }
+}
+
+// ## Playing it on the server
+
+data Tournament {
+  admin: TestClient,
+  players: List<(TestClient, Text)>,
+  questions: List<ModelQuestion> = [],  // The newest comes first.
+  hour: Int = 9,
+}
+
+test "every figure is what a plain model gives" (seed: u32) with scenarios {
+  set_time_limit(5m)
+  play(() => {
+    var rng = random.new(seed)
+    var game = Tournament {
+      admin: signed_in("admin"),
+      players: names.reversed().map(name => invited(name)).reversed(),
+    }
+
+    for (zone, utc_offset) in zones {
+      id = game.admin.send(Server.moderation.post(worded("Will it?"), zone))
+      opened = local_day(game.hour, utc_offset)
+      game.questions.insert(0, ModelQuestion { id, utc_offset, opened })
+    }
+
+    for _ in 0..30 { game.forecast_later(edit rng) }
+    for index in 0..zones.size {
+      game.rule(index, edit rng)
+      for _ in 0..3 { game.forecast_later(edit rng) }
+      game.compare()
+    }
+
+    game.rule(rng.below(zones.size), edit rng)
+    kill()
+    start([])
+    game.compare()
+  })
+}
+
+fn Tournament.forecast_later(edit self, edit rng: random.Rng) {
+  hours = rng.below(6)
+  move_clock(1h * hours)
+  @hour += hours
+
+  person = rng.below(names.size)
+  percent = Percent(if rng.below(2) == 0 { 50 * rng.below(3) } else { rng.below(101) })
+  edit question = @questions[rng.below(zones.size)]
+  if question.closed is none {
+    forecast(@players[person].0, question.id, percent)
+    question.said.push(Said { person, day: local_day(@hour, question.utc_offset), percent })
+  } else {
+    expect forecast(@players[person].0, question.id, percent) fails e
+      and e.message.starts_with("This question has closed")
+  }
+}
+
+// Resolves or cancels a question, or corrects its ruling if it has one.
+fn Tournament.rule(edit self, index: Int, edit rng: random.Rng) {
+  edit question = @questions[index]
+  closed = question.closed else local_day(@hour, question.utc_offset)
+  question.closed = closed
+  if rng.below(6) == 0 {
+    cancel(@admin, question.id)
+    question.outcome = none
+  } else {
+    (answer, known) = (Answer.all[rng.below(2)], max(question.opened, closed - rng.below(3)))
+    resolve(@admin, question.id, answer, known, "I checked.")
+    question.outcome = (answer, known)
+  }
+}
+
+fn Tournament.compare(self) {
+  for question in @questions { @compare_results(question) }
+  for person in 0..names.size {
+    @compare_cards(person)
+    @compare_record(person)
+  }
+
+  @compare_leaderboard()
+}
+
+fn Tournament.all_days(self, person: Int) -> List<ScoredDay> {
+  @questions.flat_map(it => it.scored_days(person))
+}
+
+fn Tournament.compare_results(self, question: ModelQuestion) {
+  shown = @admin.send(Server.results.of_question(question.id))
+  places = ranked(List.filled_by(names.size, person => question.scored_days(person)))
+    .filter(place => question.outcome is not none and not question.history(place.0).is_empty())
+  expect shown.map(it => (it.person_id, it.rank)) == places.map(it => (@players[it.0].1, it.1))
+
+  for i, (person, _) in places {
+    (days, history) = (question.scored_days(person), question.history(person))
+    expect shown[i].name == names[person] and shown[i].score == score_of(days)
+    expect shown[i].history.map(it => (it.entry.day, Int(it.entry.percent)))
+      == history.map(it => (march(it.day), it.percent))
+    for entry, scored in shown[i].history {
+      expect scored.score == score_of(days.filter(it => it.entry == entry))
+    }
+  }
+}
+
+fn Tournament.compare_cards(self, person: Int) {
+  cards = @players[person].0.send(Server.questions.list())
+  expect cards.map(it => it.id) == @questions.map(it => it.id)
+  for i, question in @questions {
+    expect cards[i].opened_on == march(question.opened)
+    expect cards[i].last_day == march(question.closed else local_day(@hour, question.utc_offset))
+    expect cards[i].forecaster_count == Set.of(question.said.map(it => it.person)).size
+    expect cards[i].my_percent.map(it => Int(it)) == question.history(person).last()?.percent
+    expect cards[i].my_score == score_of(question.scored_days(person))
+  }
+}
+
+fn Tournament.compare_record(self, person: Int) {
+  record = @admin.send(Server.leaderboard.track_record(@players[person].1))
+  expect record.questions.map(it => (it.id, it.score))
+    == @questions.map(it => (it.id, score_of(it.scored_days(person)))).filter(it => it.1.days > 0)
+  expect record.name == names[person] and record.bands == bands_of(@all_days(person))
+}
+
+fn Tournament.compare_leaderboard(self) {
+  days = List.filled_by(names.size, person => @all_days(person))
+  standings = ranked(days).filter(it => it.1 is not none).map(((person, rank)) => Standing {
+    person_id: @players[person].1,
+    name: names[person],
+    rank,
+    score: score_of(days[person]),
+    question_count: @questions.count(it => not it.scored_days(person).is_empty()),
+    calibration: calibration_of(days[person]),
+    judgment: judgment_of(@questions.map(it => it.scored_days(person))),
+  })
+
+  board = @admin.send(Server.leaderboard.current())
+  expect board.standings == standings
+  expect board.bands == bands_of(days.flat_map(it => it))
+}
