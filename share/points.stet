@@ -23,7 +23,11 @@ pub fn points_per_day(percent: Percent, answer: Answer) -> Int {
 // `error` is the sum of the squared errors on all of the scored days.
 pub data Score { days: Int = 0, error: Int = 0 }
 
-pub fn Score.points(self) -> Int { @days * coin_toss_error - @error }
+pub fn Score.points(self) -> Int {
+  claim result == 2_500 * @days - @error
+
+  @days * coin_toss_error - @error
+}
 
 // This is the Brier score, rounded to thousandths. It's none if no day was scored.
 pub fn Score.average_error(self) -> Int? {
