@@ -2,6 +2,7 @@
 import calls
 import server/backend { User }
 import server/private_rows
+import ./ledger
 import ./rows { Clarification, Forecast, ForecastKey, Question }
 import ./state { State }
 
@@ -22,12 +23,18 @@ pub fn forecaster_count(db: State, question_id: Str) -> Int {
 
 // The oldest comes first.
 pub fn own_history(db: State, user: User, question_id: Str) -> List<Forecast> {
+  claim if ledger.authors_own_their_forecasts(db) {
+    result == ledger.history(db, question_id, user.id)
+  }
+
   keys = db.forecasts.all().under((question_id, user.id)).keys()
+  proof ledger.are_the_keys(db, question_id, user.id, keys)
   keys.filter_map(key => own_forecast(db, user, key))
 }
 
 pub fn own_forecast(db: State, user: User, key: ForecastKey) -> Forecast? {
   claim (result is not none) == (db.forecasts.row(key)?.owner == user.id)
+  claim result is none or result == ledger.forecast(db, key)
 
   stored = try db.forecasts.get(key)
   stored.read(private_rows.read_as(user.id))
@@ -35,8 +42,25 @@ pub fn own_forecast(db: State, user: User, key: ForecastKey) -> Forecast? {
 
 // Everyone's forecasts on a resolved question, by their id.
 pub fn revealed_histories(db: State, question_id: Str) -> Map<Text, List<Forecast>> {
+  claim every person_id: Text {
+    (result.get(person_id) else []) == ledger.revealed(db, question_id, person_id)
+  }
+
+  claim every _, history in result { history.size > 0 }
+
   var histories = Map<Text, List<Forecast>>()
-  for key in db.forecasts.all().under(question_id).keys() {
+  keys = db.forecasts.all().under(question_id).keys()
+  proof ledger.splits_by_person(db, question_id, keys)
+  for done, key in keys {
+    invariant every person_id: Text {
+      (histories.get(person_id) else [])
+        == if ledger.outcome(db, question_id) is none {
+          []
+        } else {
+          keys[..done].filter(it => it.1 == person_id).filter_map(it => ledger.forecast(db, it))
+        }
+    }
+
     if revealed_forecast(db, key) is some(forecast) {
       histories.get_or_insert(key.1, []).push(forecast)
     }
@@ -46,13 +70,17 @@ pub fn revealed_histories(db: State, question_id: Str) -> Map<Text, List<Forecas
 }
 
 pub fn revealed_history(db: State, question_id: Str, person_id: Str) -> List<Forecast> {
+  claim result == ledger.revealed(db, question_id, person_id)
+
   keys = db.forecasts.all().under((question_id, person_id)).keys()
+  proof ledger.are_the_keys(db, question_id, person_id, keys)
   keys.filter_map(key => revealed_forecast(db, key))
 }
 
 // This is the only way to read someone else's forecast.
 pub fn revealed_forecast(db: State, key: ForecastKey) -> Forecast? {
   claim (result is not none) == (db.forecasts.row(key) is not none and is_resolved(db, key.0))
+  claim result is none or result == ledger.forecast(db, key)
 
   if db.questions.read(key.0, question => question.outcome() is not none) != true { return none }
   stored = try db.forecasts.get(key)

@@ -1,0 +1,81 @@
+// What the tables hold, for claims to compare the queries' answers with. None of this is built, and
+// it mustn't call access.stet, whose reads it checks.
+import server/private_rows
+import ./rows { Forecast, ForecastKey, Outcome }
+import ./state { State }
+
+pub spec fn outcome(db: State, question_id: Str) -> Outcome? {
+  (try (try db.questions.row(question_id)).rulings.last()).outcome
+}
+
+pub spec fn forecast(db: State, key: ForecastKey) -> Forecast? {
+  stored = try db.forecasts.row(key)
+  stored.read(private_rows.read_as(stored.owner))
+}
+
+pub spec fn keys(db: State, question_id: Str, person_id: Str) -> List<ForecastKey> {
+  db.forecasts.entries()
+    .map(entry => entry.0)
+    .filter(key => key.0 == question_id and key.1 == person_id)
+}
+
+// All of one person's forecasts on one question, oldest first.
+pub spec fn history(db: State, question_id: Str, person_id: Str) -> List<Forecast> {
+  keys(db, question_id, person_id).filter_map(key => forecast(db, key))
+}
+
+// What everyone may see of that history.
+pub spec fn revealed(db: State, question_id: Str, person_id: Str) -> List<Forecast> {
+  if outcome(db, question_id) is none { [] } else { history(db, question_id, person_id) }
+}
+
+// `State.rules` only lets a forecast be saved this way.
+pub spec fn authors_own_their_forecasts(db: State) -> Bool {
+  every key: ForecastKey {
+    if db.forecasts.row(key) is some(stored) { stored.owner == key.1 }
+  }
+}
+
+// A walk that finds just one person's keys, in order, has found their whole history.
+pub proof fn are_the_keys(db: State, question_id: Str, person_id: Str, found: [ForecastKey]) {
+  require found.strictly_sorted((a, b) => a < b)
+  require every key in found {
+    key.0 == question_id and key.1 == person_id and db.forecasts.row(key) is not none
+  }
+
+  require every key: ForecastKey {
+    if key.0 == question_id and key.1 == person_id and db.forecasts.row(key) is not none {
+      found.has(key)
+    }
+  }
+
+  claim identical(found, keys(db, question_id, person_id))
+
+  same_members_sorted(found, keys(db, question_id, person_id), (a, b) => a < b)
+}
+
+// The same for a walk over a whole question, which finds everyone's keys together.
+pub proof fn splits_by_person(db: State, question_id: Str, found: [ForecastKey]) {
+  require found.strictly_sorted((a, b) => a < b)
+  require every key in found { key.0 == question_id and db.forecasts.row(key) is not none }
+  require every key: ForecastKey {
+    if key.0 == question_id and db.forecasts.row(key) is not none { found.has(key) }
+  }
+
+  claim every person_id: Text {
+    identical(found.filter(it => it.1 == person_id), keys(db, question_id, person_id))
+  } by {
+    spec theirs = found.filter(it => it.1 == person_id)
+    filter_is(found, it => it.1 == person_id)
+    prove theirs.strictly_sorted((a, b) => a < b)
+    prove every key in theirs {
+      key.0 == question_id and key.1 == person_id and db.forecasts.row(key) is not none
+    }
+
+    prove every key: ForecastKey {
+      if key.1 == person_id and found.has(key) { theirs.has(key) }
+    }
+
+    are_the_keys(db, question_id, person_id, theirs)
+  }
+}
