@@ -7,7 +7,13 @@ import ./rows { Clarification, Forecast, ForecastKey, Question }
 import ./state { State }
 
 // Everyone who is signed in may see every question. The newest come first.
-pub fn questions(db: State) -> List<(Text, Question)> { db.questions.all().reversed().to_list() }
+pub fn questions(db: State) -> List<(Text, Question)> {
+  claim identical(result, db.questions.entries().reversed())
+
+  found = db.questions.all().reversed().to_list()
+  proof same_members_sorted(found, db.questions.entries().reversed(), (a, b) => a.0 > b.0)
+  found
+}
 
 pub fn question(db: State, id: Str) -> Question {
   db.questions.get(id) else fail calls.not_found("There's no such question.")

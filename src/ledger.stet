@@ -1,6 +1,8 @@
 // What the tables hold, for claims to compare the queries' answers with. None of this is built, and
 // it mustn't call access.stet, whose reads it checks.
 import server/private_rows
+import ../share/points { Score }
+import ./daily
 import ./rows { Forecast, ForecastKey, Outcome }
 import ./state { State }
 
@@ -27,6 +29,22 @@ pub spec fn history(db: State, question_id: Str, person_id: Str) -> List<Forecas
 // What everyone may see of that history.
 pub spec fn revealed(db: State, question_id: Str, person_id: Str) -> List<Forecast> {
   if outcome(db, question_id) is none { [] } else { history(db, question_id, person_id) }
+}
+
+pub spec fn days(db: State, question_id: Str, person_id: Str) -> Int {
+  known = outcome(db, question_id) else return 0
+  daily.days(history(db, question_id, person_id), known.known_on.day_number())
+}
+
+pub spec fn error(db: State, question_id: Str, person_id: Str) -> Int {
+  known = outcome(db, question_id) else return 0
+  daily.error(history(db, question_id, person_id), known.known_on.day_number(), known.answer)
+}
+
+// Whether this is what the person's whole history scores, under the question's latest ruling.
+pub spec fn is_score(db: State, question_id: Str, person_id: Str, score: Score) -> Bool {
+  score.days == days(db, question_id, person_id)
+    and score.error == error(db, question_id, person_id)
 }
 
 // `State.rules` only lets a forecast be saved this way.

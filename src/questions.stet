@@ -4,6 +4,7 @@ import server/backend { Now, User }
 import ../share/points { Percent, Score }
 import ./access
 import ./account
+import ./ledger
 import ./rows { Outcome, Question, Wording }
 import ./scoring
 import ./state { State }
@@ -32,10 +33,18 @@ pub data QuestionPage {
 }
 
 export query list(user: User, db: State, now: Now) -> List<Summary> {
+  claim if succeeds and ledger.authors_own_their_forecasts(db) {
+    every it in result { ledger.is_score(db, it.id, user.id, it.my_score) }
+  }
+
   access.questions(db).map(((id, question)) => summarize(db, user, id, question, now))
 }
 
 export query one(user: User, db: State, now: Now, id: Text) -> QuestionPage {
+  claim if succeeds and ledger.authors_own_their_forecasts(db) {
+    ledger.is_score(db, id, user.id, result.summary.my_score)
+  }
+
   question = access.question(db, id)
   QuestionPage {
     summary: summarize(db, user, id, question, now),
@@ -54,6 +63,11 @@ export query one(user: User, db: State, now: Now, id: Text) -> QuestionPage {
 }
 
 fn summarize(db: State, user: User, id: Str, question: Question, now: Moment) -> Summary {
+  claim result.id == id
+  claim if db.questions.row(id) == question and ledger.authors_own_their_forecasts(db) {
+    ledger.is_score(db, id, user.id, result.my_score)
+  }
+
   history = access.own_history(db, user, id)
   Summary {
     id,
