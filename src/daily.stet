@@ -23,7 +23,7 @@ pub spec fn squared_miss(percent: Percent, answer: Answer) -> Int {
 // How many of the days before `known` had a forecast standing.
 pub spec fn days(history: [Forecast], known: Int) -> Int {
   decreases known - first_day
-  claim if history.size == 0 { result == 0 }
+  claim result >= 0 and if history.size == 0 { result == 0 }
 
   if known <= first_day { return 0 }
   days(history, known - 1) + if standing(history, known - 1) is none { 0 } else { 1 }
@@ -32,7 +32,7 @@ pub spec fn days(history: [Forecast], known: Int) -> Int {
 // The sum of the squared errors on those days.
 pub spec fn error(history: [Forecast], known: Int, answer: Answer) -> Int {
   decreases known - first_day
-  claim if history.size == 0 { result == 0 }
+  claim if days(history, known) == 0 { result == 0 }
 
   if known <= first_day { return 0 }
   error(history, known - 1, answer)

@@ -47,6 +47,16 @@ pub spec fn is_score(db: State, question_id: Str, person_id: Str, score: Score) 
     and score.error == error(db, question_id, person_id)
 }
 
+// Whether this is the sum of the person's scores on all of the questions.
+pub spec fn is_total(db: State, person_id: Str, score: Score) -> Bool {
+  score.days == db.questions.entries().sum(it => days(db, it.0, person_id))
+    and score.error == db.questions.entries().sum(it => error(db, it.0, person_id))
+}
+
+pub spec fn scored_question_count(db: State, person_id: Str) -> Int {
+  db.questions.entries().count(it => days(db, it.0, person_id) > 0)
+}
+
 // `State.rules` only lets a forecast be saved this way.
 pub spec fn authors_own_their_forecasts(db: State) -> Bool {
   every key: ForecastKey {

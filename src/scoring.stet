@@ -26,7 +26,7 @@ pub spec fn error_total(scored: [Scored]) -> Int {
 
 // The result has an item for each forecast, including those that count for no days.
 pub fn score_each(history: [Forecast], outcome: Outcome) -> List<Scored> {
-  claim result.size == history.size
+  claim result.size == history.size and every it in result { it.days >= 0 }
   claim day_total(result) == daily.days(history, outcome.known_on.day_number())
   claim error_total(result) == daily.error(history, outcome.known_on.day_number(), outcome.answer)
 
