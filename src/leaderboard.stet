@@ -32,6 +32,8 @@ export query current(_: User, db: State) -> Leaderboard {
       == min(1, ledger.scored_question_count(db, person_id))
   }
 
+  claim succeeds and are_ranked(result.standings)
+
   by_person = scored_by_person(db)
   var standings = List<Standing>(), everything = List<Scored>()
   for person_id, by_question in by_person {
@@ -56,15 +58,51 @@ export query current(_: User, db: State) -> Leaderboard {
     })
   }
 
-  scores = standings.map(it => it.score)
-  standings = standings.map(it => Standing { ..it, rank: ranking.rank(it.score, scores) })
-  standings.sort_by(standing => ranking.order(standing.rank, standing.name))
-  Leaderboard { standings, bands: calibration.bands(everything) }
+  Leaderboard { standings: ranked(standings), bands: calibration.bands(everything) }
 }
 
 spec fn has_totals(db: State, standing: Standing) -> Bool {
   ledger.is_total(db, standing.person_id, standing.score)
     and standing.question_count == ledger.scored_question_count(db, standing.person_id)
+}
+
+// Gives each of them a rank, and puts the best first.
+fn ranked(take standings: List<Standing>) -> List<Standing> {
+  claim is_permutation(result.map(unranked), (old standings).map(unranked))
+  claim every id: Text {
+    result.count(it => it.person_id == id) == (old standings).count(it => it.person_id == id)
+  }
+
+  claim are_ranked(result)
+
+  scores = standings.map(it => it.score)
+  for edit it in standings { it.rank = ranking.rank(it.score, scores) }
+  prove identical(standings.map(unranked), (old standings).map(unranked))
+  prove identical(standings.map(it => it.score), scores)
+  prove every it in standings { it.rank != Int.max_value() }
+  standings.sort_by(it => ranking.order(it.rank, it.name))
+  prove every it in standings { it.rank != Int.max_value() }
+  prove every i in 1..standings.size {
+    ranking.order(standings[i - 1].rank, standings[i - 1].name)
+      <= ranking.order(standings[i].rank, standings[i].name)
+  }
+
+  standings
+}
+
+spec fn unranked(it: Standing) -> Standing { Standing { ..it, rank: none } }
+
+spec fn are_ranked(standings: [Standing]) -> Bool {
+  scores = standings.map(it => it.score)
+  every it in standings { it.rank == ranking.due_rank(it.score, scores) }
+    and every i in 1..standings.size {
+      ranking.may_precede(
+        standings[i - 1].rank,
+        standings[i - 1].name,
+        standings[i].rank,
+        standings[i].name,
+      )
+    }
 }
 
 // Each person has a list for each question on which they have a scored day.

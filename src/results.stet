@@ -35,6 +35,8 @@ export query of_question(_: User, db: State, id: Text) -> List<PersonResult> {
     }
   }
 
+  claim if succeeds { are_ranked(result) }
+
   outcome = access.question(db, id).outcome() else return []
   var results = List<PersonResult>()
   for person_id, forecasts in access.revealed_histories(db, id) {
@@ -43,9 +45,46 @@ export query of_question(_: User, db: State, id: Text) -> List<PersonResult> {
     results.push(PersonResult { person_id, name: account.name_of(db, person_id), score, history })
   }
 
+  ranked(results)
+}
+
+// Gives each of them a rank, and puts the best first.
+fn ranked(take results: List<PersonResult>) -> List<PersonResult> {
+  claim is_permutation(result.map(unranked), (old results).map(unranked))
+  claim every id: Text {
+    result.count(it => it.person_id == id) == (old results).count(it => it.person_id == id)
+  }
+
+  claim are_ranked(result)
+
   scores = results.map(it => it.score)
-  for edit person in results { person.rank = ranking.rank(person.score, scores) }
-  results.sorted_by(person => ranking.order(person.rank, person.name))
+  for edit it in results { it.rank = ranking.rank(it.score, scores) }
+  prove identical(results.map(unranked), (old results).map(unranked))
+  prove identical(results.map(it => it.score), scores)
+  prove every it in results { it.rank != Int.max_value() }
+  results.sort_by(it => ranking.order(it.rank, it.name))
+  prove every it in results { it.rank != Int.max_value() }
+  prove every i in 1..results.size {
+    ranking.order(results[i - 1].rank, results[i - 1].name)
+      <= ranking.order(results[i].rank, results[i].name)
+  }
+
+  results
+}
+
+spec fn unranked(it: PersonResult) -> PersonResult { PersonResult { ..it, rank: none } }
+
+spec fn are_ranked(results: [PersonResult]) -> Bool {
+  scores = results.map(it => it.score)
+  every it in results { it.rank == ranking.due_rank(it.score, scores) }
+    and every i in 1..results.size {
+      ranking.may_precede(
+        results[i - 1].rank,
+        results[i - 1].name,
+        results[i].rank,
+        results[i].name,
+      )
+    }
 }
 
 fn scored_entries(history: [Forecast], outcome: Outcome) -> List<ScoredEntry> {
