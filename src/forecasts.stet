@@ -5,6 +5,7 @@ import server/backend { Tx, User }
 import server/private_rows { Private }
 import ../share/points { Percent }
 import ./access
+import ./ledger
 import ./rows { Forecast, Note, Wording }
 import ./state { State }
 
@@ -14,8 +15,22 @@ pub fn Entry.new(forecast: Forecast) -> Entry {
   Entry { percent: forecast.percent, reason: forecast.reason, day: forecast.day }
 }
 
+// Whether the entries show this whole history, just as it was entered.
+pub spec fn shows(entries: [Entry], history: [Forecast]) -> Bool {
+  entries.size == history.size and every i, entry in entries {
+    entry.percent == history[i].percent
+      and entry.reason == history[i].reason
+      and entry.day == history[i].day
+  }
+}
+
 // The oldest comes first.
 export query mine(user: User, db: State, question_id: Text) -> List<Entry> {
+  claim succeeds
+    and if ledger.authors_own_their_forecasts(db) {
+      shows(result, ledger.history(db, question_id, user.id))
+    }
+
   access.own_history(db, user, question_id).map(forecast => Entry(forecast))
 }
 
@@ -28,6 +43,17 @@ export mutation enter(
   percent: Percent,
   reason: Note,
 ) {
+  // `State.rules` would also be kept by refusing every forecast, or by saving another number.
+  claim succeeds
+    == ((old db).questions.row(question_id) is some(asked)
+      and asked.rulings.size == 0
+      and asked.wording == seen.value)
+  spec author = (old tx).user_id
+  spec key = (question_id, author, (old db).forecasts.count_in(:under((question_id, author))))
+  claim if succeeds {
+    ledger.forecast(db, key) is some(saved) and saved.percent == percent and saved.reason == reason
+  }
+
   question = access.question(db, question_id)
   if not question.is_open() {
     fail calls.invalid("This question has closed, so your forecast wasn't saved.")

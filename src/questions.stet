@@ -33,16 +33,16 @@ pub data QuestionPage {
 }
 
 export query list(user: User, db: State, now: Now) -> List<Summary> {
-  claim if succeeds and ledger.authors_own_their_forecasts(db) {
-    every it in result { ledger.is_score(db, it.id, user.id, it.my_score) }
-  }
+  claim succeeds and every summary in result { is_own(db, user.id, summary) }
+  claim succeeds and result.map(it => it.id) == db.questions.entries().reversed().map(it => it.0)
 
   access.questions(db).map(((id, question)) => summarize(db, user, id, question, now))
 }
 
 export query one(user: User, db: State, now: Now, id: Text) -> QuestionPage {
-  claim if succeeds and ledger.authors_own_their_forecasts(db) {
-    ledger.is_score(db, id, user.id, result.summary.my_score)
+  claim succeeds == (db.questions.row(id) is not none)
+  claim if succeeds {
+    result.summary.id == id and is_own(db, user.id, result.summary)
   }
 
   question = access.question(db, id)
@@ -63,10 +63,7 @@ export query one(user: User, db: State, now: Now, id: Text) -> QuestionPage {
 }
 
 fn summarize(db: State, user: User, id: Str, question: Question, now: Moment) -> Summary {
-  claim result.id == id
-  claim if db.questions.row(id) == question and ledger.authors_own_their_forecasts(db) {
-    ledger.is_score(db, id, user.id, result.my_score)
-  }
+  claim result.id == id and if db.questions.row(id) == question { is_own(db, user.id, result) }
 
   history = access.own_history(db, user, id)
   Summary {
@@ -81,6 +78,13 @@ fn summarize(db: State, user: User, id: Str, question: Question, now: Moment) ->
     my_score: question.outcome().map(outcome => scoring.total(scoring.score_each(history, outcome)))
       else Score {},
   }
+}
+
+// Whether a summary has this person's latest forecast, and the score of their whole history.
+spec fn is_own(db: State, person_id: Str, summary: Summary) -> Bool {
+  if not ledger.authors_own_their_forecasts(db) { return true }
+  summary.my_percent == ledger.history(db, summary.id, person_id).last()?.percent
+    and ledger.is_score(db, summary.id, person_id, summary.my_score)
 }
 
 fn status_of(question: Question) -> Status {

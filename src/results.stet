@@ -25,7 +25,7 @@ pub data PersonResult {
 export query of_question(_: User, db: State, id: Text) -> List<PersonResult> {
   claim succeeds == (db.questions.row(id) is not none)
   claim if succeeds {
-    every it in result { ledger.is_score(db, id, it.person_id, it.score) }
+    every person in result { is_as_saved(db, id, person) }
   }
 
   claim if succeeds {
@@ -39,13 +39,23 @@ export query of_question(_: User, db: State, id: Text) -> List<PersonResult> {
 
   outcome = access.question(db, id).outcome() else return []
   var results = List<PersonResult>()
-  for person_id, forecasts in access.revealed_histories(db, id) {
-    history = scored_entries(forecasts, outcome)
+  for person_id, entered in access.revealed_histories(db, id) {
+    invariant every person in results { is_as_saved(db, id, person) }
+
+    history = scored_entries(entered, outcome)
     score = points.total(history.map(it => it.score))
     results.push(PersonResult { person_id, name: account.name_of(db, person_id), score, history })
   }
 
   ranked(results)
+}
+
+spec fn is_as_saved(db: State, id: Str, person: PersonResult) -> Bool {
+  ledger.is_score(db, id, person.person_id, person.score)
+    and forecasts.shows(
+      person.history.map(it => it.entry),
+      ledger.revealed(db, id, person.person_id),
+    )
 }
 
 // Gives each of them a rank, and puts the best first.
@@ -88,6 +98,7 @@ spec fn are_ranked(results: [PersonResult]) -> Bool {
 }
 
 fn scored_entries(history: [Forecast], outcome: Outcome) -> List<ScoredEntry> {
+  claim forecasts.shows(result.map(it => it.entry), history)
   claim result.sum(it => it.score.days) == daily.days(history, outcome.known_on.day_number())
   claim result.sum(it => it.score.error)
     == daily.error(history, outcome.known_on.day_number(), outcome.answer)
