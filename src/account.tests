@@ -81,6 +81,15 @@ test "nobody joins without the code that was mailed to their address" with scena
   })
 }
 
+// The helpers and the test above follow `anyone_may_join`, so they wouldn't notice it being set.
+test "a stranger can't join without an invitation" with scenarios, test_tabs {
+  play(() => {
+    expect post_join("eve", each(none, "123456")).contains("You need an invitation to join.")
+    tab = open_tab("/")
+    expect tab.is_visible("Sign in") and not tab.is_visible("Create an account")
+  })
+}
+
 test "someone changes the name that others see" with scenarios, test_tabs {
   play(() => {
     tab = signed_in("admin").open_tab("/account")

@@ -1,10 +1,11 @@
-import test_tabs { open_tab }
+import test_tabs { css, open_tab }
 import server/scenarios { TestClient, anonymous, checkpoint }
 import ./account { mailed_code, signed_in }
 import ./main { play, rows_of }
 import ./people
 import ./reset
 import ./roles { Role }
+import ./leaderboard
 
 // Returns someone whom the admin has invited, and their account's id.
 pub fn invited(name: Str, role: Role = :forecaster) -> (TestClient, Text) {
@@ -38,6 +39,52 @@ test "an admin invites a moderator, demotes them, and disables them" with scenar
     office.click("Change ann@example.com")
     office.click("Disable")
     expect ann.send(Server.people.list()) fails e and e.kind is :signed_out
+  })
+}
+
+test "a moderator invites and disables a forecaster, and is offered nothing more"
+    with scenarios, test_tabs {
+  play(() => {
+    (office, since) = (invited("mo", :moderator).0.open_tab("/people"), checkpoint())
+    expect office.count(css("select[name=role] option")) == 1
+    office.type("Their name", "ann")
+    office.type("Their email", "ann@example.com")
+    office.click("Invite")
+    anonymous().send(Server.reset.set_password(mailed_code("ann", since), "a-password"))
+    ann = signed_in("ann")
+    expect not ann.send(Server.account.me()).is_moderator
+
+    expect not office.is_visible("Change mo@example.com")
+    expect not office.is_visible("Change admin@example.com")
+    office.click("Change ann@example.com")
+    expect not office.is_visible("Make moderator")
+    office.click("Disable")
+    expect ann.send(Server.account.me()) fails e and e.kind is :signed_out
+  })
+}
+
+test "a withdrawn invitation lets nobody in, and leaves no name behind" with scenarios {
+  play(() => {
+    ((mo, _), since) = (invited("mo", :moderator), checkpoint())
+    mo.send(Server.people.invite("eve", "eve@example.com", :forecaster))
+    (code, id) = (mailed_code("eve", since), id_of(mo, "eve"))
+    mo.send(Server.people.withdraw(id))
+    expect anonymous().send(Server.reset.set_password(code, "a-password")) fails e
+      and e.kind is :invalid
+    expect mo.send(Server.leaderboard.track_record(id)) fails e and e.kind is :not_found
+  })
+}
+
+test "a moderator can't replace or withdraw the invitation of an equal or an admin" with scenarios {
+  play(() => {
+    (admin, (mo, _), role) =
+      (signed_in("admin"), invited("mo", :moderator), each(Role.moderator, Role.admin))
+    admin.send(Server.people.invite("ann", "ann@example.com", role))
+    before = admin.send(Server.people.list())
+    expect mo.send(Server.people.invite("Nobody", "ann@example.com", :forecaster)) fails e
+      and e.kind is :forbidden
+    expect mo.send(Server.people.withdraw(id_of(mo, "ann"))) fails e and e.kind is :forbidden
+    expect admin.send(Server.people.list()) == before
   })
 }
 
