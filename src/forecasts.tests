@@ -61,6 +61,20 @@ test "a forecast's day ends at midnight in the question's time zone" with scenar
   })
 }
 
+test "the server takes only whole percentages from 0 to 100" with scenarios {
+  play(() => {
+    admin = signed_in("admin")
+    id = posted(admin)
+    call = entering(admin, id, 70)
+    statuses = ["-1", "0", "70.5", "100", "101"].map(typed => {
+      body = call.body.replace(`"percent":70`, `"percent":` + typed)
+      admin.post_call(calls.ExportCall { ..call, body }).status()
+    })
+
+    expect statuses == [400, 200, 400, 200, 400] and percents(admin, id) == [0, 100]
+  })
+}
+
 test "a closed question takes no forecasts, and nor does an open one from a visitor"
     with scenarios {
   play(() => {
@@ -215,5 +229,16 @@ test "someone whose forecast is overtaken by the ruling is told so" with scenari
     resolve(admin, id, :yes, 1)
     expect becomes_true(10s, () => tab.has_text(css("body"), "your forecast wasn't saved"))
     expect percents(ann, id).is_empty()
+  })
+}
+
+test "a canceled question shows each person just their own history" with scenarios, test_tabs {
+  play(() => {
+    (admin, ann) = (signed_in("admin"), joined("ann"))
+    id = posted(admin)
+    forecast(ann, id, 70)
+    forecast(admin, id, 20)
+    cancel(admin, id)
+    expect rows_of(ann.open_tab("/questions/{id}"), ".history > li") == ["70% | Mar 1, 2027"]
   })
 }

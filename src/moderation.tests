@@ -224,3 +224,55 @@ test "a moderator who has the form open doesn't overrule another unawares"
     expect admin.send(Server.questions.one(id)).rulings.size == 1
   })
 }
+
+test "the form records the answer that was chosen, and its day" with scenarios, test_tabs {
+  play(() => {
+    admin = signed_in("admin")
+    id = posted(admin)
+    skip_days(2)
+    (label, answer) = each(("Yes, it happened", Answer.yes), ("No, it didn't", Answer.no))
+    tab = admin.open_tab("/questions/{id}")
+    tab.click("Record outcome")
+    tab.click(label)
+    tab.type("Day it became known", "2027-03-02")
+    tab.click("Save ruling")
+    expect admin.send(Server.questions.one(id)).summary.status
+      == :resolved(Outcome { answer, known_on: march(2) })
+  })
+}
+
+test "a ruling on a wording that has since changed is refused" with scenarios {
+  play(() => {
+    admin = signed_in("admin")
+    id = posted(admin, "Will it?")
+    on_old_wording = resolving(admin, id, :yes, 1)
+    _ = admin.send(Server.moderation.reword(id, Edit.of(worded("Will it?"), worded("Won't it?"))))
+    expect admin.send(on_old_wording) fails e and e.message.contains("has just changed")
+    expect admin.send(Server.questions.one(id)).summary.status is :open
+  })
+}
+
+test "a question shows just its own clarifications and rulings, in their makers' names"
+    with scenarios {
+  play(() => {
+    (admin, (mo, _)) = (signed_in("admin"), invited("mo", :moderator))
+    (id, other) = (posted(mo), posted(mo))
+    mo.send(Server.moderation.clarify(id, "By noon."))
+    mo.send(Server.moderation.clarify(other, "By dusk."))
+    admin.send(Server.moderation.clarify(id, "Local time."))
+    resolve(admin, id, :yes, 1)
+    cancel(mo, id)
+    page = admin.send(Server.questions.one(id))
+    expect page.clarifications.map(it => "{it.moderator}: {it.text}")
+      == ["mo: By noon.", "Admin: Local time."]
+    expect page.rulings.map(it => it.moderator) == ["Admin", "mo"]
+  })
+}
+
+test "a moderator is offered the newest question's time zone" with scenarios {
+  play(() => {
+    admin = signed_in("admin")
+    _ = (posted(admin), admin.send(Server.moderation.post(worded("Will it?"), "Asia/Tokyo")))
+    expect admin.send(Server.moderation.zones()).last_used == "Asia/Tokyo"
+  })
+}

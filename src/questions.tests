@@ -1,5 +1,5 @@
 import calls { Edit }
-import test_tabs
+import test_tabs { css }
 import server/scenarios { wait }
 import ./account { joined, signed_in }
 import ./forecasts { forecast }
@@ -78,5 +78,21 @@ test "every date on a question goes by its own time zone" with scenarios {
     expect page.rulings.map(it => it.made_on) == [march(today + 1)]
     expect page.summary.last_day == march(today + 1)
     expect page.summary.my_score == Score { days: 1, error: 900 }
+  })
+}
+
+test "a question isn't overdue until its expected day has ended in its own time zone"
+    with scenarios, test_tabs {
+  play(() => {
+    admin = signed_in("admin")
+    due_today = Wording { ..worded("Rain?"), expected_on: march(0) }
+    id = admin.send(Server.moderation.post(due_today, "Pacific/Pago_Pago"))  // It's 22:00 there.
+    tab = admin.open_tab("/questions/{id}")
+    expect tab.has_text(css(".own-history"), "Days end at midnight in Pacific/Pago Pago.")
+    tab.click("Questions")
+    expect tab.is_visible("Expected by Feb 28, 2027 · 0 forecasters")
+    scenarios.move_clock(2h)
+    tab.reload()
+    expect tab.is_visible("Answer overdue since Feb 28, 2027 · 0 forecasters")
   })
 }
