@@ -52,8 +52,6 @@ pub proof fn hindsight_changes_nothing(
   require late.day.day_number() >= known
   claim days(history + [late], known) == days(history, known)
   claim error(history + [late], known, answer) == error(history, known, answer)
-
-  last_stands_to_the_end(history + [late], known, answer)
 }
 
 // A slip that's put right on the same day costs nothing.
@@ -82,6 +80,7 @@ pub proof fn no_day_counts_twice(history: [Forecast], began: Int, known: Int) {
   if known > first_day { no_day_counts_twice(history, began, known - 1) }
 }
 
+// The last forecast is scored on every day from its own, and has no part in the days before that.
 pub proof fn last_stands_to_the_end(history: [Forecast], known: Int, answer: Answer) {
   require history.size > 0
   decreases known - first_day

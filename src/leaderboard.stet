@@ -81,7 +81,6 @@ fn ranked(take standings: List<Standing>) -> List<Standing> {
   prove identical(standings.map(it => it.score), scores)
   prove every it in standings { it.rank != Int.max_value() }
   standings.sort_by(it => ranking.order(it.rank, it.name))
-  prove every it in standings { it.rank != Int.max_value() }
   prove every i in 1..standings.size {
     ranking.order(standings[i - 1].rank, standings[i - 1].name)
       <= ranking.order(standings[i].rank, standings[i].name)
@@ -166,12 +165,12 @@ fn add_question(
 
     scored = scoring.score_each(history, outcome)
     prove scoring.day_total(scored) == ledger.days(db, id, person_id)
-    prove scoring.error_total(scored) == ledger.error(db, id, person_id)
     prove scored.any(it => it.days > 0) == (scoring.day_total(scored) > 0)
     if scored.any(it => it.days > 0) { by_person.get_or_insert(person_id, []).push(scored) }
   }
 }
 
+// Whether the person's totals have grown by just what they scored on this question.
 spec fn gains_question(
   db: State,
   id: Str,

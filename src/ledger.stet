@@ -93,17 +93,6 @@ pub proof fn splits_by_person(db: State, question_id: Str, found: [ForecastKey])
   claim every person_id: Text {
     identical(found.filter(it => it.1 == person_id), keys(db, question_id, person_id))
   } by {
-    spec theirs = found.filter(it => it.1 == person_id)
-    filter_is(found, it => it.1 == person_id)
-    prove theirs.strictly_sorted((a, b) => a < b)
-    prove every key in theirs {
-      key.0 == question_id and key.1 == person_id and db.forecasts.row(key) is not none
-    }
-
-    prove every key: ForecastKey {
-      if key.1 == person_id and found.has(key) { theirs.has(key) }
-    }
-
-    are_the_keys(db, question_id, person_id, theirs)
+    are_the_keys(db, question_id, person_id, found.filter(it => it.1 == person_id))
   }
 }

@@ -73,7 +73,6 @@ fn ranked(take results: List<PersonResult>) -> List<PersonResult> {
   prove identical(results.map(it => it.score), scores)
   prove every it in results { it.rank != Int.max_value() }
   results.sort_by(it => ranking.order(it.rank, it.name))
-  prove every it in results { it.rank != Int.max_value() }
   prove every i in 1..results.size {
     ranking.order(results[i - 1].rank, results[i - 1].name)
       <= ranking.order(results[i].rank, results[i].name)

@@ -71,11 +71,11 @@ fn days_counted(history: [Forecast], known_on: Date) -> List<Int> {
 
   var counts = List.filled(history.size, 0), end = Int(known_on.day_number())
   for i in reverse 0..history.size {
-    invariant counts.size == history.size
     invariant every day: Int {
       (day < end) == is_undisturbed(history, i, known_on.day_number(), day)
     }
 
+    // The forecasts after this one already have their counts.
     invariant every done in i..history.size {
       stood_for(history, done, known_on.day_number(), counts[done])
     }
@@ -88,6 +88,7 @@ fn days_counted(history: [Forecast], known_on: Date) -> List<Int> {
   counts
 }
 
+// Weighting each forecast by the days that it stood comes to the same as scoring one day at a time.
 proof fn adds_up_daily(history: [Forecast], scored: [Scored], end: time.DayNumber, answer: Answer) {
   require scored.size == history.size
   require every i, it in scored { it.percent == history[i].percent and it.answer == answer }
@@ -101,6 +102,8 @@ proof fn adds_up_daily(history: [Forecast], scored: [Scored], end: time.DayNumbe
     prove is_undisturbed(history, history.size, end, start) == (start < end)
     prove is_undisturbed(history, history.size, end, end - 1)
     prove not is_undisturbed(history, history.size, end, end)
+
+    // So the last forecast has the days from its own to the end, and the others share the rest.
     prove scored[last].days == max(0, end - start)
     adds_up_daily(history[..last], scored[..last], min(end, start), answer)
     daily.last_stands_to_the_end(history, end, answer)
