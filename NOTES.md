@@ -22,7 +22,8 @@ Forecasts:
 - Nobody sees another person's forecast until the question is resolved. That includes moderators and admins.
 - A forecast is never changed or removed. Revising adds a new one after it.
 - The server dates each forecast, so nobody can backdate one.
-- Only an open question takes forecasts, and a question that has closed never opens again.
+- Every date on a question, including its first day, goes by its own time zone.
+- Only an open question takes forecasts or clarifications, and a question that has closed never opens again.
 - A question's wording can't change once anyone has forecast on it. Its time zone and its first day never change, and it's never removed.
 
 Scores:

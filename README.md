@@ -11,19 +11,49 @@ Open http://127.0.0.1:8080, sign in, and invite your colleagues under People. Wi
 
 For every mutation, in `State.rules`:
 
-- A forecast is never changed or removed. A new one goes at the end of its author's own history, is dated by the server, and is only saved while its question is open.
-- Only moderators post, edit, clarify or rule on questions. A question is never removed or reopened, and isn't reworded once it has a forecast.
+- A forecast is never changed or removed. A new one goes at the end of its author's own history, and is only saved while its question is open.
+- Only moderators post, edit, clarify or rule on questions. A question is never removed or reopened, isn't reworded once it has a forecast, and isn't clarified once it has closed.
 - Rulings and clarifications are only added, in their maker's name. An outcome's day is between the day its question was posted and the day it closed.
+- A question, forecast, clarification or ruling is dated by the server, in the question's time zone. That zone and the question's first day never change.
 
-For the functions that decide:
+For what the server answers, whatever is saved:
 
-- Someone else's saved forecast can be read only while its question is resolved. The compiler checks that just the rules and two functions in src/access.stet can look inside one. That each query passes them the real user, and gives nothing away in another way, is only tested.
-- The number of days that a forecast counts for is exactly the number on which it stood before the outcome was known. It's none if the forecast was replaced the same day, or entered on or after the known day.
-- A day's error is the squared miss, and for one day, saying what you believe has the best expected points.
+- A forecast is accepted if its question is open and is worded as its author saw it. The percentage and the reason are saved as they were sent.
+- A person's score on a question is what their whole history gives under the latest ruling: the squared error of the forecast that stood on each day before the outcome was known. The question's results, "You scored" and their record all have that score, and the leaderboard has its sum over all questions. Open and canceled questions add nothing.
+- The leaderboard has everyone with a scored day, once, and nobody else. A record has just the questions on which that person has one.
+- A resolved question's results have everyone who forecast on it, once, with their whole history in order. Any other question's results are empty.
+- "Your history" and "You say" come from the caller's own forecasts, and none is left out of the history.
+- On the leaderboard and on a question, more points mean a better rank, equal points share one, and someone with no scored day has none. People come in order of rank and then of name.
+
+For the scoring rule itself:
+
+- A forecast that's entered on or after the known day, or replaced the same day, changes no score. A revision never changes an earlier day's score, and nobody is scored for more days than have passed since they began.
+- For one day, saying what you believe has the best expected points.
+
+For secrecy:
+
+- The two functions in src/access.stet that open a saved forecast give it only to its owner, or while its question is resolved. The compiler checks that no other code that's built can look inside one, apart from the rules.
+- The queries for questions, histories, results, records and the leaderboard refuse a signed-in caller only if there's no such question or person. So their refusals can't give a forecast away.
+
+### Where the proofs stop
+
+- They begin once a call has been signed in and decoded, and end at what it returns. They say nothing of a call that panics or runs out of time or disk, and they trust Stet's store.
+- They take the day that a moment falls on in a time zone, and which of two names sorts first, from code that's only tested.
+- Those about one's own history and score suppose that each saved forecast is owned by its author. That's proved of every forecast that this server saves. But no rule is checked again on rows that come from a backup or another release.
+
+## What's checked at run time
+
+Only a moderator can set someone else's name. The proved rules in `State.rules` are checked on every change too.
 
 ## What's only tested
 
-That a valid forecast or ruling is accepted, which day a moment falls on in a time zone, adding the days up into scores, the ranks, the confidence figures, accounts, and everything on the page. Totals are compared with scoring one day at a time. Scenes read back the tables and charts, and cover races, stale screens, lost replies and crashes. One plays the same scene with different forecasts, and checks that nobody else is sent anything different.
+- **The confidence figures:** how sure, how often right, the bands and the judgment. Random tournaments are played on the server and on a plain model, in four time zones, and these are compared along with the scores and ranks.
+- **The rest of each reply:** names, dates, statuses, counts of forecasters, and the lists of rulings and clarifications. So is the rounding of the average error.
+- **That no part of a reply depends on a hidden forecast.** One test plays the same scene with different forecasts, and checks that nobody else is sent anything different.
+- **That a moderator's valid request is accepted,** and is saved as it was sent.
+- **Accounts:** signing in, roles, invitations, and that disabling someone leaves their results alone.
+- **Races, stale screens, lost replies and crashes.** Forecasts race a ruling and a rewording, and rulings race each other, in a sample of the possible orders.
+- **Everything on the page.** Scenes use the forms, and read back the tables and charts.
 
 Whoever runs the server can read its data folder, including the open forecasts. Its log shows who forecast and when.
 
@@ -34,7 +64,7 @@ Whoever runs the server can read its data folder, including the open forecasts. 
     stet test --thorough --scripts
     stet accept                       # records the saved types, after they change
 
-Start at src/rows.stet and src/state.stet for the data and its rules, src/access.stet for who sees what, and src/scoring.stet and share/points.stet for the scores. The page is in site/src/.
+Start at src/rows.stet and src/state.stet for the data and its rules, src/access.stet for who sees what, and src/scoring.stet and share/points.stet for the scores. The claims compare those with src/daily.stet and src/ledger.stet. The page is in site/src/.
 
 The page uses Stet's look, data tables, tabs, dialogs, menus, toasts, tooltips and combobox. Stet has no charts, so those are drawn here. Questions are cards and a history is a list, and not data tables, since they're read as prose and have one natural order.
 
