@@ -166,6 +166,19 @@ test "a forecast is saved once, even if the server crashes or its disk fails" wi
   })
 }
 
+test "one person's flood of forecasts doesn't swell everyone's results" with scenarios {
+  set_time_limit(2m)
+  play(() => {
+    (admin, ann) = (signed_in("admin"), joined("ann"))
+    id = posted(admin)
+    largest = entering(ann, id, 70, "😀".repeat(500))
+    for _ in 0..300 { _ = ann.post_call(largest) }
+    resolve(admin, id, :yes, 1)
+    reply = admin.post_call(Server.results.of_question(id))
+    expect reply.status() == 200 and reply.body.size < 250_000
+  })
+}
+
 // ## Through the page
 
 test "someone sees what's at stake, forecasts, and revises" with scenarios, test_tabs {
