@@ -1,5 +1,6 @@
 // What the server saves, and the rules that it follows. Rows are held in memory, and each change is
 // synced to a log on disk before the reply is sent.
+import time
 import server/members
 import server/private_rows { Private }
 import server/saved_state
@@ -144,5 +145,16 @@ pub State is saved_state.Stored {
 
     kept_timely = tx.keeps_rule("a forecast is dated today, and its question is open", are_timely)
     proved require kept_timely
+
+    are_few = forecasts.all_changes(before.forecasts, (key, _, _) => {
+      question = before.questions.get(key.0) else return false
+      key.2 < 100 + 10 * time.days_between(question.opened_on, question.day_at(tx.now))
+    })
+
+    kept_few = tx.keeps_rule(
+      "a history has at most 100 forecasts, and 10 more for each day since its question was posted",
+      are_few,
+    )
+    proved require kept_few
   }
 }

@@ -40,8 +40,11 @@ fn sample_state() -> State {
 // Returns whether the rules let someone make this edit as March 10 begins in UTC. Only Mo is a
 // moderator.
 fn is_allowed(user_id: Str, make_edit: fn(edit State)) -> Bool {
+  is_allowed_in(sample_state(), user_id, make_edit)
+}
+
+fn is_allowed_in(before: State, user_id: Str, make_edit: fn(edit State)) -> Bool {
   role = if user_id == "mo" { Role.moderator } else { Role.forecaster }
-  before = sample_state()
   var after = copy before, tx = saved_state.fake_tx(user_id, march(10).start_of_day(), role.rank())
   make_edit(edit after)
   saved_state.run_rules(before, after, edit tx)
@@ -148,4 +151,16 @@ test "a forecast goes at the end of its author's own history" {
 test "a forecast is dated today, and its question is open" {
   expect not may_ann_put(("busy", "ann", 1), day: each(9, 11))
   expect not may_ann_put((each("closed", "missing"), "ann", 0))
+}
+
+test "a history has at most 100 forecasts, and 10 more for each day since its question was posted" {
+  // The question is eight days old.
+  (count, fits) = each((179, true), (180, false))
+  var before = sample_state()
+  for number in 0..count {
+    before.forecasts.put(("new", "ann", number), forecast_by("ann", 10))
+  }
+
+  next = forecast_by("ann", 10)
+  expect is_allowed_in(before, "ann", db => db.forecasts.put(("new", "ann", count), next)) == fits
 }
