@@ -34,6 +34,11 @@ export query mine(user: User, db: State, question_id: Text) -> List<Entry> {
   access.own_history(db, user, question_id).map(forecast => Entry(forecast))
 }
 
+// Forecasts are kept for good and are sent to everyone, so each person has an allowance on each
+// question. It grows every day, so that using it up doesn't keep them from following the news.
+const first_allowance = 100
+const daily_allowance = 10
+
 // `seen` keeps anyone from forecasting on a wording that they haven't read.
 export mutation enter(
   edit db: State,
@@ -44,12 +49,13 @@ export mutation enter(
   reason: Note,
 ) {
   // `State.rules` would also be kept by refusing every forecast, or by saving another number.
+  spec author = (old tx).user_id
+  spec key = (question_id, author, (old db).forecasts.count_in(:under((question_id, author))))
   claim succeeds
     == ((old db).questions.row(question_id) is some(asked)
       and asked.rulings.size == 0
-      and asked.wording == seen.value)
-  spec author = (old tx).user_id
-  spec key = (question_id, author, (old db).forecasts.count_in(:under((question_id, author))))
+      and asked.wording == seen.value
+      and key.2 < 100 + 10 * time.days_between(asked.opened_on, asked.day_at((old tx).now)))
   claim if succeeds {
     ledger.forecast(db, key) is some(saved) and saved.percent == percent and saved.reason == reason
   }
@@ -64,7 +70,12 @@ export mutation enter(
     message: "The question has been reworded. Read it again first.",
   )
 
+  today = question.day_at(tx.now)
   number = db.forecasts.count_under((question_id, tx.user_id))
-  forecast = Forecast { percent, reason, day: question.day_at(tx.now) }
+  if number >= first_allowance + daily_allowance * time.days_between(question.opened_on, today) {
+    fail calls.invalid("You've revised this forecast too often. You can again tomorrow.")
+  }
+
+  forecast = Forecast { percent, reason, day: today }
   db.forecasts.insert((question_id, tx.user_id, number), Private(tx.user_id, forecast))
 }

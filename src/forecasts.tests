@@ -179,6 +179,27 @@ test "one person's flood of forecasts doesn't swell everyone's results" with sce
   })
 }
 
+test "someone who uses their whole allowance can revise again each day, and holds up nobody else"
+    with scenarios {
+  set_time_limit(2m)
+  play(() => {
+    (admin, ann) = (signed_in("admin"), joined("ann"))
+    id = posted(admin)
+    call = entering(ann, id, 70)
+    for allowance in [100, 10, 10] {
+      for _ in 1..allowance { ann.send(call) }
+      racing = tasks.map_index(3, _ => ann.post_call(call))
+      expect racing.count(it => it.status() == 200) == 1
+      expect racing.count(it => it.contains("You can again tomorrow.")) == 2
+      forecast(admin, id, 30)
+      forecast(ann, posted(admin), 30)
+      skip_days(1)
+    }
+
+    expect percents(ann, id).size == 120
+  })
+}
+
 // ## Through the page
 
 test "someone sees what's at stake, forecasts, and revises" with scenarios, test_tabs {
