@@ -200,6 +200,30 @@ test "someone who uses their whole allowance can revise again each day, and hold
   })
 }
 
+test "a clock that's set back doesn't let a forecast be scored for days that are over"
+    with scenarios {
+  play(() => {
+    (admin, ann) = (signed_in("admin"), joined("ann"))
+    id = posted(admin)
+    skip_days(2)
+    forecast(ann, id, 10)
+    skip_days(2)
+
+    // It goes back to before Ann's forecast, or to before the question was posted.
+    (name, days_back) = each(("ann", 3), ("admin", 365))
+    scenarios.move_clock(-24h * days_back)
+    person = signed_in(name)
+    reply = person.post_call(entering(person, id, 100))
+    scenarios.move_clock(24h * days_back)
+    forecast(signed_in(name), id, 100)
+
+    resolve(signed_in("admin"), id, :yes, 5)
+    scored = signed_in("admin").send(Server.results.of_question(id)).filter(it => it.score.days > 0)
+    expect scored.map(it => "{it.name} {it.score.points()}") == ["ann -11200"]
+    expect reply.contains("The server's clock")
+  })
+}
+
 // ## Through the page
 
 test "someone sees what's at stake, forecasts, and revises" with scenarios, test_tabs {
