@@ -146,6 +146,22 @@ pub State is saved_state.Stored {
     kept_timely = tx.keeps_rule("a forecast is dated today, and its question is open", are_timely)
     proved require kept_timely
 
+    are_in_order = forecasts.all_changes(before.forecasts, (key, _, new_row) => {
+      reader = private_rows.read_as(tx.user_id)
+      question = before.questions.get(key.0) else return false
+      stored = new_row else return false
+      day = stored.read(reader)?.day else return false
+      if day < question.opened_on { return false }
+      previous = before.forecasts.get((key.0, key.1, key.2 - 1)) else return true
+      (previous.read(reader)?.day else day) <= day
+    })
+
+    kept_order = tx.keeps_rule(
+      "a forecast isn't dated before its question, or before the forecast that it revises",
+      are_in_order,
+    )
+    proved require kept_order
+
     are_few = forecasts.all_changes(before.forecasts, (key, _, _) => {
       question = before.questions.get(key.0) else return false
       key.2 < 100 + 10 * time.days_between(question.opened_on, question.day_at(tx.now))

@@ -153,6 +153,15 @@ test "a forecast is dated today, and its question is open" {
   expect not may_ann_put((each("closed", "missing"), "ann", 0))
 }
 
+test "a forecast isn't dated before its question, or before the forecast that it revises" {
+  (day, fits) = each((10, true), (11, false))
+  var before = sample_state()
+  before.questions.put("new", opened(day))
+  before.forecasts.put(("busy", "ann", 0), forecast_by("ann", day))
+  key: ForecastKey = each(("new", "ann", 0), ("busy", "ann", 1))
+  expect is_allowed_in(before, "ann", db => db.forecasts.put(key, forecast_by("ann", 10))) == fits
+}
+
 test "a history has at most 100 forecasts, and 10 more for each day since its question was posted" {
   // The question is eight days old.
   (count, fits) = each((179, true), (180, false))
