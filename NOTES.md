@@ -22,7 +22,7 @@ Forecasts:
 - Nobody sees another person's forecast until the question is resolved. That includes moderators and admins.
 - A forecast is never changed or removed. Revising adds a new one after it.
 - On one question, a person enters at most 100 forecasts, and 10 more for each day since it was posted. So nobody can swamp the results, and everyone can revise every day.
-- The server dates each forecast, so nobody can backdate one.
+- The server dates each forecast, so nobody can backdate one. If its clock is at a day before the question was posted, or before that person's last forecast, it refuses the forecast.
 - Every date on a question, including its first day, goes by its own time zone.
 - Only an open question takes forecasts or clarifications, and a question that has closed never opens again.
 - A question's wording can't change once anyone has forecast on it. Its time zone and its first day never change, and it's never removed.

@@ -12,6 +12,7 @@ Open http://127.0.0.1:8080, sign in, and invite your colleagues under People. Wi
 For every mutation, in `State.rules`:
 
 - A forecast is never changed or removed. A new one goes at the end of its author's own history, and is only saved while its question is open.
+- A forecast is never dated before its question, or before the forecast that it revises.
 - No history grows past 100 forecasts, and 10 more for each day since its question was posted.
 - Only moderators post, edit, clarify or rule on questions. A question is never removed or reopened, isn't reworded once it has a forecast, and isn't clarified once it has closed.
 - Rulings and clarifications are only added, in their maker's name. An outcome's day is between the day its question was posted and the day it closed.
@@ -19,7 +20,7 @@ For every mutation, in `State.rules`:
 
 For what the server answers, whatever is saved:
 
-- A forecast is accepted if its question is open and is worded as its author saw it, unless they've used up that allowance. The percentage and the reason are saved as they were sent.
+- A forecast is accepted if its question is open and is worded as its author saw it, unless they've used up that allowance or it would be out of date order. The percentage and the reason are saved as they were sent.
 - A person's score on a question is what their whole history gives under the latest ruling: the squared error of the forecast that stood on each day before the outcome was known. The question's results, "You scored" and their record all have that score, and the leaderboard has its sum over all questions. Open and canceled questions add nothing.
 - The leaderboard has everyone with a scored day, once, and nobody else. A record has just the questions on which that person has one.
 - A resolved question's results have everyone who forecast on it, once, with their whole history in order. Any other question's results are empty.
@@ -33,7 +34,7 @@ For the scoring rule itself:
 
 For secrecy:
 
-- The two functions in src/access.stet that open a saved forecast give it only to its owner, or while its question is resolved. The compiler checks that no other code that's built can look inside one, apart from the rules.
+- The three functions in src/access.stet that open a saved forecast give it only to its owner, or while its question is resolved. The compiler checks that no other code that's built can look inside one, apart from the rules.
 - The queries for questions, histories, results, records and the leaderboard refuse a signed-in caller only if there's no such question or person. So their refusals can't give a forecast away.
 
 ### Where the proofs stop

@@ -1,6 +1,7 @@
 // Who may see what. Queries and mutations get their rows from these functions.
 import calls
-import server/backend { User }
+import time { Date }
+import server/backend { Tx, User }
 import server/private_rows
 import ./ledger
 import ./rows { Clarification, Forecast, ForecastKey, Question }
@@ -44,6 +45,15 @@ pub fn own_forecast(db: State, user: User, key: ForecastKey) -> Forecast? {
 
   stored = try db.forecasts.get(key)
   stored.read(private_rows.read_as(user.id))
+}
+
+// This is for mutations, whose proofs know the caller only as `tx.user_id`.
+pub fn own_forecast_day(db: State, tx: Tx, key: ForecastKey) -> Date? {
+  claim (result is not none) == (db.forecasts.row(key)?.owner == tx.user_id)
+  claim result is none or result == ledger.forecast(db, key)?.day
+
+  stored = try db.forecasts.get(key)
+  stored.read(private_rows.read_as(tx.user_id))?.day
 }
 
 // Everyone's forecasts on a resolved question, by their id.

@@ -6,7 +6,7 @@ import server/private_rows { Private }
 import ../share/points { Percent }
 import ./access
 import ./ledger
-import ./rows { Forecast, Note, Wording }
+import ./rows { Forecast, ForecastKey, Note, Wording }
 import ./state { State }
 
 pub data Entry { percent: Percent, reason: Text, day: Date }
@@ -55,7 +55,7 @@ export mutation enter(
     == ((old db).questions.row(question_id) is some(asked)
       and asked.rulings.size == 0
       and asked.wording == seen.value
-      and key.2 < 100 + 10 * time.days_between(asked.opened_on, asked.day_at((old tx).now)))
+      and fits_history(old db, key, asked.opened_on, asked.day_at((old tx).now)))
   claim if succeeds {
     ledger.forecast(db, key) is some(saved) and saved.percent == percent and saved.reason == reason
   }
@@ -72,10 +72,25 @@ export mutation enter(
 
   today = question.day_at(tx.now)
   number = db.forecasts.count_under((question_id, tx.user_id))
+  previous_day = access.own_forecast_day(db, tx, (question_id, tx.user_id, number - 1))
+  if today < question.opened_on or (previous_day is some(day) and today < day) {
+    fail calls.invalid("The server's clock has gone back, so your forecast wasn't saved.")
+  }
+
   if number >= first_allowance + daily_allowance * time.days_between(question.opened_on, today) {
     fail calls.invalid("You've revised this forecast too often. You can again tomorrow.")
   }
 
   forecast = Forecast { percent, reason, day: today }
   db.forecasts.insert((question_id, tx.user_id, number), Private(tx.user_id, forecast))
+}
+
+// Whether one more forecast would leave the history within its allowance, and in order of date.
+spec fn fits_history(db: State, key: ForecastKey, opened_on: Date, today: Date) -> Bool {
+  previous = (key.0, key.1, key.2 - 1)
+  key.2 < 100 + 10 * time.days_between(opened_on, today)
+    and opened_on <= today
+    and if db.forecasts.row(previous)?.owner == key.1 {
+      ledger.forecast(db, previous) is some(revised) and revised.day <= today
+    }
 }

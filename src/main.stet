@@ -20,6 +20,7 @@ import ./state { database }
 // Nothing else can look inside a saved forecast.
 claim never uses private_rows.read_as except [
   access.own_forecast,
+  access.own_forecast_day,
   access.revealed_forecast,
   state.State.rules,
 ]

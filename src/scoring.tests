@@ -14,7 +14,7 @@ test "a worked example" {
   expect total(scored) == Score { days: 5, error: 3 * 1_600 + 2 * 100 }
 }
 
-// The days may be out of order, as they would be if the server's clock were set back.
+// The days may be out of order, as in a history that was saved before `State.rules` forbade that.
 test "the total is what scoring one day at a time gives" (
   entries: List<(Day, Percent)>,
   known: Day,

@@ -153,7 +153,8 @@ pub State is saved_state.Stored {
       day = stored.read(reader)?.day else return false
       if day < question.opened_on { return false }
       previous = before.forecasts.get((key.0, key.1, key.2 - 1)) else return true
-      (previous.read(reader)?.day else day) <= day
+      revised = previous.read(reader) else return true
+      revised.day <= day
     })
 
     kept_order = tx.keeps_rule(
