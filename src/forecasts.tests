@@ -262,6 +262,20 @@ test "someone sees what's at stake, forecasts, and revises" with scenarios, test
   })
 }
 
+test "adding a reason doesn't undo a revision that was made on another device"
+    with scenarios, test_tabs {
+  play(() => {
+    (ann, id) = (joined("ann"), posted(signed_in("admin")))
+    forecast(ann, id, 80)
+    tab = ann.open_tab("/questions/{id}")
+    forecast(ann, id, 20)
+    wait(10s)
+    tab.type("Why? (optional)", "The lease fell through.")
+    tab.click("Save forecast")
+    expect percents(ann, id) == [80, 20, 20]
+  })
+}
+
 test "a forecast is saved once, whatever the network does" with scenarios, test_tabs {
   play(() => {
     (ann, id) = (joined("ann"), posted(signed_in("admin")))
