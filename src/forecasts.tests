@@ -276,6 +276,32 @@ test "adding a reason doesn't undo a revision that was made on another device"
   })
 }
 
+// Each step is a forecast, and whether it's entered in this tab.
+test "an open screen shows what a fresh one would, wherever the forecasts were entered" (
+  steps: [(Percent, Bool); 3],
+) with scenarios, test_tabs {
+  set_time_limit(2m)
+  play(() => {
+    admin = signed_in("admin")
+    id = posted(admin)
+    tab = admin.open_tab("/questions/{id}")
+    for (percent, is_here) in steps {
+      if is_here {
+        tab.type("Chance of yes", "{percent}")
+        tab.click("Save forecast")
+      } else {
+        forecast(admin, id, percent)
+      }
+
+      wait(5s)
+      expect percents(admin, id).last() == percent
+      expect tab.value("Chance of yes") == "{percent}" and tab.value("Chance slider") == "{percent}"
+    }
+
+    expect tab.texts(css("main")) == admin.open_tab("/questions/{id}").texts(css("main"))
+  })
+}
+
 test "a forecast is saved once, whatever the network does" with scenarios, test_tabs {
   play(() => {
     (ann, id) = (joined("ann"), posted(signed_in("admin")))
