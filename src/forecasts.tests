@@ -276,6 +276,20 @@ test "adding a reason doesn't undo a revision that was made on another device"
   })
 }
 
+test "a revision from another device doesn't replace one that's being typed"
+    with scenarios, test_tabs {
+  play(() => {
+    (ann, id) = (joined("ann"), posted(signed_in("admin")))
+    tab = ann.open_tab("/questions/{id}")
+    tab.type("Chance of yes", "65")
+    if each(true, false) { tab.reload() }
+    forecast(ann, id, 20)
+    wait(10s)
+    tab.click("Save forecast")
+    expect percents(ann, id) == [20, 65]
+  })
+}
+
 // Each step is a forecast, and whether it's entered in this tab.
 test "an open screen shows what a fresh one would, wherever the forecasts were entered" (
   steps: [(Percent, Bool); 3],

@@ -10,9 +10,19 @@ import ./figures { Points }
 import ./layout { Hinted }
 
 pub view ForecastForm(question: Summary) {
-  var typed: Int? = Int(question.my_percent else 50)
+  live standing = Int(question.my_percent else 50)
+  var began_at = @standing
+  var typed: Int? = @standing
   live percent = if @typed is some(number) { Percent.of(number) } else { none }
   live decision = calls.deciding_on(question.wording)
+
+  // A revision from another device shows here too, unless they've begun one of their own.
+  task follow_standing {
+    restart on @standing
+
+    if @typed == @began_at { @typed = @standing }
+    @began_at = @standing
+  }
 
   fn save(reason: Note) {
     chosen = @percent else fail calls.invalid("Enter a whole number from 0 to 100.")
@@ -20,7 +30,7 @@ pub view ForecastForm(question: Summary) {
     toasts.show("Your forecast of {chosen}% is saved.", kind: :success)
   }
 
-  // allow(unchecked-edit): saving adds a new forecast, and changes no earlier one.
+  // allow(unchecked-edit): saving only adds a forecast, and `follow_standing` keeps the form fresh.
   <form
     class="card"
     on.submit={
