@@ -225,6 +225,27 @@ test "a moderator who has the form open doesn't overrule another unawares"
   })
 }
 
+test "a moderator who has the form open doesn't rule without seeing a new clarification"
+    with scenarios, test_tabs {
+  play(() => {
+    (admin, (mo, _)) = (signed_in("admin"), invited("mo", :moderator))
+    id = posted(admin)
+    tab = mo.open_tab("/questions/{id}")
+    tab.click("Record outcome")
+    tab.click("Yes, it happened")
+    tab.type("Day it became known", "2027-03-01")
+    admin.send(Server.moderation.clarify(id, "A soft opening doesn't count."))
+    scenarios.wait(3s)
+    tab.click("Save ruling")
+    expect admin.send(Server.questions.one(id)).summary.status is :open
+    expect tab.has_text(css("dialog"), "has changed since")
+
+    scenarios.wait(3s)
+    tab.click("Save ruling")
+    expect admin.send(Server.questions.one(id)).rulings.size == 1
+  })
+}
+
 test "the form records the answer that was chosen, and its day" with scenarios, test_tabs {
   play(() => {
     admin = signed_in("admin")
