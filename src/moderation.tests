@@ -273,6 +273,39 @@ test "a ruling on a wording that has since changed is refused" with scenarios {
   })
 }
 
+type Meanwhile = reworded | clarified | resolved | canceled | forecast_on
+
+test "a ruling is refused just if the question no longer says what its maker saw" with scenarios {
+  play(() => {
+    admin = signed_in("admin")
+    (id, other) = (posted(admin, "Will it?"), posted(admin, "Will it?"))
+    (ruling, seen) = (resolving(admin, id, :yes, 1, "I saw it."), moderators_words(admin, id))
+    changed = each(id, other)
+    match Meanwhile.all[each(0..Meanwhile.all.size)] {
+      :reworded => {
+        change = Edit.of(worded("Will it?"), worded("Won't it?"))
+        _ = admin.send(Server.moderation.reword(changed, change))
+      }
+      :clarified => admin.send(Server.moderation.clarify(changed, "By noon."))
+      :resolved => resolve(admin, changed, :no, 1)
+      :canceled => cancel(admin, changed)
+      :forecast_on => forecast(admin, changed, 70)
+    }
+
+    is_as_seen = moderators_words(admin, id) == seen
+    reply = admin.post_call(ruling)
+    expect if is_as_seen { reply.status() == 200 } else { reply.contains("has just changed") }
+  })
+}
+
+// This is the whole page, less what forecasts change, so it covers any part that's added later.
+fn moderators_words(viewer: TestClient, id: Str) -> questions.QuestionPage {
+  var page = viewer.send(Server.questions.one(id))
+  page.summary.forecaster_count = 0
+  page.summary.my_percent = none
+  page
+}
+
 test "a question shows just its own clarifications and rulings, in their makers' names"
     with scenarios {
   play(() => {
