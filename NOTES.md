@@ -43,6 +43,7 @@ Scores:
 - People with equal points share a rank, and come in order of name, ignoring case and accents. Someone with no scored day has no rank: they come last on a question, and aren't on the leaderboard.
 - A question's expected date is only a guide, and can't be set in the past. Forecasting goes on until a moderator closes the question.
 - A canceled question isn't scored, and its forecasts aren't shown to anyone else.
+- If a question is reworded, clarified or ruled on while a moderator is ruling on it, they have to look again first.
 - A moderator has to say why they cancel a question or correct a ruling. Scores follow the latest ruling.
 - Confidence is the probability given to the likelier side, so 20% is 80% confident of no. A forecast of 50% takes no side, and is left out of the confidence figures. The rest count once for each day that they stood.
 - Someone's confidence is justified if their average is within 10 percentage points of how often they were right. That's only judged once they've taken a side on three scored questions.

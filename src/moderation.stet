@@ -65,9 +65,9 @@ fn check_not_past(expected_on: Date, today: Date) {
   }
 }
 
-// What a moderator was looking at when they ruled. If another has ruled or reworded the question
-// since, they have to look again.
-pub data Basis { id: Text, wording: Wording, ruling_count: Int }
+// What a moderator was looking at when they ruled. If another has reworded, clarified or ruled on
+// the question since, they have to look again.
+pub data Basis { id: Text, wording: Wording, clarification_count: Int, ruling_count: Int }
 
 // Resolves a question, or cancels it if there's no outcome. A later ruling corrects an earlier one.
 export mutation rule(
@@ -81,7 +81,12 @@ export mutation rule(
   id = seen.value.id
   var question = access.question(db, id)
   seen.check_unchanged(
-    Basis { id, wording: question.wording, ruling_count: question.rulings.size },
+    Basis {
+      id,
+      wording: question.wording,
+      clarification_count: db.clarifications.count_under(id),
+      ruling_count: question.rulings.size,
+    },
     message: "Another moderator has just changed this question. Check what they did first.",
   )
 

@@ -17,7 +17,12 @@ pub fn posted(moderator: TestClient, title: Title = "Will the office open?") -> 
 
 fn basis(viewer: TestClient, id: Str) -> Seen<Basis> {
   page = viewer.send(Server.questions.one(id))
-  Seen.of(Basis { id, wording: page.summary.wording, ruling_count: page.rulings.size })
+  Seen.of(Basis {
+    id,
+    wording: page.summary.wording,
+    clarification_count: page.clarifications.size,
+    ruling_count: page.rulings.size,
+  })
 }
 
 // `known` is a day of March.

@@ -22,6 +22,7 @@ pub view RulingDialog(page: QuestionPage, on.close) {
   live decision = calls.deciding_on(Basis {
     id: @question.id,
     wording: @question.wording,
+    clarification_count: page.clarifications.size,
     ruling_count: page.rulings.size,
   })
 
