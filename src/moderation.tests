@@ -267,6 +267,29 @@ test "the form records the answer that was chosen, and its day" with scenarios, 
   })
 }
 
+test "the form says whose calendar the known day goes by" with scenarios, test_tabs {
+  play(() => {
+    admin = signed_in("admin")
+    id = admin.send(Server.moderation.post(worded("Will it?"), "America/New_York"))
+    tab = admin.open_tab("/questions/{id}")
+    tab.click("Record outcome")
+    expect tab.has_text(css("dialog"), "Give the date in America/New York.")
+  })
+}
+
+test "the form warns that resolving a canceled question reveals its forecasts"
+    with scenarios, test_tabs {
+  play(() => {
+    admin = signed_in("admin")
+    id = posted(admin)
+    cancel(admin, id)
+    tab = admin.open_tab("/questions/{id}")
+    tab.click("Correct ruling")
+    tab.click("Yes, it happened")
+    expect tab.has_text(css("dialog"), "shows everyone's forecasts")
+  })
+}
+
 test "a ruling on a wording that has since changed is refused" with scenarios {
   play(() => {
     admin = signed_in("admin")
