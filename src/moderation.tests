@@ -7,6 +7,7 @@ import ./forecasts { entering, forecast }
 import ./main { play, rows_of, skip_days }
 import ./people { invited }
 import ./questions
+import ./results
 import ./rows { Title }
 import ./state { march, worded }
 
@@ -277,16 +278,27 @@ test "the form says whose calendar the known day goes by" with scenarios, test_t
   })
 }
 
-test "the form warns that resolving a canceled question reveals its forecasts"
-    with scenarios, test_tabs {
+test "the form warns of just what the ruling then does for good" with scenarios, test_tabs {
   play(() => {
     admin = signed_in("admin")
     id = posted(admin)
-    cancel(admin, id)
+    forecast(admin, id, 70)
+    earlier = each("open", "resolved", "canceled")
+    if earlier == "resolved" { resolve(admin, id, :yes, 1) }
+    if earlier == "canceled" { cancel(admin, id) }
+
     tab = admin.open_tab("/questions/{id}")
-    tab.click("Correct ruling")
-    tab.click("Yes, it happened")
-    expect tab.has_text(css("dialog"), "shows everyone's forecasts")
+    tab.click(if earlier == "open" { "Record outcome" } else { "Correct ruling" })
+    tab.click(each("Yes, it happened", "No, it didn't", "Cancel the question, and score nobody"))
+    tab.type("Note", "I checked.")
+    if tab.count(css("input[type=date]")) > 0 { tab.type("Day it became known", "2027-03-01") }
+    warning = tab.texts(css("dialog .alert")).join(" ")
+    shown_before = admin.send(Server.results.of_question(id)).size
+    tab.click("Save ruling")
+
+    is_newly_shown = admin.send(Server.results.of_question(id)).size > shown_before
+    expect warning.contains("shows everyone's forecasts") == is_newly_shown
+    expect warning.contains("ends forecasting for good") == (earlier == "open")
   })
 }
 
