@@ -1,4 +1,4 @@
-// How numbers and answers are written.
+// How numbers, answers and time zones are written.
 import ../../share/points { Answer }
 import ../../src/calibration { Judgment }
 
@@ -34,6 +34,8 @@ pub fn error_text(thousandths: Int?) -> Text {
 pub fn percent_text(percent: Int?) -> Text { "{percent else return no_figure}%" }
 
 pub fn days_text(days: Int) -> Text { days.with_noun("day", "days") }
+
+pub fn zone_text(zone: Str) -> Text { zone.replace("_", " ") }
 
 pub view Rank(rank: Int?) {
   if rank is some(place) {

@@ -2,6 +2,7 @@
 import locale
 import ../../src/forecasts { Entry }
 import ../../src/questions { Summary }
+import ./figures { zone_text }
 import ./history_chart { HistoryChart }
 
 pub view OwnHistory(question: Summary, entries: List<Entry>) {
@@ -28,7 +29,7 @@ pub view OwnHistory(question: Summary, entries: List<Entry>) {
     if question.status is :open {
       <small class="muted">
         "Your last forecast of each day is the one that counts, and it stands until you change it. "
-        "Days end at midnight in {question.zone.replace("_", " ")}. "
+        "Days end at midnight in {zone_text(question.zone)}. "
         <a href="/scoring">"How scoring works"</a>
       </small>
     }

@@ -8,6 +8,7 @@ import widgets/dialog
 import ../../src/moderation
 import ../../src/questions { Summary }
 import ../../src/rows { Wording }
+import ./figures { zone_text }
 import ./layout { Field, Hinted, Shell }
 
 view NewQuestionScreen() at "/new" in Shell {
@@ -91,5 +92,5 @@ view ZoneField(zones: moderation.Zones) {
 }
 
 fn zone_option(name: Text) -> combobox.Option {
-  combobox.Option { value: name, label: name.replace("_", " ") }
+  combobox.Option { value: name, label: zone_text(name) }
 }

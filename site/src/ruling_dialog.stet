@@ -6,6 +6,7 @@ import ../../share/points { Answer }
 import ../../src/moderation { Basis }
 import ../../src/questions { QuestionPage }
 import ../../src/rows { Note, Outcome }
+import ./figures { zone_text }
 import ./layout { Hinted }
 
 table Choice | label: Str                              | answer: Answer? {
@@ -53,7 +54,7 @@ pub view RulingDialog(page: QuestionPage, on.close) {
         if not @is_canceling {
           <Hinted
             label="Day it became known"
-            hint="Forecasts entered on or after this day won't count."
+            hint="Give the date in {zone_text(@question.zone)}. Forecasts entered on or after this day won't count."
           >
             <input type="date" name="known_on" required/>
           </Hinted>
@@ -70,6 +71,8 @@ pub view RulingDialog(page: QuestionPage, on.close) {
             "This ends forecasting for good, and shows everyone's forecasts."
           }
         </p>
+      } else if @question.status is :canceled and not @is_canceling {
+        <p class="alert warning">"This shows everyone's forecasts."</p>
       }
       <footer>
         <button type="button" on.click={on.close()}>"Not now"</button>
