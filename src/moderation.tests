@@ -302,6 +302,26 @@ test "the form warns of just what the ruling then does for good" with scenarios,
   })
 }
 
+test "a stray click outside a dialog doesn't lose what was typed in it" with scenarios, test_tabs {
+  play(() => {
+    admin = signed_in("admin")
+    tab = admin.open_tab("/questions/{posted(admin)}")
+    (button, field) = each(
+      ("Edit", "What counts as yes?"),
+      ("Clarify", "Clarification"),
+      ("Record outcome", "Note"),
+    )
+    tab.click(button)
+    tab.type(field, "A soft opening doesn't count.")
+    tab.point_at(css("dialog"), -20.0, -20.0)
+    tab.pointer_down()
+    tab.pointer_up()
+    expect tab.count(css("dialog")) == 1 and tab.value(field) == "A soft opening doesn't count."
+    tab.press("escape")
+    expect tab.count(css("dialog")) == 0
+  })
+}
+
 test "a ruling on a wording that has since changed is refused" with scenarios {
   play(() => {
     admin = signed_in("admin")
