@@ -17,7 +17,7 @@ pub view Clarifications(clarifications: List<ShownClarification>) {
 }
 
 pub view ClarifyDialog(question_id: Text, on.close) {
-  <dialog.Dialog aria-label="Add a clarification" on.close={on.close()}>
+  <dialog.AlertDialog aria-label="Add a clarification" on.close={on.close()}>
     <form
       key={question_id}
       on.submit={
@@ -37,5 +37,5 @@ pub view ClarifyDialog(question_id: Text, on.close) {
         <button class="primary">"Add clarification"</button>
       </footer>
     </form>
-  </dialog.Dialog>
+  </dialog.AlertDialog>
 }

@@ -35,7 +35,7 @@ view NewQuestionScreen() at "/new" in Shell {
 pub view RewordDialog(question: Summary, on.close) {
   var draft = Draft.of(question.wording)
 
-  <dialog.Dialog aria-label="Edit the question" on.close={on.close()}>
+  <dialog.AlertDialog aria-label="Edit the question" on.close={on.close()}>
     <form
       edits={edit @draft}
       key={question.id}
@@ -51,7 +51,7 @@ pub view RewordDialog(question: Summary, on.close) {
         <button class="primary">"Save question"</button>
       </footer>
     </form>
-  </dialog.Dialog>
+  </dialog.AlertDialog>
 }
 
 view WordingFields(edit wording: Draft<Wording>) {

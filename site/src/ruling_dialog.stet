@@ -32,7 +32,7 @@ pub view RulingDialog(page: QuestionPage, on.close) {
     await on.close()
   }
 
-  <dialog.Dialog aria-label={@title} on.close={on.close()}>
+  <dialog.AlertDialog aria-label={@title} on.close={on.close()}>
     <form on.submit={await save(form)}>
       <hgroup><h2>{@title}</h2><p>{@question.wording.title}</p></hgroup>
       <fieldset>
@@ -79,7 +79,7 @@ pub view RulingDialog(page: QuestionPage, on.close) {
         <button class="primary">"Save ruling"</button>
       </footer>
     </form>
-  </dialog.Dialog>
+  </dialog.AlertDialog>
 }
 
 fn outcome_of(choice: Choice, day: Date?) -> Outcome? {
