@@ -157,6 +157,17 @@ test "the leaderboard shows each figure, and draws confidence against results"
   })
 }
 
+test "the keyboard reaches the figures behind a band's dot" with scenarios, test_tabs {
+  play(() => {
+    play_season()
+    tab = signed_in("cy").open_tab("/leaderboard")
+    tab.focus(css("tbody tr:last-child a"))
+    tab.press("tab")
+    scenarios.wait(1s)
+    expect tab.is_visible("60% sure, and right on 0% of 1 day")
+  })
+}
+
 test "an empty leaderboard says so, and leads to how scoring works" with scenarios, test_tabs {
   play(() => {
     tab = joined("ann").open_tab("/leaderboard")
