@@ -168,6 +168,18 @@ test "the keyboard reaches the figures behind a band's dot" with scenarios, test
   })
 }
 
+test "each tooltip takes the focus, unless a table or a list repeats it" with scenarios, test_tabs {
+  play(() => {
+    play_season()
+    tab = signed_in("ann").open_tab("/")
+    for link in ["Leaderboard", "My record", "Rain?"] {
+      tab.click(link)
+      repeated = tab.count(css(".revision")) + tab.count(css(".mark:not(.dot)"))
+      expect tab.count(css("[data-tip]")) == repeated + tab.count(css("[data-tip][tabindex='0']"))
+    }
+  })
+}
+
 test "an empty leaderboard says so, and leads to how scoring works" with scenarios, test_tabs {
   play(() => {
     tab = joined("ann").open_tab("/leaderboard")
