@@ -27,11 +27,14 @@ pub view PeopleChart(standings: List<Standing>, my_id: Text) {
 pub view BandChart(bands: List<Band>) {
   live most_days = bands.map(band => band.calibration.days).max() else 1
 
-  <Frame label={bands.map(band => describe(band.calibration)).join(". ")}>
+  <Frame label="Each band of confidence against its results">
     for band in bands {
       calibration = band.calibration
       <span
         class="mark dot"
+        role="img"
+        aria-label={describe(calibration)}
+        tabindex="0"
         style.left="{across(calibration.confidence)}%"
         style.bottom="{calibration.right}%"
         style.width="{10 + 16 * calibration.days / @most_days}px"
