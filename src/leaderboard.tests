@@ -180,6 +180,18 @@ test "each tooltip takes the focus, unless a table or a list repeats it" with sc
   })
 }
 
+test "one person's long name doesn't push the scores off everyone's leaderboard"
+    with scenarios, test_tabs {
+  play(() => {
+    play_season()
+    _ = signed_in("bo").send(Server.account.rename(calls.Edit.of("bo", "W".repeat(100))))
+    tab = signed_in("cy").open_tab("/leaderboard")
+    tab.resize(1280, 800)
+    table = tab.bounding_box(css("table"))
+    expect table.x + table.width <= 1280.0
+  })
+}
+
 test "an empty leaderboard says so, and leads to how scoring works" with scenarios, test_tabs {
   play(() => {
     tab = joined("ann").open_tab("/leaderboard")
