@@ -1,7 +1,12 @@
 // Scenes run the real main on a simulated network, disk and clock.
+import calls { Edit }
 import test_tabs { BrowserTab, css }
 import server/scenarios
-import ./account { joined }  // so that stet eval has it
+import ./account { joined, signed_in }  // so that stet eval has them
+import ./forecasts { forecast }
+import ./moderation { resolve }
+import ./rows { Wording }
+import ./state { worded }
 
 // Starts the server and runs a scene. Put any settings that the server needs here, as in "LIMIT=5".
 pub fn play(scene: fn()) {
@@ -25,4 +30,39 @@ pub fn rows_of(tab: BrowserTab, selector: Str) -> List<Text> {
     tab.count(css(selector)),
     i => tab.texts(css("{selector}:nth-child({i + 1}) > *")).join(" | "),
   )
+}
+
+test "every screen fits its window, with the longest text in every field"
+    with scenarios, test_tabs {
+  set_time_limit(2m)
+  play(() => {
+    admin = signed_in("admin")
+    _ = admin.send(Server.account.rename(Edit.of("Admin", "W".repeat(100))))
+    wording = Wording { ..worded("W".repeat(200)), details: "W".repeat(2_000) }
+    ids = List.filled_by(2, _ => admin.send(Server.moderation.post(wording, "UTC")))
+    for id in ids {
+      admin.send(Server.moderation.clarify(id, "W".repeat(1_000)))
+      forecast(admin, id, 80, "W".repeat(500))
+    }
+
+    forecast(joined("ann"), ids[0], 30)
+    skip_days(1)
+    resolve(admin, ids[0], :yes, 2, "W".repeat(500))
+
+    record: Text = "/forecasters/{admin.send(Server.account.me()).id}"
+    addresses: List<Text> = ["/", "/leaderboard", "/people", record]
+    tab = admin.open_tab("/")
+    tab.resize(each(1280, 390), 800)
+    var too_wide = List<Text>()
+    for address in addresses + ids.map(id => "/questions/{id}") {
+      tab.visit(address)
+      for part in ["html", "div:has(> table)", ".card"] {
+        if tab.count(css(part)) > 0 and tab.overflows_horizontally(css(part)) {
+          too_wide.push("{part} at {address}")
+        }
+      }
+    }
+
+    expect too_wide == []
+  })
 }
