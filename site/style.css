@@ -8,10 +8,14 @@
   --font-size: 15px;
 }
 
+/* People write the names, titles and reasons, so a word may be of any length. */
+main :is(h1, h2, small, figcaption), dialog hgroup, td.wrap, .prose { overflow-wrap: anywhere }
+.person .name { min-width: 0; max-width: 14rem; white-space: normal; overflow-wrap: break-word }
+header .person .name { max-width: 10rem; overflow: hidden; white-space: nowrap; text-overflow: ellipsis }
+
 .person { display: inline-flex; align-items: center; gap: 0.6rem; color: inherit; font-weight: 500; text-decoration: none }
 .person:hover .name { text-decoration: underline }
-.prose { max-width: 46rem; white-space: pre-line; overflow-wrap: anywhere }
-.question-heading h1 { overflow-wrap: anywhere }
+.prose { max-width: 46rem; white-space: pre-line }
 .points { font-weight: 600; font-variant-numeric: tabular-nums }
 .columns { --column-width: 22rem; align-items: start }
 .own-history { --plot-height: 8rem }

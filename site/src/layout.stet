@@ -55,7 +55,7 @@ pub view Shell(children: view()) in Layout {
       </nav>
       <div class="row">
         <a class="person" href="/account" aria-label="Your account">
-          <Avatar name={@me.name}/><span class="wide-only">{@me.name}</span>
+          <Avatar name={@me.name}/><span class="name wide-only">{@me.name}</span>
         </a>
         <button class="ghost small" on.click={Server.sign_out("/")}>"Sign out"</button>
       </div>

@@ -1,7 +1,7 @@
 .questions { display: grid; grid-template-columns: repeat(auto-fill, minmax(min(19rem, 100%), 1fr)); gap: 1rem; padding: 0; list-style: none }
 .card { position: relative; display: flex; flex-direction: column; gap: 0.5rem; margin: 0 }
 .card:hover { border-color: var(--primary-text) }
-.card h2 { margin: 0; font-size: 1.2rem; line-height: 1.3; overflow-wrap: anywhere }
+.card h2 { margin: 0; font-size: 1.2rem; line-height: 1.3 }
 .card h2 a { color: inherit; text-decoration: none }
 
 /* This makes the whole card the link. */

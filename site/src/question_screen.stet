@@ -45,7 +45,7 @@ view QuestionScreen(id: Text, edit person: Text? = none) at "/questions/{id}" in
 }
 
 view Heading(question: Summary) {
-  <hgroup class="question-heading">
+  <hgroup>
     <h1>{question.wording.title}</h1>
     <p>
       "Posted {locale.date(question.opened_on)}"
