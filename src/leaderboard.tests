@@ -157,25 +157,30 @@ test "the leaderboard shows each figure, and draws confidence against results"
   })
 }
 
-test "the keyboard reaches the figures behind a band's dot" with scenarios, test_tabs {
+test "each band's figures can be read without a mouse" with scenarios, test_tabs {
   play(() => {
     play_season()
-    tab = signed_in("cy").open_tab("/leaderboard")
-    tab.focus(css("tbody tr:last-child a"))
-    tab.press("tab")
-    scenarios.wait(1s)
-    expect tab.is_visible("60% sure, and right on 0% of 1 day")
+    expect signed_in("cy").open_tab("/leaderboard").texts(css(".bands li")) == [
+      "60% sure, and right on 0% of 1 day",
+      "70% sure, and right on 100% of 2 days",
+      "80% sure, and right on 100% of 7 days",
+      "91% sure, and right on 57% of 7 days",
+    ]
   })
 }
 
-test "each tooltip takes the focus, unless a table or a list repeats it" with scenarios, test_tabs {
+test "each tooltip has a row of a table or a list too" with scenarios, test_tabs {
   play(() => {
     play_season()
     tab = signed_in("ann").open_tab("/")
-    for link in ["Leaderboard", "My record", "Rain?"] {
+    screens = [
+      ("Leaderboard", "tbody tr, .bands li"),
+      ("My record", ".bands li"),
+      ("Rain?", ".history li"),
+    ]
+    for (link, listed) in screens {
       tab.click(link)
-      repeated = tab.count(css(".revision")) + tab.count(css(".mark:not(.dot)"))
-      expect tab.count(css("[data-tip]")) == repeated + tab.count(css("[data-tip][tabindex='0']"))
+      expect tab.count(css("[data-tip]")) == tab.count(css(listed))
     }
   })
 }

@@ -27,14 +27,11 @@ pub view PeopleChart(standings: List<Standing>, my_id: Text) {
 pub view BandChart(bands: List<Band>) {
   live most_days = bands.map(band => band.calibration.days).max() else 1
 
-  <Frame label="Each band of confidence against its results">
+  <Frame label={bands.map(band => describe(band.calibration)).join(". ")}>
     for band in bands {
       calibration = band.calibration
       <span
         class="mark dot"
-        role="img"
-        aria-label={describe(calibration)}
-        tabindex="0"
         style.left="{across(calibration.confidence)}%"
         style.bottom="{calibration.right}%"
         style.width="{10 + 16 * calibration.days / @most_days}px"
@@ -42,6 +39,10 @@ pub view BandChart(bands: List<Band>) {
       ></span>
     }
   </Frame>
+  // The tooltips need a mouse.
+  <ul class="list bands">
+    for band in bands { <li>{describe(band.calibration)}</li> }
+  </ul>
 }
 
 // The stripe is where confidence is within 10 points of the results.

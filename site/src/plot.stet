@@ -5,7 +5,7 @@
 pub data Tick { at: F64, label: Text }
 
 pub view Plot(label: Str, ticks: List<Tick>, children: view()) {
-  <div class="plot" role="group" aria-label={label}>
+  <div class="plot" role="img" aria-label={label}>
     for percent in [0, 25, 50, 75, 100] {
       <div class="level" style.bottom="{percent}%"><span>"{percent}%"</span></div>
     }
