@@ -39,6 +39,7 @@ pub view BandChart(bands: List<Band>) {
       ></span>
     }
   </Frame>
+
   // The tooltips need a mouse.
   <ul class="list bands">
     for band in bands { <li>{describe(band.calibration)}</li> }

@@ -79,7 +79,9 @@ view PeopleTable(everyone: List<Person>, is_admin: Bool) {
   <DataTable table={@table} label="People">
     view cell(row, field) {
       match field {
-        "name" => <span class="person"><Avatar name={row.name}/><span class="name">{row.name}</span></span>
+        "name" => <span class="person">
+          <Avatar name={row.name}/><span class="name">{row.name}</span>
+        </span>
         "actions" => if everyone.first_where(it => it.id == row.id and it.may_change)
             is some(person) {
           <PersonMenu person={person} is_admin={is_admin}/>
