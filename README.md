@@ -21,6 +21,7 @@ For every mutation, in `State.rules`:
 For what the server answers, whatever is saved:
 
 - A forecast is accepted if its question is open and is worded as its author saw it, unless they've used up that allowance or it would be out of date order. The percentage and the reason are saved as they were sent.
+- A ruling that's accepted is the one in force, with the answer, the known day and the note that were sent.
 - A person's score on a question is what their whole history gives under the latest ruling: the squared error of the forecast that stood on each day before the outcome was known. The question's results, "You scored" and their record all have that score, and the leaderboard has its sum over all questions. Open and canceled questions add nothing.
 - The leaderboard has everyone with a scored day, once, and nobody else. A record has just the questions on which that person has one.
 - A resolved question's results have everyone who forecast on it, once, with their whole history in order. Any other question's results are empty.
@@ -34,7 +35,7 @@ For the scoring rule itself:
 
 For secrecy:
 
-- The three functions in src/access.stet that open a saved forecast give it only to its owner, or while its question is resolved. The compiler checks that no other code that's built can look inside one, apart from the rules.
+- The three functions in src/access.stet that open a saved forecast give it only to its owner, or while its question is resolved. The compiler checks that no other code that's built can open one, apart from the rules, and that no index is built from what one says.
 - The queries for questions, histories, results, records and the leaderboard refuse a signed-in caller only if there's no such question or person. So their refusals can't give a forecast away.
 
 ### Where the proofs stop
@@ -52,7 +53,7 @@ Only a moderator can set someone else's name. The proved rules in `State.rules` 
 - **The confidence figures:** how sure, how often right, the bands and the judgment. Random tournaments are played on the server and on a plain model, in four time zones, and these are compared along with the scores and ranks.
 - **The rest of each reply:** names, dates, statuses, counts of forecasters, and the lists of rulings and clarifications. So is the rounding of the average error.
 - **That no part of a reply depends on a hidden forecast.** One test plays the same scene with different forecasts, and checks that nobody else is sent anything different.
-- **That a moderator's valid request is accepted,** and is saved as it was sent.
+- **That a moderator's valid request is accepted,** and that a wording or a clarification is saved as it was sent.
 - **Accounts:** signing in, roles, invitations, and that disabling someone leaves their results alone.
 - **Races, stale screens, lost replies and crashes.** Forecasts race a ruling and a rewording, and rulings race each other, in a sample of the possible orders.
 - **Everything on the page.** Scenes use the forms, and read back the tables and charts.

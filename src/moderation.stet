@@ -78,6 +78,14 @@ export mutation rule(
   outcome: Outcome?,
   note: Note,
 ) {
+  // `State.rules` would also be kept by saving another answer or day, or by saving nothing.
+  claim if succeeds {
+    db.questions.row(seen.value.id) is some(ruled)
+      and ruled.rulings.last() is some(saved)
+      and saved.outcome == outcome
+      and saved.note == note
+  }
+
   id = seen.value.id
   var question = access.question(db, id)
   seen.check_unchanged(

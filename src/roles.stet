@@ -11,6 +11,10 @@ pub table Role.rank(self) -> Int {
   :admin      => 5
 }
 
+// The rules go by these same ranks, so they'd still be proved if everyone had a moderator's.
+// A new account has rank 0.
+claim Role.forecaster.rank() == 0 and 0 < Role.moderator.rank() < Role.admin.rank()
+
 pub fn with_rank(rank: Int) -> Role {
   Role.all.filter(role => role.rank() <= rank).max_by(role => role.rank()) else :forecaster
 }
