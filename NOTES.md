@@ -7,6 +7,12 @@
 - **Whose day is it?** Each question has one time zone, which the moderator picks when posting it. Its days end at midnight there, for everyone.
 - **May moderators compete?** We say yes. They can't see forecasts early, but they do choose the outcome and its day, so every ruling shows who made it.
 - **Who is an employee?** Whoever a moderator has invited. Nobody can join by themselves, since questions may be confidential.
+- **Should someone be scored while they're disabled?** Today their last forecast goes on standing, so a moderator who competes could disable a rival and leave them losing points. The alternatives are to skip those days, or to let only admins disable people.
+- **May two people have the same name?** Today they may, and anyone can change theirs. So a moderator can make their rulings read as a colleague's, though the saved ruling still has their id. Names could be unique, or set only by an admin.
+- **May whoever runs the server compete?** They can read open forecasts in its data folder, and the app can't stop that.
+- **Should a clarification affect the days before it?** Today every day is scored against the final ruling, even if a clarification changed what counts as yes. The only other choice that a moderator has is to cancel.
+- **Is the allowance of forecasts, below, enough?** The brief has no limit, but without one a single person can make the results and the leaderboard too large to load.
+- **What if the server's clock is days out?** We refuse a forecast that would be dated out of order, since it would rewrite earlier days. So someone who forecast while the clock was fast can't revise until that date comes. A slow clock can still backdate a forecast as far as its author's last one, or the question's first day if they have none.
 
 ## Rules that must always hold
 
@@ -22,7 +28,7 @@ Forecasts:
 - Nobody sees another person's forecast until the question is resolved. That includes moderators and admins.
 - A forecast is never changed or removed. Revising adds a new one after it.
 - On one question, a person enters at most 100 forecasts, and 10 more for each day since it was posted. So nobody can swamp the results, and everyone can revise every day.
-- The server dates each forecast, so nobody can backdate one. If its clock is at a day before the question was posted, or before that person's last forecast, it refuses the forecast.
+- The server dates each forecast, so no forecaster can choose its day. If its clock is at a day before the question was posted, or before that person's last forecast, it refuses the forecast.
 - Every date on a question, including its first day, goes by its own time zone.
 - Only an open question takes forecasts or clarifications, and a question that has closed never opens again.
 - A question's wording can't change once anyone has forecast on it. Its time zone and its first day never change, and it's never removed.
@@ -32,7 +38,7 @@ Scores:
 - Each day's standing forecast is scored by its squared error against the outcome. A forecast stands from the day that it's entered until it's replaced.
 - Only a person's last forecast of a day counts for that day.
 - A forecast that's entered on or after the day that the outcome became known never counts.
-- That day is never before the question was posted, or after forecasting closed. So nobody is scored for a day on which they couldn't revise.
+- That day is never before the question was posted, or after forecasting closed. So nobody is scored for a day on which the question wasn't open.
 - A ruling or a clarification is never changed or removed. A correction is added after it, in the name of whoever made it.
 
 ## Other rules that a user would notice
@@ -42,7 +48,7 @@ Scores:
 - A day before someone's first forecast earns them nothing, just as a forecast of 50% would, and isn't in their average error.
 - People with equal points share a rank, and come in order of name, ignoring case and accents. Someone with no scored day has no rank: they come last on a question, and aren't on the leaderboard.
 - A question's expected date is only a guide, and can't be set in the past. Forecasting goes on until a moderator closes the question.
-- A canceled question isn't scored, and its forecasts aren't shown to anyone else.
+- A canceled question isn't scored, and its forecasts aren't shown to anyone else unless a later ruling resolves it.
 - If a question is reworded, clarified or ruled on while a moderator is ruling on it, they have to look again first.
 - A moderator has to say why they cancel a question or correct a ruling. Scores follow the latest ruling.
 - Confidence is the probability given to the likelier side, so 20% is 80% confident of no. A forecast of 50% takes no side, and is left out of the confidence figures. The rest count once for each day that they stood.

@@ -40,7 +40,8 @@ For secrecy:
 
 ### Where the proofs stop
 
-- They begin once a call has been signed in and decoded, and end at what it returns. They say nothing of a call that panics or runs out of time or disk, and they trust Stet's store.
+- They begin once a call has been signed in and decoded, and end at what it returns. They say nothing of a call that panics or runs out of time or disk, and they trust Stet's store and the server's clock.
+- Code that can't open a forecast can still count it, see whose it is, or compare it with a guess. That no reply gives a forecast away like this is only tested.
 - They take the day that a moment falls on in a time zone, and which of two names sorts first, from code that's only tested.
 - Those about one's own history and score suppose that each saved forecast is owned by its author. That's proved of every forecast that this server saves. But no rule is checked again on rows that come from a backup or another release.
 
@@ -56,9 +57,11 @@ Only a moderator can set someone else's name. The proved rules in `State.rules` 
 - **That a moderator's valid request is accepted,** and that a wording or a clarification is saved as it was sent.
 - **Accounts:** signing in, roles, invitations, and that disabling someone leaves their results alone.
 - **Races, stale screens, lost replies and crashes.** Forecasts race a ruling and a rewording, and rulings race each other, in a sample of the possible orders.
-- **Everything on the page.** Scenes use the forms, and read back the tables and charts.
+- **Everything on the page.** Scenes use the forms, and read back the tables and charts. Chromium checks that the longest names and titles fit a laptop and a phone.
 
 Whoever runs the server can read its data folder, including the open forecasts. Its log shows who forecast and when.
+
+The leaderboard is worked out from every forecast on a resolved question. With 300,000 of those it takes at least a third of a second. A question's results come in one reply, which loaded with 33 MB of reasons and failed with 128 MB.
 
 ## Working on it
 
