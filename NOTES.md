@@ -2,23 +2,14 @@
 
 ## Open questions for the owner
 
-- **Is the day that the outcome became known scored?** We say no. The last scored day is the one before, since nobody could have revised on the day itself.
-- **What ranks the leaderboard?** The brief gives each day's squared error, but not how days add up. An average would let someone win with one safe forecast on the last day. So each scored day earns `25 − 100 × squared error` points, and people are ranked by their total. A long question therefore weighs more than a short one. The average error is shown too.
-- **Whose day is it?** Each question has one time zone, which the moderator picks when posting it. Its days end at midnight there, for everyone.
-- **May moderators compete?** We say yes. They can't see forecasts early, but they do choose the outcome and its day, so every ruling shows who made it.
-- **Who is an employee?** Whoever a moderator has invited. Nobody can join by themselves, since questions may be confidential.
 - **Should someone be scored while they're disabled?** Today their last forecast goes on standing, so a moderator who competes could disable a rival and leave them losing points. The alternatives are to skip those days, or to let only admins disable people.
 - **May two people have the same name?** Today they may, and anyone can change theirs. So a moderator can make their rulings read as a colleague's, though the saved ruling still has their id. Names could be unique, or set only by an admin.
-- **May whoever runs the server compete?** They can read open forecasts in its data folder, and the app can't stop that.
-- **Should a clarification affect the days before it?** Today every day is scored against the final ruling, even if a clarification changed what counts as yes. The only other choice that a moderator has is to cancel.
-- **Is the allowance of forecasts, below, enough?** The brief has no limit, but without one a single person can make the results and the leaderboard too large to load.
-- **What if the server's clock is days out?** We refuse a forecast that would be dated out of order, since it would rewrite earlier days. So someone who forecast while the clock was fast can't revise until that date comes. A slow clock can still backdate a forecast as far as its author's last one, or the question's first day if they have none.
 
 ## Rules that must always hold
 
 Who may see and do what:
 
-- A visitor sees only the forms for signing in and choosing a password.
+- A visitor sees only the forms for signing in and choosing a password. Nobody joins without an invitation, apart from an admin who's added from the settings.
 - A forecaster sees every question, their own forecasts, and everyone's forecasts and scores on resolved questions. They forecast only in their own name.
 - A moderator also posts, edits, clarifies, resolves and cancels questions, and invites and disables forecasters. Nobody below a moderator can.
 - An admin is a moderator who also gives out roles.
@@ -29,7 +20,7 @@ Forecasts:
 - A forecast is never changed or removed. Revising adds a new one after it.
 - On one question, a person enters at most 100 forecasts, and 10 more for each day since it was posted. So nobody can swamp the results, and everyone can revise every day.
 - The server dates each forecast, so no forecaster can choose its day. If its clock is at a day before the question was posted, or before that person's last forecast, it refuses the forecast.
-- Every date on a question, including its first day, goes by its own time zone.
+- Each question has one time zone, which the moderator picks when posting it. Every date on it, including its first day, goes by that zone, for everyone.
 - Only an open question takes forecasts or clarifications, and a question that has closed never opens again.
 - A question's wording can't change once anyone has forecast on it. Its time zone and its first day never change, and it's never removed.
 
@@ -37,12 +28,15 @@ Scores:
 
 - Each day's standing forecast is scored by its squared error against the outcome. A forecast stands from the day that it's entered until it's replaced.
 - Only a person's last forecast of a day counts for that day.
-- A forecast that's entered on or after the day that the outcome became known never counts.
+- The day that the outcome became known isn't scored, and a forecast that's entered on or after it never counts.
 - That day is never before the question was posted, or after forecasting closed. So nobody is scored for a day on which the question wasn't open.
+- Every day is scored against the latest ruling, whatever was clarified along the way.
+- Each scored day earns `25 − 100 × squared error` points, and people are ranked by their total. So a long question weighs more than a short one.
 - A ruling or a clarification is never changed or removed. A correction is added after it, in the name of whoever made it.
 
 ## Other rules that a user would notice
 
+- Moderators may compete. They choose the outcome and its day, so every ruling shows who made it.
 - A probability is a whole percentage from 0 to 100. It may have a reason, which is revealed with it.
 - Everyone can see how many people have forecast on an open question, but not who.
 - A day before someone's first forecast earns them nothing, just as a forecast of 50% would, and isn't in their average error.
@@ -50,7 +44,7 @@ Scores:
 - A question's expected date is only a guide, and can't be set in the past. Forecasting goes on until a moderator closes the question.
 - A canceled question isn't scored, and its forecasts aren't shown to anyone else unless a later ruling resolves it.
 - If a question is reworded, clarified or ruled on while a moderator is ruling on it, they have to look again first.
-- A moderator has to say why they cancel a question or correct a ruling. Scores follow the latest ruling.
+- A moderator has to say why they cancel a question or correct a ruling.
 - Confidence is the probability given to the likelier side, so 20% is 80% confident of no. A forecast of 50% takes no side, and is left out of the confidence figures. The rest count once for each day that they stood.
 - Someone's confidence is justified if their average is within 10 percentage points of how often they were right. That's only judged once they've taken a side on three scored questions.
 - Someone whose account is disabled keeps their forecasts and their place on the leaderboard.

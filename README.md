@@ -59,7 +59,11 @@ Only a moderator can set someone else's name. The proved rules in `State.rules` 
 - **Races, stale screens, lost replies and crashes.** Forecasts race a ruling and a rewording, and rulings race each other, in a sample of the possible orders.
 - **Everything on the page.** Scenes use the forms, and read back the tables and charts. Chromium checks that the longest names and titles fit a laptop and a phone.
 
-Whoever runs the server can read its data folder, including the open forecasts. Its log shows who forecast and when.
+## Limits
+
+Admins and whoever runs the server are trusted, and shouldn't compete for a prize. An admin can disable a rival, whose forecasts go on being scored. Whoever runs the server can read its data folder, including the open forecasts. Its log shows who forecast and when.
+
+Keep the server's clock right. Someone who forecast while it was days fast can't revise until that date comes. A slow clock can backdate a forecast as far as its author's last one, or the question's first day if they have none.
 
 The leaderboard is worked out from every forecast on a resolved question. With 300,000 of those it takes at least a third of a second. A question's results come in one reply, which loaded with 33 MB of reasons and failed with 128 MB.
 
