@@ -1,7 +1,9 @@
 import test_tabs { css, open_tab }
 import server/scenarios { TestClient, anonymous, checkpoint }
 import ./account { mailed_code, signed_in }
+import ./forecasts { forecast }
 import ./main { play, rows_of }
+import ./moderation { posted }
 import ./people
 import ./reset
 import ./roles { Role }
@@ -105,5 +107,39 @@ test "an admin can disable another, even the first, but not themselves" with sce
     ann.send(Server.people.set_disabled(id_of(ann, "admin"), true))
     expect first.send(Server.people.list()) fails e and e.kind is :signed_out
     expect ann.send(Server.people.set_disabled(ann_id, true)) fails e and e.kind is :forbidden
+  })
+}
+
+test "a moderator can't lock out a rival, or let back in someone whom an admin disabled"
+    with scenarios {
+  play(() => {
+    (admin, (mo, _), (ann, ann_id)) =
+      (signed_in("admin"), invited("mo", :moderator), invited("ann"))
+    id = posted(mo)
+    forecast(ann, id, 80)
+    expect mo.send(Server.people.set_disabled(ann_id, true)) fails e and e.kind is :forbidden
+    forecast(ann, id, 20)
+
+    admin.send(Server.people.set_disabled(ann_id, true))
+    expect mo.send(Server.people.set_disabled(ann_id, false)) fails e and e.kind is :forbidden
+    expect anonymous().send(Server.account.sign_in("ann@example.com", "a-password")) fails e
+      and e.code == "shut_out"
+    admin.send(Server.people.set_disabled(ann_id, false))
+    forecast(signed_in("ann"), id, 30)
+  })
+}
+
+test "a moderator can't enable an invitee by withdrawing them and inviting them again"
+    with scenarios {
+  play(() => {
+    (admin, (mo, _)) = (signed_in("admin"), invited("mo", :moderator))
+    inviting = Server.people.invite("eve", "eve@example.com", :forecaster)
+    mo.send(inviting)
+    id = id_of(mo, "eve")
+    admin.send(Server.people.set_disabled(id, true))
+    expect mo.send(Server.people.withdraw(id)) fails e and e.kind is :forbidden
+    expect mo.send(inviting) fails e and e.kind is :invalid
+    admin.send(Server.people.withdraw(id))
+    mo.send(inviting)
   })
 }
