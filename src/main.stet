@@ -10,6 +10,7 @@ import server/compression
 import server/config
 import server/earlier_pages
 import server/http
+import server/members
 import server/private_rows
 import server/saved_state
 import ./access
@@ -27,6 +28,10 @@ claim never uses private_rows.read_as except [
 
 // Any query can read an index, so none may be built from what a forecast says.
 claim never uses private_rows.Private.read_for_index
+
+// Nothing else can disable or enable an account, and that claims to work only for an admin.
+claim never uses members.disable except [people.set_disabled]
+claim never uses members.enable except [people.set_disabled]
 
 fn main() {
   system.private_file_modes()  // so that this machine's other users can't read what it saves
