@@ -2,7 +2,6 @@
 
 ## Open questions for the owner
 
-- **Should someone be scored while they're disabled?** Today their last forecast goes on standing, so a moderator who competes could disable a rival and leave them losing points. The alternatives are to skip those days, or to let only admins disable people.
 - **May two people have the same name?** Today they may, and anyone can change theirs. So a moderator can make their rulings read as a colleague's, though the saved ruling still has their id. Names could be unique, or set only by an admin.
 
 ## Rules that must always hold
@@ -11,8 +10,9 @@ Who may see and do what:
 
 - A visitor sees only the forms for signing in and choosing a password. Nobody joins without an invitation, apart from an admin who's added from the settings.
 - A forecaster sees every question, their own forecasts, and everyone's forecasts and scores on resolved questions. They forecast only in their own name.
-- A moderator also posts, edits, clarifies, resolves and cancels questions, and invites and disables forecasters. Nobody below a moderator can.
+- A moderator also posts, edits, clarifies, resolves and cancels questions, invites forecasters, and resends and withdraws those invitations. Nobody below a moderator can.
 - An admin is a moderator who also gives out roles.
+- Only an admin can disable or enable an account.
 
 Forecasts:
 
@@ -47,4 +47,5 @@ Scores:
 - A moderator has to say why they cancel a question or correct a ruling.
 - Confidence is the probability given to the likelier side, so 20% is 80% confident of no. A forecast of 50% takes no side, and is left out of the confidence figures. The rest count once for each day that they stood.
 - Someone's confidence is justified if their average is within 10 percentage points of how often they were right. That's only judged once they've taken a side on three scored questions.
-- Someone whose account is disabled keeps their forecasts and their place on the leaderboard.
+- Someone whose account is disabled keeps their forecasts and their place on the leaderboard. Their forecasts go on standing and being scored. The admin is told so before they confirm, in words that don't show where the person has forecast.
+- Only an admin can withdraw the invitation of someone who is disabled, since inviting them again would enable them.

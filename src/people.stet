@@ -1,9 +1,10 @@
-// What moderators and admins do to other people's accounts. Each can change those of a lower rank,
-// and admins can also demote or disable each other. Nobody can change their own, so an admin is
-// always left.
+// What moderators and admins do to other people's accounts. Moderators look after forecasters'
+// invitations. Only admins give out roles, and disable or enable people, including each other.
+// Nobody can change their own account here, so an admin is always left.
 //
 // Nothing here sets a password or an address, since whoever can do that can sign in as anyone, and
 // read what's private to them. People choose their own passwords, by a link that's mailed to them.
+import calls
 import server/backend { After, Staff, Tx }
 import server/members
 import server/password_reset
@@ -44,10 +45,16 @@ export query list(staff: Staff) -> List<Person> {
     role: roles.with_rank(member.role),
     is_invited: member.invited,
     is_disabled: member.disabled,
-    may_change: member.role < staff.role
-      or (member.role == staff.role and staff.role >= Role.admin.rank() and member.id != staff.id),
+    may_change: may_change(staff, member),
   })
 }
+
+fn may_change(staff: Staff, member: members.Member) -> Bool {
+  if is_admin(staff) { return member.id != staff.id }
+  member.role < staff.role and member.invited and not member.disabled
+}
+
+fn is_admin(staff: Staff) -> Bool { staff.role >= Role.admin.rank() }
 
 // Adds a member, and mails them a link. Until they've used it, inviting them again sends a new one.
 // Checking the mail settings needs a port, which a transaction can't use. So this returns `After`,
@@ -70,6 +77,11 @@ Invitation is backend.Change {
 
 // Removes someone who hasn't accepted, which ends their link and frees their address.
 export mutation withdraw(staff: Staff, edit db: State, edit tx: Tx, id: Text) {
+  // Otherwise a moderator could enable them, by inviting them again afterward.
+  if tx.members.get(id)?.disabled == true and not is_admin(staff) {
+    fail calls.forbidden("They've been disabled, so only an admin can withdraw their invitation.")
+  }
+
   members.withdraw_invitation(edit tx, id, members.as_staff(staff), database)
   db.names.remove(id)
 }
@@ -88,6 +100,10 @@ export mutation set_disabled(
   is_disabled: Bool,
 ) {
   claim if succeeds { staff.role >= Role.admin.rank() }
+
+  if not is_admin(staff) {
+    fail calls.forbidden("Only an admin can disable or enable someone.")
+  }
 
   if is_disabled {
     members.disable(edit tx, id, members.as_staff(staff), database)

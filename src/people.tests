@@ -40,12 +40,12 @@ test "an admin invites a moderator, demotes them, and disables them" with scenar
     expect ann.send(Server.people.list()) fails e and e.kind is :forbidden
     office.click("Change ann@example.com")
     office.click("Disable")
+    office.click("Disable account")
     expect ann.send(Server.people.list()) fails e and e.kind is :signed_out
   })
 }
 
-test "a moderator invites and disables a forecaster, and is offered nothing more"
-    with scenarios, test_tabs {
+test "a moderator invites a forecaster, and is offered nothing more" with scenarios, test_tabs {
   play(() => {
     (office, since) = (invited("mo", :moderator).0.open_tab("/people"), checkpoint())
     expect office.count(css("select[name=role] option")) == 1
@@ -56,12 +56,56 @@ test "a moderator invites and disables a forecaster, and is offered nothing more
     ann = signed_in("ann")
     expect not ann.send(Server.account.me()).is_moderator
 
+    office.reload()
     expect not office.is_visible("Change mo@example.com")
     expect not office.is_visible("Change admin@example.com")
+    expect office.is_visible("ann@example.com") and not office.is_visible("Change ann@example.com")
+  })
+}
+
+test "a moderator resends and withdraws an invitation, and is offered nothing more"
+    with scenarios, test_tabs {
+  play(() => {
+    office = invited("mo", :moderator).0.open_tab("/people")
+    codes = List.filled_by(2, _ => {
+      since = checkpoint()
+      office.type("Their name", "Bo")
+      office.type("Their email", "bo@example.com")
+      office.click("Invite")
+      mailed_code("bo", since)
+    })
+
+    expect codes[0] != codes[1]
+    office.click("Change bo@example.com")
+    expect office.texts(css("[role=menuitem]")) == ["Withdraw invitation"]
+    office.click("Withdraw invitation")
+    expect not office.is_visible("bo@example.com")
+  })
+}
+
+test "an admin is warned before disabling someone, in the same words whatever they've forecast"
+    with scenarios, test_tabs {
+  play(() => {
+    (admin, (ann, _)) = (signed_in("admin"), invited("ann"))
+    id = posted(admin)
+    if each(false, true) { forecast(ann, id, 80) }
+    office = admin.open_tab("/people")
     office.click("Change ann@example.com")
-    expect not office.is_visible("Make moderator")
     office.click("Disable")
+    expect office.texts(css("dialog h2, dialog p")) == [
+      "Disable ann?",
+      "They'll be signed out, and won't be able to revise. Any forecasts that they've made will go on standing, and will still be scored.",
+    ]
+    office.click("Cancel")
+    expect ann.send(Server.account.me()).name == "ann"
+
+    office.click("Change ann@example.com")
+    office.click("Disable")
+    office.click("Disable account")
     expect ann.send(Server.account.me()) fails e and e.kind is :signed_out
+    office.click("Change ann@example.com")
+    office.click("Enable")
+    expect signed_in("ann").send(Server.account.me()).name == "ann"
   })
 }
 
@@ -123,7 +167,7 @@ test "a moderator can't lock out a rival, or let back in someone whom an admin d
     admin.send(Server.people.set_disabled(ann_id, true))
     expect mo.send(Server.people.set_disabled(ann_id, false)) fails e and e.kind is :forbidden
     expect anonymous().send(Server.account.sign_in("ann@example.com", "a-password")) fails e
-      and e.code == "shut_out"
+      and e.kind is :forbidden
     admin.send(Server.people.set_disabled(ann_id, false))
     forecast(signed_in("ann"), id, 30)
   })
@@ -139,6 +183,7 @@ test "a moderator can't enable an invitee by withdrawing them and inviting them 
     admin.send(Server.people.set_disabled(id, true))
     expect mo.send(Server.people.withdraw(id)) fails e and e.kind is :forbidden
     expect mo.send(inviting) fails e and e.kind is :invalid
+    expect not mo.send(Server.people.list()).any(it => it.may_change)
     admin.send(Server.people.withdraw(id))
     mo.send(inviting)
   })

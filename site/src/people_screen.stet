@@ -4,6 +4,7 @@ import avatar { Avatar }
 import fields
 import icons { Icon }
 import extra/data_table { DataTable }
+import widgets/dialog
 import widgets/menus { Menu, MenuItem }
 import widgets/toasts
 import ../../src/account
@@ -21,6 +22,7 @@ view PeopleScreen() at "/people" in Shell {
     <div class="wide"><PeopleTable everyone={@everyone} is_admin={@me.is_admin}/></div>
     <InviteForm is_admin={@me.is_admin}/>
   </div>
+  <dialog.ConfirmDialog/>
 }
 
 view InviteForm(is_admin: Bool) {
@@ -100,11 +102,25 @@ view PersonMenu(person: Person, is_admin: Bool) {
         "Make {role.name}"
       </MenuItem>
     }
-    <MenuItem on.click={await Server.people.set_disabled(person.id, not person.is_disabled)}>
-      if person.is_disabled { "Enable" } else { "Disable" }
-    </MenuItem>
+    if is_admin and person.is_disabled {
+      <MenuItem on.click={await Server.people.set_disabled(person.id, false)}>"Enable"</MenuItem>
+    } else if is_admin {
+      <MenuItem on.click={await disable_if_confirmed(person)}>"Disable"</MenuItem>
+    }
     if person.is_invited {
       <MenuItem on.click={await Server.people.withdraw(person.id)}>"Withdraw invitation"</MenuItem>
     }
   </Menu>
+}
+
+// The warning is the same for everyone, so that it doesn't show whether or where they've forecast.
+fn disable_if_confirmed(person: Person) {
+  is_confirmed = await dialog.confirm(
+    "Disable {person.name}?",
+    detail: "They'll be signed out, and won't be able to revise. Any forecasts that they've made will go on standing, and will still be scored.",
+    accept: "Disable account",
+    is_destructive: true,
+  )
+
+  if is_confirmed { await Server.people.set_disabled(person.id, true) }
 }
