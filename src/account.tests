@@ -98,3 +98,7 @@ test "someone changes the name that others see" with scenarios, test_tabs {
     expect tab.has_text(css(".shell > header"), "Maya Chen")
   })
 }
+
+pub fn rename_to(person: TestClient, name: UserName) {
+  _ = person.send(Server.account.rename(Edit.of(person.send(Server.account.me()).name, name)))
+}
