@@ -6,12 +6,20 @@ import server/private_rows { Private }
 import server/saved_state
 import server/store
 import ./changes
+import ./namesakes { name_key }
 import ./roles { Role }
 import ./rows { Clarification, Forecast, ForecastKey, Question }
 
 // A form shows the message that follows each `where`.
 pub type UserName = Text
   where not it.is_blank() and it.char_count() <= 100, "Enter a name of up to 100 characters."
+
+// This isn't a unique index, since older data may have namesakes.
+pub data NameIndexes { name_key: store.Index<Text> }
+
+pub NameIndexes is store.Indexes<Text, UserName> {
+  fn add_keys(edit self, _user_id: Text, name: UserName) { @name_key.add(name_key(name)) }
+}
 
 // `first` has each person's first forecast under its question, so forecasters are cheap to count.
 pub data ForecastIndexes { first: store.Index<Text> }
@@ -25,7 +33,7 @@ pub ForecastIndexes is store.Indexes<ForecastKey, Private<Forecast>> {
 
 pub type State {
   // By user id. Show these to others, and not email addresses.
-  pub names: store.Table<Text, UserName> = store.Table(),
+  pub names: store.Table<Text, UserName, store.InMemory, NameIndexes> = store.Table(),
   pub questions: store.Table<Text, Question> = store.Table(),  // by id
   // By the question's id, and then an id of its own.
   pub clarifications: store.Table<(Text, Text), Clarification> = store.Table(),
@@ -60,6 +68,16 @@ pub State is saved_state.Stored {
 
     only_own_name = names.all_changes(before.names, (member_id, _, _) => member_id == tx.user_id)
     tx.guard_rule("only a moderator can set someone else's name", only_own_name or is_moderator)
+
+    are_names_unshared = names.all_changes(before.names, (_, was, now) => {
+      key = name_key(now else return true)
+      (was is some(old_name) and name_key(old_name) == key)
+        or names.count_by(it => it.name_key, key) == 1
+    })
+
+    kept_names =
+      tx.keeps_rule("nobody is given a name that another account has", are_names_unshared)
+    proved require kept_names
 
     kept_moderation = tx.keeps_rule(
       "only a moderator can post or change a question",

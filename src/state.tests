@@ -56,6 +56,23 @@ test "only a moderator can set someone else's name" {
   expect not is_allowed("bo", db => db.names.put("ann", "Ann"))
 }
 
+test "nobody is given a name that another account has" {
+  var before = sample_state()
+  for (id, name) in [("ann", "Ann"), ("sam", "Sam"), ("other sam", "Sam")] {
+    before.names.insert(id, name)
+  }
+
+  expect not is_allowed_in(before, "mo", db => db.names.put(each("new", "sam"), "ANN"))
+  expect not is_allowed_in(before, "mo", db => db.names.put(each("new", "ann"), "Sam"))
+  expect not is_allowed_in(before, "mo", db => {
+    db.names.put("ann", "Oracle")
+    db.names.put("sam", "oracle")
+  })
+
+  expect is_allowed_in(before, "ann", db => db.names.put("ann", "ANN"))
+  expect is_allowed_in(before, "sam", db => db.names.put("sam", each("SAM", "Samuel")))
+}
+
 test "only a moderator can post or change a question" {
   reworded = Question { ..opened(2), wording: worded("Won't it?") }
   expect is_allowed("mo", db => db.questions.put("another", opened(10)))
