@@ -2,7 +2,7 @@
 
 ## Open questions for the owner
 
-- **May two people have the same name?** Today they may, and anyone can change theirs. So a moderator can make their rulings read as a colleague's, though the saved ruling still has their id. Names could be unique, or set only by an admin.
+There are none.
 
 ## Rules that must always hold
 
@@ -13,6 +13,7 @@ Who may see and do what:
 - A moderator also posts, edits, clarifies, resolves and cancels questions, invites forecasters, and resends and withdraws those invitations. Nobody below a moderator can.
 - An admin is a moderator who also gives out roles.
 - Only an admin can disable or enable an account.
+- No change gives someone a name that another account has, even an invited or a disabled one, and even when two people ask at once.
 
 Forecasts:
 
@@ -37,6 +38,10 @@ Scores:
 ## Other rules that a user would notice
 
 - Moderators may compete. They choose the outcome and its day, so every ruling shows who made it.
+- Names are compared ignoring case, accents, spaces and invisible characters. So "ß" is "ss", "æ" is "ae", and a full-width letter is the plain one. A mark that makes another letter, such as a Hindi vowel sign or that of "й" or "ガ", still counts.
+- A renaming or an invitation whose name is taken is refused beside the field, and the typing stays. Such an invitation adds no account and sends no mail. A name is free again once its owner is renamed, or their invitation is withdrawn.
+- People may respell their own name, and an invitation may be resent under the same name. Namesakes in older data may keep or respell theirs, but can't take it back once they've left it to the other.
+- An admin who's added from the settings gets the first free name of "Admin", "Admin 2" and so on.
 - A probability is a whole percentage from 0 to 100. It may have a reason, which is revealed with it.
 - Everyone can see how many people have forecast on an open question, but not who.
 - A day before someone's first forecast earns them nothing, just as a forecast of 50% would, and isn't in their average error.

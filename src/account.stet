@@ -1,14 +1,31 @@
 // Joining, signing in, and a user's own account.
 import calls { Edit }
+import error
 import server/backend { Password, Session, User }
 import ../share/joining { anyone_may_join }
 import ./account_mail
+import ./namesakes { name_key }
 import ./roles { Role }
 import ./state { database, State }
 
 pub type UserName = state.UserName
 
 pub fn name_of(db: State, user_id: Str) -> Text { db.names.get(user_id) else "" }
+
+// Whether any account has this name, even one that's invited or disabled.
+pub fn is_taken(db: State, name: Str) -> Bool {
+  db.names.count_by(it => it.name_key, name_key(name)) > 0
+}
+
+// Refuses a name that's taken, unless it only respells the person's own.
+pub fn set_name(edit db: State, user_id: Str, name: UserName) {
+  is_own = db.names.get(user_id) is some(current) and name_key(current) == name_key(name)
+  if is_taken(db, name) and not is_own {
+    fail error.with_field(error.bad_request("That name is taken."), "name")
+  }
+
+  db.names.put(user_id, name)
+}
 
 pub data Me { id: Text, name: UserName, is_moderator: Bool, is_admin: Bool }
 
@@ -23,7 +40,7 @@ export query me(user: User, db: State) -> Me {
 
 export mutation rename(user: User, edit db: State, change: Edit<UserName>) -> UserName {
   name = change.over(own_name(db, user))
-  db.names.put(user.id, name)
+  set_name(edit db, user.id, name)
   name
 }
 
@@ -47,7 +64,7 @@ export mutation join(
   if not anyone_may_join { fail calls.forbidden("You need an invitation to join.") }
   account_mail.check_can_send()
   backend.sign_up_with_code(edit session, email, password, code, database, (draft, user) => {
-    draft.state.names.insert(user.id, name)
+    set_name(edit draft.state, user.id, name)
   })
 }
 

@@ -25,7 +25,10 @@ view NameForm(me: account.Me) {
       toasts.show("Your name has been changed.", kind: :success)
     }
   >
-    <Field label="Name" value={edit @draft} required autocomplete="name"/>
+    // The draft has no part called "name", so this is what gets a refusal of that field.
+    <fieldset name="name">
+      <Field label="Name" value={edit @draft} required autocomplete="name"/>
+    </fieldset>
     <footer><button>"Change name"</button></footer>
   </form>
 }
