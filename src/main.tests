@@ -8,8 +8,11 @@ import ./moderation { resolve }
 import ./rows { Wording }
 import ./state { worded }
 
-// Starts the server and runs a scene. Put any settings that the server needs here, as in "LIMIT=5".
-pub fn play(scene: fn()) {
+// Starts the server and runs a scene.
+pub fn play(scene: fn()) { play_with(main, scene) }
+
+// Put any settings that the server needs here, as in "LIMIT=5".
+pub fn play_with(program: concurrent fn() -> u8, scene: fn()) {
   settings: [Str] = [
     "ADMIN_EMAIL=admin@example.com",
     "ADMIN_PASSWORD=a-password",
@@ -18,7 +21,7 @@ pub fn play(scene: fn()) {
     "SITE_URL=https://app.example",
   ]
 
-  scenarios.run(main, settings: settings, scene)
+  scenarios.run(program, settings: settings, scene)
 }
 
 pub fn skip_days(count: Int) { scenarios.wait(24h * count) }
