@@ -26,3 +26,13 @@ test "nobody is judged until they've taken a side on three scored questions" {
   wrong = stood(99, 5, :no)
   expect judge([[wrong, wrong], [wrong], [stood(50, 5, :no)], [stood(99, 0, :no)]]) is :too_early
 }
+
+// Judges someone who said the same on several questions, each of which was scored for one day.
+fn judged_on(percent: Percent, yeses: Size, noes: Size) -> Judgment {
+  judge(List.filled_by(yeses + noes, i => [stood(percent, 1, if i < yeses { :yes } else { :no })]))
+}
+
+test "the likeliest results of three good forecasts aren't held against their author" {
+  (yeses, noes) = each((3, 0), (2, 1))
+  expect judged_on(80, yeses, noes) is not :overconfident | :too_modest
+}
