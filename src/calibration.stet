@@ -43,6 +43,8 @@ pub fn bands(forecasts: [Scored]) -> List<Band> {
 
 // This goes by the rounded figures, so that it agrees with those that are shown.
 pub fn judge(by_question: [List<Scored>]) -> Judgment {
+  claim (result is :overconfident | :too_modest) == has_telling_gap(by_question)
+
   all = overall(by_question.flat_map(it => it)) else return :too_early
   if by_question.count(it => overall(it) is not none) < questions_to_judge { return :too_early }
 
@@ -54,4 +56,19 @@ pub fn judge(by_question: [List<Scored>]) -> Judgment {
   } else {
     :justified
   }
+}
+
+spec fn counted_days(forecasts: [Scored]) -> Int {
+  forecasts.filter(it => it.percent != 50).sum(it => it.days)
+}
+
+// Whether three questions count, and the gap is both above 10 and above two standard errors.
+spec fn has_telling_gap(by_question: [List<Scored>]) -> Bool {
+  shown = overall(by_question.flat_map(it => it)) else return false
+  gap = shown.confidence - shown.right
+  squares = by_question.sum(it => counted_days(it) * counted_days(it))
+  by_question.count(it => counted_days(it) != 0) >= 3
+    and (gap > 10 or gap < -10)
+    and gap * gap * shown.days * shown.days
+      > 4 * shown.confidence * (100 - shown.confidence) * squares
 }

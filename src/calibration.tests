@@ -36,3 +36,25 @@ test "the likeliest results of three good forecasts aren't held against their au
   (yeses, noes) = each((3, 0), (2, 1))
   expect judged_on(80, yeses, noes) is not :overconfident | :too_modest
 }
+
+test "someone whose confidence is exactly right is seldom told that it isn't" {
+  for percent in 51..=100 {
+    // The chance of each number of yeses, on the questions so far.
+    var chances: List<F64> = [1.0]
+    yes = F64(percent) / 100.0
+    for count in 1..=30 {
+      chances = List.filled_by(count + 1, yeses => {
+        (chances.get(yeses - 1) else 0.0) * yes + (chances.get(yeses) else 0.0) * (1.0 - yes)
+      })
+
+      var wronged = 0.0
+      for yeses, chance in chances {
+        if judged_on(percent, yeses, count - yeses) is :overconfident | :too_modest {
+          wronged += chance
+        }
+      }
+
+      expect wronged < 0.2
+    }
+  }
+}
