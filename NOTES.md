@@ -33,6 +33,7 @@ Scores:
 - That day is never before the question was posted, or after forecasting closed. So nobody is scored for a day on which the question wasn't open.
 - Every day is scored against the latest ruling, whatever was clarified along the way.
 - Each scored day earns `25 − 100 × squared error` points, and people are ranked by their total. So a long question weighs more than a short one.
+- Nobody is called overconfident or too modest unless their gap passes both tests: `G > 10`, and `G² × D² > 4 × C × (100 − C) × S`. C and R are the whole percentages shown for how sure and how often right, and G is the gap between them. D is the days that count in those figures, and S is the sum of the square of each question's counted days.
 - A ruling or a clarification is never changed or removed. A correction is added after it, in the name of whoever made it.
 
 ## Other rules that a user would notice
@@ -52,5 +53,6 @@ Scores:
 - A moderator has to say why they cancel a question or correct a ruling.
 - Confidence is the probability given to the likelier side, so 20% is 80% confident of no. A forecast of 50% takes no side, and is left out of the confidence figures. The rest count once for each day that they stood.
 - Someone's confidence is justified if their average is within 10 percentage points of how often they were right. That's only judged once they've taken a side on three scored questions.
+- A gap above 10 that fails the second test is "Could be luck", which a sentence explains wherever it's shown. The charts don't name their regions for verdicts, since someone can be in one by luck.
 - Someone whose account is disabled keeps their forecasts and their place on the leaderboard. Their forecasts go on standing and being scored. The admin is told so before they confirm, in words that don't show where the person has forecast.
 - Only an admin can withdraw the invitation of someone who is disabled, since inviting them again would enable them.

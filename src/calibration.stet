@@ -9,7 +9,7 @@ pub data Calibration { days: Int, confidence: Int, right: Int }
 // The forecasts whose confidence was from `low` to `high`.
 pub data Band { key low: Int, high: Int, calibration: Calibration }
 
-pub type Judgment = justified | too_modest | overconfident | too_early
+pub type Judgment = justified | too_modest | overconfident | could_be_luck | too_early
 
 const band_limits = [(51, 59), (60, 69), (70, 79), (80, 89), (90, 100)]
 const questions_to_judge = 3
@@ -49,14 +49,26 @@ pub fn judge(by_question: [List<Scored>]) -> Judgment {
   if by_question.count(it => overall(it) is not none) < questions_to_judge { return :too_early }
 
   gap = all.confidence - all.right
-  if gap > justified_gap {
-    :overconfident
-  } else if gap < -justified_gap {
-    :too_modest
-  } else {
+  if gap.abs() <= justified_gap {
     :justified
+  } else if not is_beyond_luck(all, by_question) {
+    :could_be_luck
+  } else if gap > 0 {
+    :overconfident
+  } else {
+    :too_modest
   }
 }
+
+// Whether the gap is over about two standard errors. A question's days all share one outcome, so
+// one long question says less than several short ones.
+fn is_beyond_luck(all: Calibration, by_question: [List<Scored>]) -> Bool {
+  squares = by_question.sum(it => squared(overall(it)?.days else 0))
+  variance = all.confidence * (100 - all.confidence)
+  squared(all.confidence - all.right) * squared(all.days) > 4 * variance * squares
+}
+
+fn squared(number: Int) -> i128 { i128(number) * number }
 
 spec fn counted_days(forecasts: [Scored]) -> Int {
   forecasts.filter(it => it.percent != 50).sum(it => it.days)

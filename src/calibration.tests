@@ -19,8 +19,8 @@ fn judged_at(percent: Percent) -> Judgment {
   judge([[stood(percent, 4, :yes)], [stood(percent, 3, :yes)], [stood(percent, 3, :no)]])
 }
 
-expect judged_at(59) is :too_modest and judged_at(60) is :justified
-expect judged_at(80) is :justified and judged_at(81) is :overconfident
+expect judged_at(59) is :could_be_luck and judged_at(60) is :justified
+expect judged_at(80) is :justified and judged_at(81) is :could_be_luck
 
 test "nobody is judged until they've taken a side on three scored questions" {
   wrong = stood(99, 5, :no)
@@ -32,9 +32,34 @@ fn judged_on(percent: Percent, yeses: Size, noes: Size) -> Judgment {
   judge(List.filled_by(yeses + noes, i => [stood(percent, 1, if i < yeses { :yes } else { :no })]))
 }
 
-test "the likeliest results of three good forecasts aren't held against their author" {
-  (yeses, noes) = each((3, 0), (2, 1))
-  expect judged_on(80, yeses, noes) is not :overconfident | :too_modest
+test judged_on {
+  80, 3, 0     => :could_be_luck
+  80, 2, 1     => :could_be_luck
+  80, 1, 2     => :overconfident
+  80, 16, 0    => :could_be_luck
+  80, 17, 0    => :too_modest
+  20, 0, 17    => :too_modest
+  100, 2, 1    => :overconfident
+  80, 4, 1     => :justified
+  100, 0, 2    => :too_early
+  59, 700, 300 => :too_modest
+  60, 700, 300 => :justified
+  80, 700, 300 => :justified
+  81, 700, 300 => :overconfident
+}
+
+test "one long question says less than equal ones, and days at 50% say nothing" {
+  (lengths, verdict) = each(
+    ([4, 4, 4], Judgment.overconfident),
+    ([10, 1, 1], Judgment.could_be_luck),
+    ([1 << 30, 1 << 30, 1 << 30], Judgment.overconfident),
+  )
+  idle_days = each(0, 30)
+  expect judge(lengths.map(days => [stood(60, days, :no), stood(50, idle_days, :no)])) == verdict
+}
+
+test "revising every day doesn't make one question count as several" {
+  expect judge([10, 1, 1].map(days => List.filled(days, stood(60, 1, :no)))) is :could_be_luck
 }
 
 test "someone whose confidence is exactly right is seldom told that it isn't" {

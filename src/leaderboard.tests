@@ -141,9 +141,9 @@ test "the leaderboard shows each figure, and draws confidence against results"
     play_season()
     tab = signed_in("cy").open_tab("/leaderboard")
     expect rows_of(tab, "tbody tr") == [
-      "1 a ann | +105.00 | 0.100 | 3 | 7 | 74% | 86% | Too modest",
+      "1 a ann | +105.00 | 0.100 | 3 | 7 | 74% | 86% | Could be luck",
       "2 c cy | +63.00 | 0.040 | 1 | 3 | 80% | 100% | Too early to say",
-      "3 b bo | −91.00 | 0.380 | 3 | 7 | 91% | 57% | Overconfident",
+      "3 b bo | −91.00 | 0.380 | 3 | 7 | 91% | 57% | Could be luck",
     ]
 
     expect tab.count(css(".mark")) == 7 and tab.texts(css(".mark.mine")) == ["c"]
@@ -154,6 +154,41 @@ test "the leaderboard shows each figure, and draws confidence against results"
     expect has_mark(tab, "70% sure, and right on 100% of 2 days", 40, 100)
     expect has_mark(tab, "80% sure, and right on 100% of 7 days", 60, 100)
     expect has_mark(tab, "91% sure, and right on 57% of 7 days", 82, 57)
+  })
+}
+
+// Five one-day questions all end in yes, and Cy and Di forecast on just three of them.
+//
+//         Says   G     G² × D²   4 × C × (100 − C) × S
+//   Ann   55%    45    50,625    49,500
+//   Bo    95%    5
+//   Cy    80%    20    3,600     19,200
+//   Di    40%    60    32,400    28,800
+test "each verdict reaches the page, which explains luck and labels nobody else"
+    with scenarios, test_tabs {
+  play(() => {
+    (admin, ann, bo, cy, di) =
+      (signed_in("admin"), joined("ann"), joined("bo"), joined("cy"), joined("di"))
+    ids = List.filled_by(5, _ => posted(admin))
+    for (person, percent, count) in [(ann, 55, 5), (bo, 95, 5), (cy, 80, 3), (di, 40, 3)] {
+      for id in ids[..count] { forecast(person, id, percent) }
+    }
+
+    skip_days(1)
+    for id in ids { resolve(admin, id, :yes, 2) }
+
+    explanation = "“Could be luck” means that chance alone could explain the gap between how sure someone was and how often they were right."
+    tab = cy.open_tab("/leaderboard")
+    expect tab.texts(css("tbody .badge"))
+      == ["Justified", "Could be luck", "Too modest", "Overconfident"]
+    expect tab.texts(css(".badge:not(.success, .primary, .warning, .danger)")) == ["Could be luck"]
+    expect tab.is_visible(explanation)
+
+    tab.click("My record")
+    expect tab.is_visible("Could be luck") and tab.is_visible(explanation)
+    expect not tab.screen().contains("Too modest") and not tab.screen().contains("Overconfident")
+    tab.visit("/scoring")
+    expect tab.screen().contains(explanation)
   })
 }
 
@@ -216,7 +251,7 @@ test "a person's record has their totals, questions and confidence" with scenari
       "Rank | 1 | of 3",
       "Points | +105.00 | in 7 days",
       "Average error | 0.100 | Saying 50% gets 0.250",
-      "Sure / right | 74% / 86% | Too modest",
+      "Sure / right | 74% / 86% | Could be luck",
     ]
     expect rows_of(tab, "tbody tr")
       == ["Hail? | No | 1 | −11.00", "Snow? | No | 2 | +32.00", "Rain? | Yes | 4 | +84.00"]

@@ -98,7 +98,13 @@ fn bands_of(days: [ScoredDay]) -> List<Band> {
 fn judgment_of(by_question: [List<ScoredDay>]) -> Judgment {
   if by_question.count(days => days.any(it => it.percent != 50)) < 3 { return :too_early }
   overall = calibration_of(by_question.flat_map(it => it)) else panic("they've taken a side")
-  if (overall.confidence - overall.right).abs() <= 10 { return :justified }
+  (sure, gap) = (overall.confidence, (overall.confidence - overall.right).abs())
+  if gap <= 10 { return :justified }
+  counts = by_question.map(days => Int(days.count(it => it.percent != 50)))
+  if (gap * counts.sum()).pow(2) <= 4 * sure * (100 - sure) * counts.sum(it => it.pow(2)) {
+    return :could_be_luck
+  }
+
   if overall.confidence > overall.right { :overconfident } else { :too_modest }
 }
 

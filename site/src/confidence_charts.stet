@@ -46,7 +46,8 @@ pub view BandChart(bands: List<Band>) {
   </ul>
 }
 
-// The stripe is where confidence is within 10 points of the results.
+// The stripe is where confidence is within 10 points of the results. The regions beside it aren't named
+// for verdicts, since a mark can be in one by luck.
 view Frame(label: Str, children: view()) {
   <figure>
     <small class="muted">"How often right"</small>
@@ -58,8 +59,8 @@ view Frame(label: Str, children: view()) {
         <polygon points="50,40 90,0 100,0 100,10 50,60"/>
         <line x1="50" y1="50" x2="100" y2="0"/>
       </svg>
-      <span class="region above">"Too modest"</span>
-      <span class="region below">"Overconfident"</span>
+      <span class="region above">"Right more often than said"</span>
+      <span class="region below">"Right less often than said"</span>
       children()
     </Plot>
     <figcaption class="row muted">"How sure"</figcaption>

@@ -50,6 +50,10 @@ pub view JudgmentBadge(judgment: Judgment) {
     :justified => <span class="badge success">"Justified"</span>
     :too_modest => <span class="badge primary">"Too modest"</span>
     :overconfident => <span class="badge warning">"Overconfident"</span>
+    :could_be_luck => <span class="badge">"Could be luck"</span>
     :too_early => <span class="badge">"Too early to say"</span>
   }
 }
+
+pub const luck_explanation =
+  "“Could be luck” means that chance alone could explain the gap between how sure someone was and how often they were right."

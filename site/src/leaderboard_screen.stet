@@ -6,7 +6,7 @@ import ../../src/account
 import ../../src/calibration { Judgment }
 import ../../src/leaderboard { Standing }
 import ./confidence_charts { BandChart, PeopleChart }
-import ./figures { JudgmentBadge, Points, Rank, error_text, percent_text }
+import ./figures { JudgmentBadge, Points, Rank, error_text, luck_explanation, percent_text }
 import ./layout { Shell }
 
 view LeaderboardScreen() at "/leaderboard" in Shell {
@@ -25,6 +25,7 @@ view LeaderboardScreen() at "/leaderboard" in Shell {
     <p class="empty">"Nobody has been scored yet. Come back when a question is resolved."</p>
   } else {
     <StandingsTable standings={@board.standings} my_id={@me.id}/>
+    <p class="muted">{luck_explanation}</p>
     <div class="columns">
       <section class="card stack">
         <hgroup>

@@ -4,7 +4,7 @@ import extra/data_table
 import ../../share/points { Answer }
 import ../../src/leaderboard { ScoredQuestion, Standing }
 import ./confidence_charts { BandChart }
-import ./figures { JudgmentBadge, Points, answer_text, days_text, error_text }
+import ./figures { JudgmentBadge, Points, answer_text, days_text, error_text, luck_explanation }
 import ./layout { Shell }
 
 view RecordScreen(id: Text) at "/forecasters/{id}" in Shell {
@@ -15,6 +15,7 @@ view RecordScreen(id: Text) at "/forecasters/{id}" in Shell {
   <h1>{@record.name}</h1>
   if @board.standings.first_where(it => it.person_id == id) is some(standing) {
     <Totals standing={standing} ranked_count={@board.standings.size}/>
+    if standing.judgment is :could_be_luck { <p class="muted">{luck_explanation}</p> }
     <div class="columns">
       <section class="card stack">
         <h2>"Scored questions"</h2>

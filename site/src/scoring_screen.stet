@@ -2,7 +2,7 @@
 import fields
 import extra/data_table
 import ../../share/points { Percent }
-import ./figures { Points }
+import ./figures { Points, luck_explanation }
 import ./layout { Shell }
 
 view ScoringScreen() at "/scoring" in Shell {
@@ -26,6 +26,10 @@ view ScoringScreen() at "/scoring" in Shell {
         "You can't expect to gain by hedging or by exaggerating. "
         "If you're 80% sure, you should turn out right on about 80% of days. "
         "Once you've taken a side on three scored questions, we call your confidence justified if those two figures are within 10 percentage points."
+      </p>
+      <p>
+        "A wider gap only makes you overconfident or too modest if it's more than luck would usually give, over as many questions as yours. "
+        {luck_explanation}
       </p>
     </div>
     <section class="card stack"><h2>"Points for one day"</h2><PayoffTable/></section>
