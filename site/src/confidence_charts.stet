@@ -46,8 +46,8 @@ pub view BandChart(bands: List<Band>) {
   </ul>
 }
 
-// The stripe is where confidence is within 10 points of the results. The regions beside it aren't named
-// for verdicts, since a mark can be in one by luck.
+// The stripe is where confidence is within 10 points of the results. The regions beside it aren't
+// named for verdicts, since a mark can be in one by luck.
 view Frame(label: Str, children: view()) {
   <figure>
     <small class="muted">"How often right"</small>

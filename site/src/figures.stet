@@ -55,5 +55,4 @@ pub view JudgmentBadge(judgment: Judgment) {
   }
 }
 
-pub const luck_explanation =
-  "“Could be luck” means that chance alone could explain the gap between how sure someone was and how often they were right."
+pub const luck_explanation = "“Could be luck” means that chance alone could explain the gap between how sure someone was and how often they were right."
