@@ -21,6 +21,8 @@ fn was_right(forecast: Scored) -> Bool { (forecast.percent > 50) == (forecast.an
 
 // Returns none if no forecast took a side on a scored day.
 pub fn overall(forecasts: [Scored]) -> Calibration? {
+  claim (result?.days else 0) == counted_days(forecasts) and result?.days != 0
+
   sided = forecasts.filter(it => it.percent != 50)
   days = sided.sum(it => it.days)
   if days == 0 { return none }
@@ -44,6 +46,13 @@ pub fn bands(forecasts: [Scored]) -> List<Band> {
 // This goes by the rounded figures, so that it agrees with those that are shown.
 pub fn judge(by_question: [List<Scored>]) -> Judgment {
   claim (result is :overconfident | :too_modest) == has_telling_gap(by_question)
+  claim if overall(by_question.flat_map(it => it)) is some(shown) {
+    if shown.confidence > shown.right {
+      result is not :too_modest
+    } else {
+      result is not :overconfident
+    }
+  }
 
   all = overall(by_question.flat_map(it => it)) else return :too_early
   if by_question.count(it => overall(it) is not none) < questions_to_judge { return :too_early }
@@ -64,6 +73,7 @@ pub fn judge(by_question: [List<Scored>]) -> Judgment {
 // one long question says less than several short ones.
 fn is_beyond_luck(all: Calibration, by_question: [List<Scored>]) -> Bool {
   squares = by_question.sum(it => squared(overall(it)?.days else 0))
+  prove squares == by_question.sum(it => counted_days(it) * counted_days(it))
   variance = all.confidence * (100 - all.confidence)
   squared(all.confidence - all.right) * squared(all.days) > 4 * variance * squares
 }

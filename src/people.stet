@@ -31,6 +31,8 @@ pub fn add_first_admin() {
 
 // Returns the first free name of "Admin", "Admin 2" and so on.
 fn free_admin_name(db: State) -> UserName {
+  claim not account.is_taken(db, result)
+
   var name: UserName = "Admin", number = 1
   while account.is_taken(db, name) {
     number += 1
