@@ -5,7 +5,7 @@ A forecasting tournament for one company. A moderator posts yes or no questions,
     stet build
     ADMIN_EMAIL=you@example.com ADMIN_PASSWORD=… SMTP=log tmp/main
 
-Open http://127.0.0.1:8080, sign in, and invite your colleagues under People. With `SMTP=log`, each invitation is printed instead of mailed. The server starts with no settings too, but nobody can sign in until it has an admin. Admins give out roles, and can demote or disable each other.
+Open http://127.0.0.1:8080, sign in, and invite your colleagues under People. With `SMTP=log`, each invitation is printed instead of mailed. The server starts with no settings too, but nobody can sign in until it has an admin. Only admins give out roles, and disable or enable people, including each other.
 
 ## What's proved
 
@@ -17,9 +17,11 @@ For every mutation, in `State.rules`:
 - Only moderators post, edit, clarify or rule on questions. A question is never removed or reopened, isn't reworded once it has a forecast, and isn't clarified once it has closed.
 - Rulings and clarifications are only added, in their maker's name. An outcome's day is between the day its question was posted and the day it closed.
 - A question, forecast, clarification or ruling is dated by the server, in the question's time zone. That zone and the question's first day never change.
+- Nobody is given a name that another account has, though namesakes in older data may keep theirs. Which spellings count as the same name is only tested.
 
 For what the server answers, whatever is saved:
 
+- A call to disable or enable an account succeeds only for an admin. The compiler checks that no other code does either.
 - A forecast is accepted if its question is open and is worded as its author saw it, unless they've used up that allowance or it would be out of date order. The percentage and the reason are saved as they were sent.
 - A ruling that's accepted is the one in force, with the answer, the known day and the note that were sent.
 - A person's score on a question is what their whole history gives under the latest ruling: the squared error of the forecast that stood on each day before the outcome was known. The question's results, "You scored" and their record all have that score, and the leaderboard has its sum over all questions. Open and canceled questions add nothing.
@@ -32,6 +34,7 @@ For the scoring rule itself:
 
 - A forecast that's entered on or after the known day, or replaced the same day, changes no score. A revision never changes an earlier day's score, and nobody is scored for more days than have passed since they began.
 - For one day, saying what you believe has the best expected points.
+- Given someone's scored forecasts, the verdict is "Overconfident" or "Too modest" just when three questions count and their gap passes both tests in NOTES.md, and it's the one that the gap points to. The two percentages are only tested, and so is that the leaderboard judges each person on their own forecasts.
 
 For secrecy:
 
@@ -51,17 +54,21 @@ Only a moderator can set someone else's name. The proved rules in `State.rules` 
 
 ## What's only tested
 
-- **The confidence figures:** how sure, how often right, the bands and the judgment. Random tournaments are played on the server and on a plain model, in four time zones, and these are compared along with the scores and ranks.
+- **The confidence figures:** how sure, how often right, the bands, and the choice among the other three verdicts. Random tournaments are played on the server and on a plain model, in four time zones, and these are compared along with the scores and ranks.
 - **The rest of each reply:** names, dates, statuses, counts of forecasters, and the lists of rulings and clarifications. So is the rounding of the average error.
 - **That no part of a reply depends on a hidden forecast.** One test plays the same scene with different forecasts, and checks that nobody else is sent anything different.
 - **That a moderator's valid request is accepted,** and that a wording or a clarification is saved as it was sent.
-- **Accounts:** signing in, roles, invitations, and that disabling someone leaves their results alone.
-- **Races, stale screens, lost replies and crashes.** Forecasts race a ruling and a rewording, and rulings race each other, in a sample of the possible orders.
+- **Accounts:** signing in, roles, invitations, that a free name is accepted, that data with namesakes starts, and that disabling someone leaves their results alone.
+- **Races, stale screens, lost replies and crashes.** Forecasts race a ruling and a rewording, rulings race each other, and two people race for a name, in a sample of the possible orders.
 - **Everything on the page.** Scenes use the forms, and read back the tables and charts. Chromium checks that the longest names and titles fit a laptop and a phone.
 
 ## Limits
 
 Admins and whoever runs the server are trusted, and shouldn't compete for a prize. An admin can disable a rival, whose forecasts go on being scored. Whoever runs the server can read its data folder, including the open forecasts. Its log shows who forecast and when.
+
+Names are compared ignoring case, accents, spaces and invisible characters. Other look-alikes aren't caught, such as letters from another alphabet, a 1 for an l, or a name that's typed backward and shown right to left. Anyone who is signed in can learn that a name is in use, even by an invitee, by trying to take it.
+
+The test for luck is approximate, and takes the questions to be independent. It's weakest near 100% on a few questions: someone whose 97% is exactly right has a one in six chance of being "Overconfident" after six.
 
 Keep the server's clock right. Someone who forecast while it was days fast can't revise until that date comes. A slow clock can backdate a forecast as far as its author's last one, or the question's first day if they have none.
 
