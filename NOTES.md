@@ -10,9 +10,9 @@ Who may see and do what:
 
 - A visitor sees only the forms for signing in and choosing a password. Nobody joins without an invitation, apart from an admin who's added from the settings.
 - A forecaster sees every question, their own forecasts, and everyone's forecasts and scores on resolved questions. They forecast only in their own name.
-- A moderator also posts, edits, clarifies, resolves and cancels questions, invites forecasters, and resends and withdraws those invitations. Nobody below a moderator can.
+- A moderator also posts, edits, clarifies, resolves and cancels questions, starts and renames seasons, invites forecasters, and resends and withdraws those invitations. Nobody below a moderator can.
 - An admin is a moderator who also gives out roles.
-- Only an admin can disable or enable an account.
+- Only an admin can disable or enable an account, or finish a season.
 - No change gives someone a name that another account has, even an invited or a disabled one, and even when two people ask at once.
 
 Forecasts:
@@ -31,10 +31,19 @@ Scores:
 - Only a person's last forecast of a day counts for that day.
 - The day that the outcome became known isn't scored, and a forecast that's entered on or after it never counts.
 - That day is never before the question was posted, or after forecasting closed. So nobody is scored for a day on which the question wasn't open.
-- Every day is scored against the latest ruling, whatever was clarified along the way.
+- Every day is scored against the latest ruling, whatever was clarified along the way. A finished season goes by the rulings that were in force when it finished.
 - Each scored day earns `25 − 100 × squared error` points, and people are ranked by their total. So a long question weighs more than a short one.
 - Nobody is called overconfident or too modest unless their gap passes both tests: `G > 10`, and `G² × D² > 4 × C × (100 − C) × S`. C and R are the whole percentages shown for how sure and how often right, and G is the gap between them. D is the days that count in those figures, and S is the sum of the square of each question's counted days.
 - A ruling or a clarification is never changed or removed. A correction is added after it, in the name of whoever made it.
+
+Seasons:
+
+- A season is never removed. Its name has up to 60 characters, isn't blank, and differs from "All time" and every other season's, compared as people's names are.
+- A question is in one season or none, and only joins one that's running. There it has a whole weight from 1 to 20.
+- A question's season and weight never change once anyone has forecast on it, or once it has closed.
+- A running season's points are exactly the sum, over its resolved questions, of the points on each times its weight. Its ranks go by those points. No other figure is weighted, and a question's own results and the all-time figures ignore seasons.
+- A season isn't finished while any of its questions is open, or if one has been ruled on since the admin looked. Everyone who is ranked first then wins, even on negative points.
+- Once a season is finished, its name, set of questions, figures, ranks and winners never change, whatever is ruled later.
 
 ## Other rules that a user would notice
 
@@ -47,12 +56,16 @@ Scores:
 - Everyone can see how many people have forecast on an open question, but not who.
 - A day before someone's first forecast earns them nothing, just as a forecast of 50% would, and isn't in their average error.
 - People with equal points share a rank, and come in order of name, ignoring case and accents. Someone with no scored day has no rank: they come last on a question, and aren't on the leaderboard.
-- A question's expected date is only a guide, and can't be set in the past. Forecasting goes on until a moderator closes the question.
+- A question's expected date is only a guide, and can't be set in the past. So editing an overdue question, even just its season or weight, takes a new date. Forecasting goes on until a moderator closes the question.
 - A canceled question isn't scored, and its forecasts aren't shown to anyone else unless a later ruling resolves it.
-- If a question is reworded, clarified or ruled on while a moderator is ruling on it, they have to look again first.
+- If a question is reworded, clarified or ruled on while a moderator is ruling on it, they have to look again first. For rulings and forecasts alike, a change of season or weight counts as a rewording, and renaming the season doesn't.
 - A moderator has to say why they cancel a question or correct a ruling.
 - Confidence is the probability given to the likelier side, so 20% is 80% confident of no. A forecast of 50% takes no side, and is left out of the confidence figures. The rest count once for each day that they stood.
 - Someone's confidence is justified if their average is within 10 percentage points of how often they were right. That's only judged once they've taken a side on three scored questions.
 - A gap above 10 that fails the second test is "Could be luck", which a sentence explains wherever it's shown. The charts don't name their regions for verdicts, since someone can be in one by luck.
 - Someone whose account is disabled keeps their forecasts and their place on the leaderboard. Their forecasts go on standing and being scored. The admin is told so before they confirm, in words that don't show where the person has forecast.
 - Only an admin can withdraw the invitation of someone who is disabled, since inviting them again would enable them.
+- A season's name is blank if it has only spaces and invisible characters. A running season's name may be respelled, and its old name is free once it's renamed.
+- A new question has no season unless the moderator picks one, and its weight there starts at 1.
+- The leaderboard opens on the most recently started season that has anyone ranked, or else on "All time". It then takes that one's address, so it doesn't switch while someone is reading it. Seasons are listed by when they were started, newest first.
+- A finished season shows people under their current names, and those who share a rank come in the order of those names. It marks a question after any later ruling, even one that puts back the outcome that it counted.
