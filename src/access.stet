@@ -4,7 +4,7 @@ import time { Date }
 import server/backend { Tx, User }
 import server/private_rows
 import ./ledger
-import ./rows { Clarification, Forecast, ForecastKey, Question }
+import ./rows { Clarification, Forecast, ForecastKey, Question, Season }
 import ./state { State }
 
 // Everyone who is signed in may see every question. The newest come first.
@@ -18,6 +18,13 @@ pub fn questions(db: State) -> List<(Text, Question)> {
 
 pub fn question(db: State, id: Str) -> Question {
   db.questions.get(id) else fail calls.not_found("There's no such question.")
+}
+
+// Everyone who is signed in may see every season too. The most recently started come first.
+pub fn seasons(db: State) -> List<(Text, Season)> { db.seasons.all().reversed().to_list() }
+
+pub fn season(db: State, id: Str) -> Season {
+  db.seasons.get(id) else fail calls.not_found("There's no such season.")
 }
 
 pub fn clarifications(db: State, question_id: Str) -> List<Clarification> {

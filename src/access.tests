@@ -17,6 +17,7 @@ test "each route keeps users apart" with scenarios {
     :shared("/_calls/questions/*"),
     :shared("/_calls/results/*"),
     :shared("/_calls/leaderboard/*"),
+    :shared("/_calls/seasons/list"),
     :shared_input("/_calls/forecasts/*", "question_id"),
   ])
 }
@@ -81,7 +82,11 @@ fn set_up_users(name: Str) -> Customer {
   Customer {
     people: [user],
     staff: [copy admin, copy clerk],  // They may see every user's data.
-    staff_only: ["/_calls/people/*", "/_calls/moderation/*"],
+    staff_only: [
+      "/_calls/people/*",
+      "/_calls/moderation/*",
+      "/_calls/seasons/* except /_calls/seasons/list",
+    ],
     refused: [(signed_out, "/_calls/account/me"), (clerk, only_for_admins)],
     leavers: [(leaver, admin.new_call(Server.people.set_disabled(leaver_id, true)))],
   }

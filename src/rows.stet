@@ -3,6 +3,11 @@ import time { Date }
 import tzdata
 import ../share/points { Answer, Percent }
 
+pub type SeasonName = Text
+  where not it.is_blank() and it.char_count() <= 60, "Enter a name of up to 60 characters."
+
+pub data Season { name: SeasonName }
+
 pub type Title = Text
   where not it.is_blank() and it.char_count() <= 200, "Enter a question of up to 200 characters."
 

@@ -8,7 +8,7 @@ import server/store
 import ./changes
 import ./namesakes { name_key }
 import ./roles { Role }
-import ./rows { Clarification, Forecast, ForecastKey, Question }
+import ./rows { Clarification, Forecast, ForecastKey, Question, Season }
 
 // A form shows the message that follows each `where`.
 pub type UserName = Text
@@ -31,6 +31,12 @@ pub ForecastIndexes is store.Indexes<ForecastKey, Private<Forecast>> {
   }
 }
 
+pub data SeasonIndexes { name_key: store.Index<Text> }
+
+pub SeasonIndexes is store.Indexes<Text, Season> {
+  fn add_keys(edit self, _id: Text, season: Season) { @name_key.add(name_key(season.name)) }
+}
+
 pub type State {
   // By user id. Show these to others, and not email addresses.
   pub names: store.Table<Text, UserName, store.InMemory, NameIndexes> = store.Table(),
@@ -39,6 +45,7 @@ pub type State {
   pub clarifications: store.Table<(Text, Text), Clarification> = store.Table(),
   pub forecasts: store.Table<ForecastKey, Private<Forecast>, store.InMemory, ForecastIndexes> =
     store.Table(),
+  pub seasons: store.Table<Text, Season, store.InMemory, SeasonIndexes> = store.Table(),  // by id
 }
 
 pub State is store.Tables
@@ -63,7 +70,7 @@ pub State is saved_state.Stored {
   // This runs after every change. If a rule is broken, nothing is saved. Each `proved require` also
   // has `stet prove` show that no mutation can break its rule.
   fn rules(before: State, after: State, edit tx: saved_state.Tx) {
-    State { names, questions, clarifications, forecasts } = after
+    State { names, questions, clarifications, forecasts, seasons } = after
     is_moderator = tx.role >= Role.moderator.rank()
 
     only_own_name = names.all_changes(before.names, (member_id, _, _) => member_id == tx.user_id)
@@ -191,5 +198,25 @@ pub State is saved_state.Stored {
       are_few,
     )
     proved require kept_few
+
+    kept_seasons = tx.keeps_rule(
+      "only a moderator can start or rename a season, and none is removed",
+      seasons.all_changes(before.seasons, (_, _, now) => is_moderator and now is not none),
+    )
+    proved require kept_seasons
+
+    are_seasons_distinct = seasons.all_changes(before.seasons, (_, was, now) => {
+      key = name_key(now?.name else return true)
+      (was is some(old_season) and name_key(old_season.name) == key)
+        or (key != ""
+          and key != name_key("All time")
+          and seasons.count_by(it => it.name_key, key) == 1)
+    })
+
+    kept_season_names = tx.keeps_rule(
+      "a season's name isn't blank, and differs from All time and every other season's",
+      are_seasons_distinct,
+    )
+    proved require kept_season_names
   }
 }

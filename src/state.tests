@@ -34,6 +34,8 @@ fn sample_state() -> State {
   sample.questions.insert("busy", opened(2))
   sample.forecasts.insert(("busy", "ann", 0), forecast_by("ann", 3))
   sample.clarifications.insert(("busy", "1"), clarification_by("mo"))
+  sample.seasons.insert("spring", Season { name: "Spring" })
+  sample.seasons.insert("winter", Season { name: "Winter" })
   sample
 }
 
@@ -189,4 +191,19 @@ test "a history has at most 100 forecasts, and 10 more for each day since its qu
 
   next = forecast_by("ann", 10)
   expect is_allowed_in(before, "ann", db => db.forecasts.put(("new", "ann", count), next)) == fits
+}
+
+fn may_name_season(user_id: Str, id: Str, name: rows.SeasonName) -> Bool {
+  is_allowed(user_id, db => db.seasons.put(id, Season { name }))
+}
+
+test "only a moderator can start or rename a season, and none is removed" {
+  id = each("another", "spring")
+  expect may_name_season("mo", id, "Summer") and not may_name_season("ann", id, "Summer")
+  expect not is_allowed("mo", db => db.seasons.remove("spring"))
+}
+
+test "a season's name isn't blank, and differs from All time and every other season's" {
+  expect not may_name_season("mo", each("another", "spring"), each("WINTER", "alltime", "\u{3164}"))
+  expect may_name_season("mo", "spring", "SPRING")
 }

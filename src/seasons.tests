@@ -1,0 +1,63 @@
+import tasks
+import server/scenarios { TestClient, anonymous, set_disk_fault }
+import ./account { joined, signed_in }
+import ./main { play }
+import ./people { invited }
+
+// Starts a season, and returns its id.
+pub fn started(moderator: TestClient, name: SeasonName) -> Text {
+  moderator.send(Server.seasons.start(name))
+}
+
+pub fn rename_season(moderator: TestClient, id: Str, name: SeasonName) {
+  listed = moderator.send(Server.seasons.list())
+  was = listed.first_where(it => it.id == id) else panic("it isn't listed")
+  _ = moderator.send(Server.seasons.rename(id, Edit.of(Naming { name: was.name }, Naming { name })))
+}
+
+fn season_names(viewer: TestClient) -> List<Text> {
+  viewer.send(Server.seasons.list()).map(it => Text(it.name))
+}
+
+test "only a moderator starts or renames a season, and everyone who is signed in sees them"
+    with scenarios {
+  play(() => {
+    ((mo, _), ann) = (invited("mo", :moderator), joined("ann"))
+    (_, autumn) = (started(mo, "Spring"), started(mo, "Autum"))
+    expect started(ann, "Winter") fails e and e.kind is :forbidden
+    expect rename_season(ann, autumn, "Winter") fails e and e.kind is :forbidden
+    rename_season(mo, autumn, "Autumn")
+    expect season_names(ann) == ["Autumn", "Spring"]
+    expect season_names(anonymous()) fails e and e.kind is :signed_out
+  })
+}
+
+test "a season's name can't be invisible, All time or another's, but may be respelled"
+    with scenarios {
+  play(() => {
+    admin = signed_in("admin")
+    (spring, autumn) = (started(admin, "Spring"), started(admin, "Autumn"))
+    for name in [" SPRÍNG", "alltime", "\u{a0}\u{3164}"] {
+      expect started(admin, name) fails e and e.kind is :invalid and e.field == "name"
+      expect rename_season(admin, autumn, name) fails e and e.kind is :invalid and e.field == "name"
+    }
+
+    rename_season(admin, autumn, "AUTUMN")
+    rename_season(admin, spring, "😀".repeat(60))
+    _ = started(admin, "Spring")
+    expect season_names(admin) == ["Spring", "AUTUMN", "😀".repeat(60)]
+  })
+}
+
+test "of two seasons that are started under one name at once, just one gets it" with scenarios {
+  play(() => {
+    admin = signed_in("admin")
+    set_disk_fault(each(:ok, :slow(20ms)))
+    replies = simulate(only: [], () => {
+      tasks.map_index(2, i => admin.post_call(Server.seasons.start(["Spring", "SPRING"][i])))
+    })
+
+    expect replies.count(reply => reply.contains("That name is taken.")) == 1
+    expect season_names(admin).size == 1
+  })
+}
