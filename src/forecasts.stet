@@ -39,7 +39,7 @@ export query mine(user: User, db: State, question_id: Text) -> List<Entry> {
 const first_allowance = 100
 const daily_allowance = 10
 
-// `seen` keeps anyone from forecasting on a wording that they haven't read.
+// `seen` keeps anyone from forecasting on a wording, a season or a weight that they haven't read.
 export mutation enter(
   edit db: State,
   edit tx: Tx,
@@ -67,7 +67,11 @@ export mutation enter(
 
   seen.check_unchanged(
     question.wording,
-    message: "The question has been reworded. Read it again first.",
+    message: if seen.value.placement == question.wording.placement {
+      "The question has been reworded. Read it again first."
+    } else {
+      "The question's season or weight has changed. Read it again first."
+    },
   )
 
   today = question.day_at(tx.now)

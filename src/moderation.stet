@@ -18,6 +18,7 @@ export mutation post(_: Staff, edit db: State, edit tx: Tx, wording: Wording, zo
   today = rows.day_in(zone, tx.now)
     else fail calls.invalid("Choose a time zone from the list.", field: "zone")
   check_not_past(wording.expected_on, today)
+  check_season_is_running(db, wording)
 
   id = tx.new_id()
   db.questions.insert(id, Question { wording, zone, opened_on: today })
@@ -40,6 +41,8 @@ export mutation reword(
 
   wording = change.over(question.wording)
   check_not_past(wording.expected_on, question.day_at(tx.now))
+  check_season_is_running(db, question.wording)
+  check_season_is_running(db, wording)
   db.questions.put(id, Question { ..question, wording })
   wording
 }
@@ -62,6 +65,12 @@ fn open_question(db: State, id: Str) -> Question {
 fn check_not_past(expected_on: Date, today: Date) {
   if expected_on < today {
     fail calls.invalid("That date has already passed.", field: "expected_on")
+  }
+}
+
+fn check_season_is_running(db: State, wording: Wording) {
+  if not db.is_none_or_running(wording.placement?.season_id) {
+    fail calls.invalid("That season isn't running.", field: "placement.season_id")
   }
 }
 

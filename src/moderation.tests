@@ -8,12 +8,21 @@ import ./main { play, rows_of, skip_days }
 import ./people { invited }
 import ./questions
 import ./results
-import ./rows { Title }
-import ./state { march, worded }
+import ./rows { Title, Weight }
+import ./state { march, worded, worded_in }
 
 // Posts a question whose days are UTC's, and returns its id.
 pub fn posted(moderator: TestClient, title: Title = "Will the office open?") -> Text {
   moderator.send(Server.moderation.post(worded(title), "UTC"))
+}
+
+pub fn posted_in(moderator: TestClient, season_id: Str, weight: Weight, title: Title) -> Text {
+  moderator.send(Server.moderation.post(worded_in(season_id, weight, title), "UTC"))
+}
+
+pub fn reword_to(moderator: TestClient, id: Str, wording: Wording) {
+  was = moderator.send(Server.questions.one(id)).summary.wording
+  _ = moderator.send(Server.moderation.reword(id, Edit.of(was, wording)))
 }
 
 fn basis(viewer: TestClient, id: Str) -> Seen<Basis> {

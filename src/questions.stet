@@ -14,6 +14,7 @@ pub type Status = open | resolved(Outcome) | canceled
 pub data Summary {
   key id: Text,
   wording: Wording,
+  season_name: Text?,
   status: Status,
   zone: Text,
   opened_on: Date,
@@ -69,6 +70,7 @@ fn summarize(db: State, user: User, id: Str, question: Question, now: Moment) ->
   Summary {
     id,
     wording: question.wording,
+    season_name: season_name(db, question),
     status: status_of(question),
     zone: question.zone,
     opened_on: question.opened_on,
@@ -85,6 +87,10 @@ spec fn is_own(db: State, person_id: Str, summary: Summary) -> Bool {
   if not ledger.authors_own_their_forecasts(db) { return true }
   summary.my_percent == ledger.history(db, summary.id, person_id).last()?.percent
     and ledger.is_score(db, summary.id, person_id, summary.my_score)
+}
+
+fn season_name(db: State, question: Question) -> Text? {
+  db.seasons.get(try question.season_id())?.name
 }
 
 fn status_of(question: Question) -> Status {

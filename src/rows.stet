@@ -13,8 +13,13 @@ pub type Title = Text
 
 pub type Details = Text where it.char_count() <= 2_000, "Keep this to 2,000 characters."
 
-// What a forecast is about. `details` says what will count as yes.
-pub data Wording { title: Title, details: Details, expected_on: Date }
+pub type Weight = Int where 1 <= it <= 20, "Enter a whole number from 1 to 20."
+
+// The season that a question is in, and how many times its points count there.
+pub data Placement { season_id: Text, weight: Weight = 1 }
+
+// What a forecast is about, and what's at stake. `details` says what will count as yes.
+pub data Wording { title: Title, details: Details, expected_on: Date, placement: Placement? = none }
 
 pub type Note = Text where it.char_count() <= 500, "Keep this to 500 characters."
 
@@ -48,6 +53,8 @@ pub fn Question.outcome(self) -> Outcome? {
 
   (try @rulings.last()).outcome
 }
+
+pub fn Question.season_id(self) -> Text? { @wording.placement?.season_id }
 
 // The last day on which anyone could have forecast.
 pub fn Question.last_day(self, today: Date) -> Date {

@@ -50,6 +50,11 @@ pub type State {
 
 pub State is store.Tables
 
+pub fn State.is_none_or_running(self, season_id: Text?) -> Bool {
+  id = season_id else return true
+  @seasons.has(id)
+}
+
 pub const database = saved_state.Database<State>.new()
 
 // Users sign in with an email address that they've shown is theirs. Their session is in a cookie.
@@ -218,5 +223,28 @@ pub State is saved_state.Stored {
       are_seasons_distinct,
     )
     proved require kept_season_names
+
+    are_placed_in_time = questions.all_changes(before.questions, (id, was, now) => {
+      old_question = was else return true
+      old_question.wording.placement == now?.wording.placement
+        or (old_question.is_open() and forecasts.count_under(id) == 0)
+    })
+
+    kept_placements = tx.keeps_rule(
+      "a question's season and weight don't change once it has a forecast or has closed",
+      are_placed_in_time,
+    )
+    proved require kept_placements
+
+    are_moved_while_running = questions.all_changes(before.questions, (_, was, now) => {
+      (left, joined) = (was?.season_id(), now?.season_id())
+      left == joined or (after.is_none_or_running(left) and after.is_none_or_running(joined))
+    })
+
+    kept_moves = tx.keeps_rule(
+      "a question only joins or leaves a season that's running",
+      are_moved_while_running,
+    )
+    proved require kept_moves
   }
 }

@@ -1,7 +1,7 @@
 // These tests break each rule in `State.rules` on purpose. The mutations never do, so nothing else
 // would notice if a rule were weakened or removed.
 import time { Date }
-import ./rows { Outcome, Ruling, Title, Wording }
+import ./rows { Outcome, Placement, Ruling, Title, Weight, Wording }
 
 // Scenes start on March 1, 2027. The count goes on past the month's ends, so day 32 is April 1.
 pub fn march(day: Int) -> Date {
@@ -9,6 +9,10 @@ pub fn march(day: Int) -> Date {
 }
 
 pub fn worded(title: Title) -> Wording { Wording { title, details: "", expected_on: march(20) } }
+
+pub fn worded_in(season_id: Str, weight: Weight, title: Title) -> Wording {
+  Wording { ..worded(title), placement: Placement { season_id, weight } }
+}
 
 fn opened(day: Int) -> Question {
   Question { wording: worded("Will it?"), zone: "UTC", opened_on: march(day) }
@@ -206,4 +210,30 @@ test "only a moderator can start or rename a season, and none is removed" {
 test "a season's name isn't blank, and differs from All time and every other season's" {
   expect not may_name_season("mo", each("another", "spring"), each("WINTER", "alltime", "\u{3164}"))
   expect may_name_season("mo", "spring", "SPRING")
+}
+
+fn place(edit db: State, id: Str, placement: Placement?) {
+  var question = db.questions.get(id) else opened(10)
+  question.wording.placement = placement
+  db.questions.put(id, question)
+}
+
+fn may_move(id: Str, from: Placement?, to: Placement?) -> Bool {
+  var before = sample_state()
+  if from is not none { place(edit before, id, from) }
+  is_allowed_in(before, "mo", db => place(edit db, id, to))
+}
+
+test "a question's season and weight don't change once it has a forecast or has closed" {
+  (light, heavy) = (Placement { season_id: "spring" }, Placement { season_id: "spring", weight: 2 })
+  (id, is_in_time) = each(("new", true), ("busy", false), ("closed", false))
+  expect may_move(id, none, light) == is_in_time
+  expect may_move(id, light, heavy) == is_in_time
+  expect may_move(id, light, none) == is_in_time
+}
+
+test "a question only joins or leaves a season that's running" {
+  id = each("new", "another")
+  expect may_move(id, none, Placement { season_id: "spring" })
+  expect not may_move(id, none, Placement { season_id: "missing" })
 }

@@ -10,3 +10,5 @@
 .standing { margin-top: auto; padding-top: 0.75rem }
 .gauge { flex: 1; height: 0.5rem; overflow: hidden; border-radius: 1rem; background: var(--border) }
 .gauge span { display: block; height: 100%; background: var(--primary-text) }
+
+.season-tag { display: flex; align-items: center; gap: 0.4rem; color: var(--primary-text); font-weight: 600 }

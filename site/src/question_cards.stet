@@ -1,4 +1,5 @@
 // A card for each question, which says where the user stands on it.
+import icons { Icon }
 import locale
 import ../../src/questions { Summary }
 import ./figures { Points }
@@ -16,6 +17,7 @@ view QuestionCard(question: Summary) {
     <small class="muted">
       "{timing(question)} · {question.forecaster_count.with_noun("forecaster", "forecasters")}"
     </small>
+    <SeasonTag question={question}/>
     <div class="row standing">
       match question.status {
         :open => <MyForecast question={question}/>
@@ -27,6 +29,13 @@ view QuestionCard(question: Summary) {
       }
     </div>
   </li>
+}
+
+pub view SeasonTag(question: Summary) {
+  placement = question.wording.placement else return
+  name = question.season_name else return
+
+  <small class="season-tag"><Icon name={icons.trophy}/>"{name} · Weight {placement.weight}"</small>
 }
 
 fn timing(question: Summary) -> Text {

@@ -8,11 +8,13 @@ import widgets/dialog
 import ../../src/moderation
 import ../../src/questions { Summary }
 import ../../src/rows { Wording }
+import ../../src/seasons { ListedSeason }
 import ./figures { zone_text }
 import ./layout { Field, Hinted, Shell }
 
 view NewQuestionScreen() at "/new" in Shell {
   live zones = await Server.moderation.zones()
+  live listed = await Server.seasons.list()
   var draft = Draft<Wording>.blank()
 
   <title>"Post a question"</title>
@@ -27,12 +29,14 @@ view NewQuestionScreen() at "/new" in Shell {
     }
   >
     <WordingFields wording={edit @draft}/>
+    <SeasonFields wording={edit @draft} listed={@listed}/>
     <ZoneField zones={@zones}/>
     <footer><button class="primary">"Post question"</button></footer>
   </form>
 }
 
 pub view RewordDialog(question: Summary, on.close) {
+  live listed = Server.seasons.list()
   var draft = Draft.of(question.wording)
 
   <dialog.AlertDialog aria-label="Edit the question" on.close={on.close()}>
@@ -46,6 +50,7 @@ pub view RewordDialog(question: Summary, on.close) {
     >
       <h2>"Edit the question"</h2>
       <WordingFields wording={edit @draft}/>
+      if @listed is some(listed) { <SeasonFields wording={edit @draft} listed={listed}/> }
       <footer>
         <button type="button" on.click={on.close()}>"Not now"</button>
         <button class="primary">"Save question"</button>
@@ -73,6 +78,23 @@ view WordingFields(edit wording: Draft<Wording>) {
   >
     <input type="date" value={edit @wording.expected_on} required/>
   </Hinted>
+}
+
+view SeasonFields(edit wording: Draft<Wording>, listed: List<ListedSeason>) {
+  <Hinted label="Season" hint="Its season and weight are fixed as soon as someone forecasts.">
+    <select
+      value={edit @wording.placement.season_id}
+      on.change={@wording.placement.switch(@wording.placement.season_id.text() != "")}
+    >
+      <option value="">"No season"</option>
+      for season in listed { <option value={season.id}>{season.name}</option> }
+    </select>
+  </Hinted>
+  if @wording.placement.is_on() {
+    <Hinted label="Weight" hint="From 1 to 20. Its points count this many times in the season.">
+      <input inputmode="numeric" value={edit @wording.placement.weight} required/>
+    </Hinted>
+  }
 }
 
 view ZoneField(zones: moderation.Zones) {

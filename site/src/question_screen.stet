@@ -9,6 +9,7 @@ import ./forecast_form { ForecastForm }
 import ./layout { Shell }
 import ./moderator_tools { ModeratorTools }
 import ./own_history { OwnHistory }
+import ./question_cards { SeasonTag }
 import ./question_results { QuestionResults }
 import ./rulings { Rulings }
 
@@ -52,5 +53,6 @@ view Heading(question: Summary) {
       " · Answer expected by {locale.date(question.wording.expected_on)}"
       " · {question.forecaster_count.with_noun("forecaster", "forecasters")}"
     </p>
+    <SeasonTag question={question}/>
   </hgroup>
 }
