@@ -29,6 +29,11 @@ pub fn Score.points(self) -> Int {
   @days * coin_toss_error - @error
 }
 
+// Counts every day `weight` times, which multiplies the points by that.
+pub fn Score.times(self, weight: Int) -> Score {
+  Score { days: weight * @days, error: weight * @error }
+}
+
 // This is the Brier score, rounded to thousandths. It's none if no day was scored.
 pub fn Score.average_error(self) -> Int? {
   if @days > 0 { (@error + 5 * @days) / (10 * @days) } else { none }

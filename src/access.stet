@@ -4,7 +4,7 @@ import time { Date }
 import server/backend { Tx, User }
 import server/private_rows
 import ./ledger
-import ./rows { Clarification, Forecast, ForecastKey, Question, Season }
+import ./rows { Clarification, Counted, Forecast, ForecastKey, Question, Season }
 import ./state { State }
 
 // Everyone who is signed in may see every question. The newest come first.
@@ -25,6 +25,15 @@ pub fn seasons(db: State) -> List<(Text, Season)> { db.seasons.all().reversed().
 
 pub fn season(db: State, id: Str) -> Season {
   db.seasons.get(id) else fail calls.not_found("There's no such season.")
+}
+
+// A season's questions under their latest rulings. The newest come first.
+pub fn season_questions(db: State, season_id: Str) -> List<Counted> {
+  found = db.questions.all_with_key(it => it.season, season_id).reversed().to_list()
+  found.map(((id, question)) => {
+    placement = question.wording.placement else panic("the index has only questions with a season")
+    Counted(id, question, placement.weight)
+  })
 }
 
 pub fn clarifications(db: State, question_id: Str) -> List<Clarification> {

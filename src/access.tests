@@ -4,8 +4,9 @@ import server/two_worlds
 import ./account { joined, signed_in }
 import ./forecasts { entering, forecast }
 import ./main { play, skip_days }
-import ./moderation { cancel, posted, resolve }
+import ./moderation { cancel, posted, posted_in, resolve }
 import ./people { invited }
+import ./seasons { started }
 
 // This fails if a user can see or change what's another's, or use what's only for staff. It finds
 // each export by itself. What the app is meant to share is listed here.
@@ -18,6 +19,7 @@ test "each route keeps users apart" with scenarios {
     :shared("/_calls/results/*"),
     :shared("/_calls/leaderboard/*"),
     :shared("/_calls/seasons/list"),
+    :shared("/_calls/season_results/*"),
     :shared_input("/_calls/forecasts/*", "question_id"),
   ])
 }
@@ -44,7 +46,9 @@ test "nobody can tell what Ann forecast on an open or a canceled question" with 
   set_time_limit(5m)
   two_worlds.run(play, worlds => {
     (admin, ann, bo) = (signed_in("admin"), joined("ann"), joined("bo"))
-    (open, canceled, resolved) = (posted(admin), posted(admin), posted(admin))
+    spring = started(admin, "Spring")
+    (open, canceled, resolved) =
+      (posted_in(admin, spring, 1, "A"), posted(admin), posted_in(admin, spring, 5, "B"))
     forecast(ann, resolved, 60)
     _ = worlds.secretly_either(
       owner: ann,

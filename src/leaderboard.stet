@@ -1,5 +1,5 @@
-// The standings over all resolved questions. They're worked out from the forecasts each time, so a
-// corrected ruling leaves nothing out of date.
+// The standings over all resolved questions, or a season's. They're worked out from the forecasts
+// each time, so a corrected ruling leaves nothing out of date.
 import calls
 import server/backend { User }
 import ../share/points { Score }
@@ -8,7 +8,7 @@ import ./account
 import ./calibration { Band, Calibration, Judgment }
 import ./ledger
 import ./ranking
-import ./rows { Outcome, Question }
+import ./rows { Counted, Outcome }
 import ./scoring { Scored }
 import ./state { State }
 
@@ -17,6 +17,7 @@ pub data Standing {
   name: Text,
   rank: Int? = none,
   score: Score,
+  weighted: Score,  // Points and ranks go by this, and every other figure by `score`.
   question_count: Int,
   calibration: Calibration?,
   judgment: Judgment,
@@ -34,17 +35,31 @@ export query current(_: User, db: State) -> Leaderboard {
 
   claim succeeds and are_ranked(result.standings)
 
-  by_person = scored_by_person(db)
+  over(db, access.questions(db).map(((id, question)) => Counted(id, question, 1)))
+}
+
+pub fn over(db: State, questions: [Counted]) -> Leaderboard {
+  proved require every it in questions { it.outcome == ledger.outcome(db, it.id) }
+  claim every it in result.standings { has_sums(db, questions, it) }
+  claim every person_id: Text {
+    result.standings.count(it => it.person_id == person_id)
+      == min(1, questions.count(it => ledger.days(db, it.id, person_id) > 0))
+  }
+
+  claim are_ranked(result.standings)
+
+  by_person = scored_by_person(db, questions)
   var standings = List<Standing>(), everything = List<Scored>()
-  for person_id, by_question in by_person {
-    invariant every it in standings { has_totals(db, it) }
+  for person_id, tally in by_person {
+    invariant every it in standings { has_sums(db, questions, it) }
     invariant every person: Text {
       standings.count(it => it.person_id == person)
         == if by_person.has(person) and not _rest.has(person) { 1 } else { 0 }
     }
 
+    by_question = tally.by_question
     forecasts = by_question.flat_map(it => it)
-    prove adds_up(db, db.questions.entries().reversed(), person_id, by_question)
+    prove adds_up(db, questions, person_id, tally)
     prove scoring.day_total(forecasts) == by_question.sum(it => scoring.day_total(it))
     prove scoring.error_total(forecasts) == by_question.sum(it => scoring.error_total(it))
     everything.extend(forecasts)
@@ -52,6 +67,7 @@ export query current(_: User, db: State) -> Leaderboard {
       person_id,
       name: account.name_of(db, person_id),
       score: scoring.total(forecasts),
+      weighted: tally.weighted,
       question_count: by_question.size,
       calibration: calibration.overall(forecasts),
       judgment: calibration.judge(by_question),
@@ -63,7 +79,22 @@ export query current(_: User, db: State) -> Leaderboard {
 
 spec fn has_totals(db: State, standing: Standing) -> Bool {
   ledger.is_total(db, standing.person_id, standing.score)
+    and standing.weighted == standing.score
     and standing.question_count == ledger.scored_question_count(db, standing.person_id)
+}
+
+// Whether a standing has all that its person scored on these questions.
+pub spec fn has_sums(db: State, questions: [Counted], standing: Standing) -> Bool {
+  person_id = standing.person_id
+  standing.question_count == questions.count(it => ledger.days(db, it.id, person_id) > 0)
+    and standing.score.days == questions.sum(it => ledger.days(db, it.id, person_id))
+    and standing.score.error == questions.sum(it => ledger.error(db, it.id, person_id))
+    and is_weighted(db, questions, person_id, standing.weighted)
+}
+
+spec fn is_weighted(db: State, questions: [Counted], person_id: Str, score: Score) -> Bool {
+  score.days == questions.sum(it => it.weight * ledger.days(db, it.id, person_id))
+    and score.error == questions.sum(it => it.weight * ledger.error(db, it.id, person_id))
 }
 
 // Gives each of them a rank, and puts the best first.
@@ -75,10 +106,10 @@ fn ranked(take standings: List<Standing>) -> List<Standing> {
 
   claim are_ranked(result)
 
-  scores = standings.map(it => it.score)
-  for edit it in standings { it.rank = ranking.rank(it.score, scores) }
+  scores = standings.map(it => it.weighted)
+  for edit it in standings { it.rank = ranking.rank(it.weighted, scores) }
   prove identical(standings.map(unranked), (old standings).map(unranked))
-  prove identical(standings.map(it => it.score), scores)
+  prove identical(standings.map(it => it.weighted), scores)
   prove every it in standings { it.rank != Int.max_value() }
   standings.sort_by(it => ranking.order(it.rank, it.name))
   prove every i in 1..standings.size {
@@ -91,9 +122,9 @@ fn ranked(take standings: List<Standing>) -> List<Standing> {
 
 spec fn unranked(it: Standing) -> Standing { Standing { ..it, rank: none } }
 
-spec fn are_ranked(standings: [Standing]) -> Bool {
-  scores = standings.map(it => it.score)
-  every it in standings { it.rank == ranking.due_rank(it.score, scores) }
+pub spec fn are_ranked(standings: [Standing]) -> Bool {
+  scores = standings.map(it => it.weighted)
+  every it in standings { it.rank == ranking.due_rank(it.weighted, scores) }
     and every i in 1..standings.size {
       ranking.may_precede(
         standings[i - 1].rank,
@@ -104,50 +135,47 @@ spec fn are_ranked(standings: [Standing]) -> Bool {
     }
 }
 
-// Each person has a list for each question on which they have a scored day.
-fn scored_by_person(db: State) -> Map<Text, List<List<Scored>>> {
+// What one person has scored. It has a list for each question on which they have a scored day.
+data Tally { by_question: List<List<Scored>> = [], weighted: Score = Score {} }
+
+fn scored_by_person(db: State, questions: [Counted]) -> Map<Text, Tally> {
+  proved require every it in questions { it.outcome == ledger.outcome(db, it.id) }
   claim every person_id: Text {
-    adds_up(db, db.questions.entries().reversed(), person_id, result.get(person_id) else [])
+    adds_up(db, questions, person_id, result.get(person_id) else Tally {})
   }
 
-  claim every _, by_question in result { by_question.size > 0 }
+  claim every _, tally in result { tally.by_question.size > 0 }
 
-  var by_person = Map<Text, List<List<Scored>>>()
-  questions = access.questions(db)
-  for done, (id, question) in questions {
+  var by_person = Map<Text, Tally>()
+  for done, question in questions {
     invariant every person: Text {
-      adds_up(db, questions[..done], person, by_person.get(person) else [])
+      adds_up(db, questions[..done], person, by_person.get(person) else Tally {})
     }
 
-    outcome = question.outcome() else continue
-    add_question(edit by_person, db, id, outcome)
+    add_question(edit by_person, db, question)
   }
 
   by_person
 }
 
-fn add_question(
-  edit by_person: Map<Text, List<List<Scored>>>,
-  db: State,
-  id: Str,
-  outcome: Outcome,
-) {
-  proved require ledger.outcome(db, id) == outcome
+fn add_question(edit by_person: Map<Text, Tally>, db: State, question: Counted) {
+  proved require question.outcome == ledger.outcome(db, question.id)
   claim every person: Text {
     gains_question(
       db,
-      id,
+      question,
       person,
-      (old by_person).get(person) else [],
-      by_person.get(person) else [],
+      (old by_person).get(person) else Tally {},
+      by_person.get(person) else Tally {},
     )
   }
 
-  claim if every _, it in old by_person { it.size > 0 } {
-    every _, it in by_person { it.size > 0 }
+  claim if every _, it in old by_person { it.by_question.size > 0 } {
+    every _, it in by_person { it.by_question.size > 0 }
   }
 
-  histories = access.revealed_histories(db, id)
+  outcome = question.outcome else return
+  histories = access.revealed_histories(db, question.id)
   for person_id, history in histories {
     invariant every person: Text {
       if _rest.has(person) {
@@ -155,48 +183,51 @@ fn add_question(
       } else {
         gains_question(
           db,
-          id,
+          question,
           person,
-          (old by_person).get(person) else [],
-          by_person.get(person) else [],
+          (old by_person).get(person) else Tally {},
+          by_person.get(person) else Tally {},
         )
       }
     }
 
     scored = scoring.score_each(history, outcome)
-    prove scoring.day_total(scored) == ledger.days(db, id, person_id)
-    prove scored.any(it => it.days > 0) == (scoring.day_total(scored) > 0)
-    if scored.any(it => it.days > 0) { by_person.get_or_insert(person_id, []).push(scored) }
+    score = scoring.total(scored)
+    prove ledger.is_score(db, question.id, person_id, score)
+    if score.days == 0 { continue }
+    edit tally = by_person.get_or_insert(person_id, Tally {})
+    tally.by_question.push(scored)
+    tally.weighted = points.total([tally.weighted, score.times(question.weight)])
   }
 }
 
 // Whether the person's totals have grown by just what they scored on this question.
 spec fn gains_question(
   db: State,
-  id: Str,
+  question: Counted,
   person_id: Str,
-  before: [List<Scored>],
-  after: [List<Scored>],
+  before: Tally,
+  after: Tally,
 ) -> Bool {
-  days = ledger.days(db, id, person_id)
-  after.size == before.size + min(1, days)
-    and after.sum(it => scoring.day_total(it)) == before.sum(it => scoring.day_total(it)) + days
-    and after.sum(it => scoring.error_total(it))
-      == before.sum(it => scoring.error_total(it)) + ledger.error(db, id, person_id)
+  (days, error) =
+    (ledger.days(db, question.id, person_id), ledger.error(db, question.id, person_id))
+  after.by_question.size == before.by_question.size + min(1, days)
+    and after.by_question.sum(it => scoring.day_total(it))
+      == before.by_question.sum(it => scoring.day_total(it)) + days
+    and after.by_question.sum(it => scoring.error_total(it))
+      == before.by_question.sum(it => scoring.error_total(it)) + error
+    and after.weighted.days == before.weighted.days + question.weight * days
+    and after.weighted.error == before.weighted.error + question.weight * error
 }
 
-// Whether `by_question` has all that the person scored on these questions.
-spec fn adds_up(
-  db: State,
-  questions: [(Text, Question)],
-  person_id: Str,
-  by_question: [List<Scored>],
-) -> Bool {
-  by_question.size == questions.count(it => ledger.days(db, it.0, person_id) > 0)
-    and by_question.sum(it => scoring.day_total(it))
-      == questions.sum(it => ledger.days(db, it.0, person_id))
-    and by_question.sum(it => scoring.error_total(it))
-      == questions.sum(it => ledger.error(db, it.0, person_id))
+// Whether `tally` has all that the person scored on these questions.
+spec fn adds_up(db: State, questions: [Counted], person_id: Str, tally: Tally) -> Bool {
+  tally.by_question.size == questions.count(it => ledger.days(db, it.id, person_id) > 0)
+    and tally.by_question.sum(it => scoring.day_total(it))
+      == questions.sum(it => ledger.days(db, it.id, person_id))
+    and tally.by_question.sum(it => scoring.error_total(it))
+      == questions.sum(it => ledger.error(db, it.id, person_id))
+    and is_weighted(db, questions, person_id, tally.weighted)
 }
 
 pub data ScoredQuestion { key id: Text, title: Text, outcome: Outcome, score: Score }

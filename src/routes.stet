@@ -10,6 +10,7 @@ import ./people
 import ./questions
 import ./reset
 import ./results
+import ./season_results
 import ./seasons
 import ./state { database }
 
@@ -30,6 +31,7 @@ pub fn add(edit router: backend.Router) {
   questions.add_routes(edit router)
   reset.add_routes(edit router)
   results.add_routes(edit router)
+  season_results.add_routes(edit router)
   seasons.add_routes(edit router)
   backend.add_sign_out(edit router, database)
   router.background(() => account_mail.send_codes(database))

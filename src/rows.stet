@@ -69,6 +69,13 @@ pub fn Question.day_at(self, moment: Moment) -> Date {
   day_in(@zone, moment) else panic("a question is only posted with a known time zone")
 }
 
+// How a question counts on a leaderboard, after its first `ruling_count` rulings.
+pub data Counted { id: Text, weight: Weight, outcome: Outcome?, ruling_count: Int }
+
+pub fn Counted.new(id: Str, question: Question, weight: Weight) -> Counted {
+  Counted { id, weight, outcome: question.outcome(), ruling_count: question.rulings.size }
+}
+
 // Returns none if there's no such time zone.
 pub fn day_in(zone: Str, moment: Moment) -> Date? { tzdata.load(zone)?.to_local(moment).date }
 

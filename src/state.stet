@@ -21,6 +21,14 @@ pub NameIndexes is store.Indexes<Text, UserName> {
   fn add_keys(edit self, _user_id: Text, name: UserName) { @name_key.add(name_key(name)) }
 }
 
+pub data QuestionIndexes { season: store.Index<Text> }
+
+pub QuestionIndexes is store.Indexes<Text, Question> {
+  fn add_keys(edit self, _id: Text, question: Question) {
+    if question.wording.placement is some(placement) { @season.add(placement.season_id) }
+  }
+}
+
 // `first` has each person's first forecast under its question, so forecasters are cheap to count.
 pub data ForecastIndexes { first: store.Index<Text> }
 
@@ -40,7 +48,8 @@ pub SeasonIndexes is store.Indexes<Text, Season> {
 pub type State {
   // By user id. Show these to others, and not email addresses.
   pub names: store.Table<Text, UserName, store.InMemory, NameIndexes> = store.Table(),
-  pub questions: store.Table<Text, Question> = store.Table(),  // by id
+  // By id.
+  pub questions: store.Table<Text, Question, store.InMemory, QuestionIndexes> = store.Table(),
   // By the question's id, and then an id of its own.
   pub clarifications: store.Table<(Text, Text), Clarification> = store.Table(),
   pub forecasts: store.Table<ForecastKey, Private<Forecast>, store.InMemory, ForecastIndexes> =

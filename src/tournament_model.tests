@@ -6,13 +6,16 @@ import ../share/points { Answer, Percent, Score }
 import ./account { signed_in }
 import ./calibration { Band, Calibration, Judgment }
 import ./forecasts { forecast }
-import ./leaderboard { Standing }
+import ./leaderboard { Leaderboard, Standing }
 import ./main { play }
 import ./moderation { cancel, resolve }
 import ./people { invited }
 import ./questions
 import ./results
-import ./state { march, worded }
+import ./rows { Weight }
+import ./season_results { season_page }
+import ./seasons { started }
+import ./state { march, worded, worded_in }
 
 // People are numbered in order of name, and days are those of March.
 const names = ["ann", "bo", "cy"]
@@ -24,6 +27,8 @@ data ModelQuestion {
   id: Text,
   utc_offset: Int,  // in hours
   opened: Int,
+  season_id: Text?,
+  weight: Int,
   closed: Int? = none,
   outcome: (Answer, Int)? = none,
   said: List<Said> = [],
@@ -52,6 +57,11 @@ fn ModelQuestion.scored_days(self, person: Int) -> List<ScoredDay> {
   days
 }
 
+// A season's points are those that these days would earn.
+fn ModelQuestion.repeated_days(self, person: Int) -> List<ScoredDay> {
+  List.filled(@weight, @scored_days(person)).flat_map(it => it)
+}
+
 fn miss(day: ScoredDay) -> Int { (day.percent - day.truth).abs() }
 
 fn sureness(day: ScoredDay) -> Int { 50 + (day.percent - 50).abs() }
@@ -60,10 +70,12 @@ fn score_of(days: [ScoredDay]) -> Score {
   Score { days: days.size, error: days.sum(it => miss(it) * miss(it)) }
 }
 
+fn points_of(days: [ScoredDay]) -> Int { days.sum(it => 2_500 - miss(it) * miss(it)) }
+
 // Takes each person's days, and returns each person and their rank, best first.
 fn ranked(by_person: [List<ScoredDay>]) -> List<(Int, Int?)> {
   everyone = List.filled_by(names.size, person => person)
-  totals = by_person.map(days => days.sum(it => 2_500 - miss(it) * miss(it)))
+  totals = by_person.map(days => points_of(days))
   scored = everyone.filter(it => not by_person[it].is_empty()).sorted_by(it => -totals[it])
   (scored + everyone.filter(it => by_person[it].is_empty())).map(person => {
     place = scored.find_where(it => scored.has(person) and totals[it] == totals[person])
@@ -114,6 +126,7 @@ data Tournament {
   admin: TestClient,
   players: List<(TestClient, Text)>,
   questions: List<ModelQuestion> = [],  // The newest comes first.
+  season_ids: List<Text> = [],          // So does the newest of these.
   hour: Int = 9,
 }
 
@@ -126,10 +139,16 @@ test "every figure is what a plain model gives" (seed: u32) with scenarios {
       players: names.reversed().map(name => invited(name)).reversed(),
     }
 
+    for name in ["Spring", "Summer"] { game.season_ids.insert(0, started(game.admin, name)) }
+
     for (zone, utc_offset) in zones {
-      id = game.admin.send(Server.moderation.post(worded("Will it?"), zone))
+      // Most go in one season, so that it may have enough for a verdict.
+      season_id: Text? = game.season_ids.get([0, 1, 1, 1, 1, 2][rng.below(6)])
+      weight = Weight(1 + rng.below(20))
+      wording = season_id.map(it => worded_in(it, weight, "Will it?")) else worded("Will it?")
+      id = game.admin.send(Server.moderation.post(wording, zone))
       opened = local_day(game.hour, utc_offset)
-      game.questions.insert(0, ModelQuestion { id, utc_offset, opened })
+      game.questions.insert(0, ModelQuestion { id, utc_offset, opened, season_id, weight })
     }
 
     for _ in 0..30 { game.forecast_later(edit rng) }
@@ -185,7 +204,11 @@ fn Tournament.compare(self) {
     @compare_record(person)
   }
 
-  @compare_leaderboard()
+  expect @admin.send(Server.leaderboard.current())
+    == @board(@questions.map(it => ModelQuestion { ..it, weight: 1 }))
+  for id in @season_ids { @compare_season(id) }
+  expect @admin.send(Server.season_results.latest_ranked())
+    == @season_ids.first_where(id => not @board(@counted_in(id)).standings.is_empty())
 }
 
 fn Tournament.all_days(self, person: Int) -> List<ScoredDay> {
@@ -228,19 +251,38 @@ fn Tournament.compare_record(self, person: Int) {
   expect record.name == names[person] and record.bands == bands_of(@all_days(person))
 }
 
-fn Tournament.compare_leaderboard(self) {
-  days = List.filled_by(names.size, person => @all_days(person))
-  standings = ranked(days).filter(it => it.1 is not none).map(((person, rank)) => Standing {
+fn Tournament.board(self, counted: [ModelQuestion]) -> Leaderboard {
+  days = List.filled_by(names.size, person => counted.flat_map(it => it.scored_days(person)))
+  repeated = List.filled_by(names.size, person => counted.flat_map(it => it.repeated_days(person)))
+  standings = ranked(repeated).filter(it => it.1 is not none).map(((person, rank)) => Standing {
     person_id: @players[person].1,
     name: names[person],
     rank,
     score: score_of(days[person]),
-    question_count: @questions.count(it => not it.scored_days(person).is_empty()),
+    weighted: score_of(repeated[person]),
+    question_count: counted.count(it => not it.scored_days(person).is_empty()),
     calibration: calibration_of(days[person]),
-    judgment: judgment_of(@questions.map(it => it.scored_days(person))),
+    judgment: judgment_of(counted.map(it => it.scored_days(person))),
   })
 
-  board = @admin.send(Server.leaderboard.current())
-  expect board.standings == standings
-  expect board.bands == bands_of(days.flat_map(it => it))
+  Leaderboard { standings, bands: bands_of(days.flat_map(it => it)) }
+}
+
+fn Tournament.counted_in(self, season_id: Str) -> List<ModelQuestion> {
+  @questions.filter(it => it.season_id == season_id)
+}
+
+fn Tournament.compare_season(self, id: Str) {
+  counted = @counted_in(id)
+  for person, (player, _) in @players {
+    page = season_page(player, id)
+    expect page.board == @board(counted)
+    expect page.questions.map(it => (it.counted.id, Int(it.counted.weight)))
+      == counted.map(it => (it.id, it.weight))
+    for i, question in counted {
+      days = question.scored_days(person)
+      expect page.questions[i].my_points
+        == if days.is_empty() { none } else { question.weight * points_of(days) }
+    }
+  }
 }

@@ -1,0 +1,96 @@
+import server/scenarios { TestClient, anonymous }
+import ./account { joined, signed_in }
+import ./forecasts { forecast }
+import ./main { play, skip_days }
+import ./moderation { cancel, posted, posted_in, resolve }
+import ./people { invited }
+import ./results
+import ./seasons { started }
+
+pub data Spring {
+  id: Text,
+  a: Text,
+  b: Text,
+  c: Text,
+  mo: TestClient,
+  ann: TestClient,
+  bo: TestClient,
+}
+
+// Plays up to March 11, and leaves A open.
+//
+//       Season   Weight   Outcome             Ann           Bo
+//   A   Spring   1        yes, in ten days    80%: 10 × 21  60%: 10 × 9
+//   B   Spring   5        no, in two days     60%: 2 × -11  20%: 2 × 21
+//   C   none              yes, in four days   90%: 4 × 24
+pub fn spring_with_a_open() -> Spring {
+  ((mo, _), ann, bo) = (invited("mo", :moderator), joined("ann"), joined("bo"))
+  id = started(mo, "Spring")
+  (a, b, c) = (posted_in(mo, id, 1, "A"), posted_in(mo, id, 5, "B"), posted(mo, "C"))
+  for (question, percent) in [(a, 80), (b, 60), (c, 90)] { forecast(ann, question, percent) }
+  for (question, percent) in [(a, 60), (b, 20)] { forecast(bo, question, percent) }
+  skip_days(10)
+  resolve(mo, b, :no, 3)
+  resolve(mo, c, :yes, 5)
+  Spring { id, a, b, c, mo, ann, bo }
+}
+
+pub fn resolved_spring() -> Spring {
+  spring = spring_with_a_open()
+  resolve(spring.mo, spring.a, :yes, 11)
+  spring
+}
+
+pub fn season_page(viewer: TestClient, id: Str) -> SeasonPage {
+  viewer.send(Server.season_results.one(id))
+}
+
+// Each person's rank, name, and points in hundredths.
+pub fn places(board: Leaderboard) -> List<Text> {
+  board.standings.map(it => "{it.rank else 0} {it.name} {it.weighted.points()}")
+}
+
+pub fn all_time(viewer: TestClient) -> List<Text> {
+  places(viewer.send(Server.leaderboard.current()))
+}
+
+test "a season weights its own resolved questions, and nothing else is weighted" with scenarios {
+  play(() => {
+    Spring { id, a, b, mo, ann, .. } = spring_with_a_open()
+    expect places(season_page(ann, id).board) == ["1 bo 21000", "2 ann -11000"]
+    expect season_page(ann, id).questions.map(it => it.my_points) == [-11_000, none]
+
+    resolve(mo, a, :yes, 11)
+    expect places(season_page(ann, id).board) == ["1 bo 30000", "2 ann 10000"]
+    expect season_page(ann, id).questions.map(it => it.my_points) == [-11_000, 21_000]
+    expect season_page(mo, id).questions.map(it => it.my_points) == [none, none]
+    expect ann.send(Server.results.of_question(b)).map(it => it.score.points()) == [4_200, -2_200]
+    expect all_time(ann) == ["1 ann 28400", "2 bo 13200"]
+
+    cancel(mo, b)
+    expect places(season_page(ann, id).board) == ["1 ann 21000", "2 bo 9000"]
+    expect season_page(anonymous(), id) fails e and e.kind is :signed_out
+    expect season_page(ann, "nothing") fails e and e.kind is :not_found
+  })
+}
+
+test "the leaderboard opens on the most recently started season that has anyone ranked"
+    with scenarios {
+  play(() => {
+    (admin, asking) = (signed_in("admin"), Server.season_results.latest_ranked())
+    _ = started(admin, "Winter")
+    expect admin.send(asking) is none
+
+    Spring { id, mo, ann, .. } = resolved_spring()
+    autumn = started(mo, "Autumn")
+    (scored, unscored) = (posted_in(mo, autumn, 1, "D"), posted_in(mo, autumn, 1, "E"))
+    for question in [scored, unscored] { forecast(ann, question, 50) }
+    resolve(mo, unscored, :yes, 11)
+    expect admin.send(asking) == id
+    skip_days(1)
+    resolve(mo, scored, :yes, 12)
+    expect admin.send(asking) == autumn
+    cancel(mo, scored)
+    expect admin.send(asking) == id
+  })
+}
