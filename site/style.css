@@ -29,6 +29,8 @@ figcaption { gap: 0.25rem 1.25rem; justify-content: center; font-size: 0.8rem }
 tr:has(.person[aria-pressed=true], .person.picked) { --row-background: color-mix(in srgb, var(--primary) 9%, var(--background)) }
 .earnings { text-align: end }
 .clarification { padding-inline-start: 0.9rem; border-inline-start: 3px solid var(--primary-text) }
+.season-menu a { max-width: min(22rem, 85vw); white-space: normal; overflow-wrap: anywhere }
+.season-menu [aria-current] { color: var(--primary-text); font-weight: 650 }
 .form-column { max-width: 40rem }
 
 .welcome { display: grid; grid-template-columns: repeat(auto-fit, minmax(min(20rem, 100%), 1fr)); gap: 2.5rem; place-content: center; align-items: center; min-height: 100dvh; max-width: 60rem; margin-inline: auto; padding: 1.5rem }

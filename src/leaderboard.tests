@@ -130,7 +130,7 @@ fn all_results(
 // ## Through the page
 
 // Returns whether the mark with this tip is drawn there, in percentages of the chart's size.
-fn has_mark(tab: BrowserTab, tip: Str, left: Int, bottom: Int) -> Bool {
+pub fn has_mark(tab: BrowserTab, tip: Str, left: Int, bottom: Int) -> Bool {
   style = tab.attribute(css(".mark[data-tip='{tip}']"), "style") else return false
   style.contains("left: {left}%") and style.contains("bottom: {bottom}%")
 }

@@ -1,7 +1,9 @@
+import test_tabs { BrowserTab, css, open_tab }
 import server/scenarios { TestClient, anonymous }
 import ./account { joined, signed_in }
 import ./forecasts { forecast }
-import ./main { play, skip_days }
+import ./leaderboard { has_mark }
+import ./main { play, rows_of, skip_days }
 import ./moderation { cancel, posted, posted_in, resolve }
 import ./people { invited }
 import ./results
@@ -92,5 +94,67 @@ test "the leaderboard opens on the most recently started season that has anyone 
     expect admin.send(asking) == autumn
     cancel(mo, scored)
     expect admin.send(asking) == id
+  })
+}
+
+// ## Through the page
+
+pub fn standings_in(tab: BrowserTab) -> List<Text> { rows_of(tab, "tbody:has(.rank) tr") }
+
+pub fn questions_in(tab: BrowserTab) -> List<Text> { rows_of(tab, ".season-questions tbody tr") }
+
+test "a season's page has its standings, its charts, and one's own points from each question"
+    with scenarios, test_tabs {
+  play(() => {
+    Spring { id, mo, ann, .. } = resolved_spring()
+    cancel(mo, posted_in(mo, id, 2, "D"))
+    _ = posted_in(mo, id, 20, "E")
+    tab = ann.open_tab("/leaderboard/seasons/{id}")
+    expect tab.texts(css("h1, hgroup .badge")) == ["Spring", "Running"]
+    expect standings_in(tab) == [
+      "1 b bo | +300.00 | 0.140 | 2 | 12 | 63% | 100% | Too early to say",
+      "2 a ann | +100.00 | 0.093 | 2 | 12 | 77% | 83% | Too early to say",
+    ]
+    expect questions_in(tab) == [
+      "E | Open | 20 | –",
+      "D | Canceled | 2 | –",
+      "B | No, known on Mar 3, 2027 | 5 | −110.00",
+      "A | Yes, known on Mar 11, 2027 | 1 | +210.00",
+    ]
+    expect has_mark(tab, "ann: 77% sure, and right on 83% of 12 days", 54, 83)
+    expect tab.texts(css(".bands li"))
+      == ["60% sure, and right on 83% of 12 days", "80% sure, and right on 100% of 12 days"]
+
+    tab.click("How scoring works")
+    expect tab.is_visible("Seasons weight their questions")
+  })
+}
+
+test "the leaderboard offers All time and every season, each at its own address"
+    with scenarios, test_tabs {
+  play(() => {
+    Spring { id, mo, ann, .. } = resolved_spring()
+    autumn = started(mo, "Autumn")
+    tab = ann.open_tab("/")
+    tab.click("Leaderboard")
+    expect tab.address() == "/leaderboard/seasons/{id}"
+    tab.back()
+    expect tab.address() == "/"
+
+    tab.click("Leaderboard")
+    tab.click("Seasons")
+    expect tab.texts(css("[role=menuitem]")) == ["All time", "Autumn", "Spring"]
+    tab.click("All time")
+    expect tab.address() == "/leaderboard/all-time"
+    expect tab.texts(css("tbody .points")) == ["+284.00", "+132.00"]
+    tab.click("Seasons")
+    tab.click("Autumn")
+    expect tab.address() == "/leaderboard/seasons/{autumn}"
+    expect tab.is_visible("This season has no questions.")
+
+    visitor = open_tab("/leaderboard/seasons/{id}")
+    expect visitor.is_visible("Sign in")
+      and visitor.texts(css("body")) == open_tab("/").texts(css("body"))
+    expect not visitor.received_text().contains("Spring")
   })
 }

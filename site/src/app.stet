@@ -12,6 +12,7 @@ import ./questions_screen
 import ./record_screen
 import ./reset_screens
 import ./scoring_screen
+import ./season_screen
 import ./sign_in { Welcome }
 
 // The page's settings, which an ordinary app leaves as they are.

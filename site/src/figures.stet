@@ -24,7 +24,7 @@ pub table answer_text(answer: Answer) -> Str {
   :no  => "No"
 }
 
-const no_figure = "–"
+pub const no_figure = "–"
 
 pub fn error_text(thousandths: Int?) -> Text {
   error = thousandths else return no_figure

@@ -1,30 +1,77 @@
 // The standings, and everyone's confidence against their results.
 import avatar { Avatar }
 import fields
+import icons { Icon }
+import router
 import extra/data_table
+import widgets/menus { Menu, MenuLink }
 import ../../src/account
 import ../../src/calibration { Judgment }
-import ../../src/leaderboard { Standing }
+import ../../src/leaderboard { Leaderboard, Standing }
+import ../../src/season_results
+import ../../src/seasons { ListedSeason }
 import ./confidence_charts { BandChart, PeopleChart }
 import ./figures { JudgmentBadge, Points, Rank, error_text, luck_explanation, percent_text }
 import ./layout { Shell }
 
+// This moves on to a lasting address, so that a ruling can't switch the season under a reader.
 view LeaderboardScreen() at "/leaderboard" in Shell {
-  live me = await Server.account.me()
-  live board = await Server.leaderboard.current()
+  live season_id = await Server.season_results.latest_ranked()
+
+  task open {
+    if @season_id is some(id) {
+      router.replace("/leaderboard/seasons/{id}")
+    } else {
+      router.replace("/leaderboard/all-time")
+    }
+  }
 
   <title>"Leaderboard"</title>
-  <hgroup>
-    <h1>"Leaderboard"</h1>
-    <p>
-      "Points from every scored day of every resolved question. "
-      <a href="/scoring">"How scoring works"</a>
-    </p>
-  </hgroup>
-  if @board.standings.is_empty() {
+}
+
+view AllTimeScreen() at "/leaderboard/all-time" in Shell {
+  live me = await Server.account.me()
+  live board = await Server.leaderboard.current()
+  live listed = await Server.seasons.list()
+
+  <title>"All time · Leaderboard"</title>
+  <header>
+    <hgroup>
+      <h1>"All time"</h1>
+      <p>
+        "Points from every scored day of every resolved question. "
+        <a href="/scoring">"How scoring works"</a>
+      </p>
+    </hgroup>
+    <div class="row">
+      <SeasonMenu listed={@listed} shown_id={none}/>
+    </div>
+  </header>
+  <Board board={@board} my_id={@me.id}/>
+}
+
+pub view SeasonMenu(listed: List<ListedSeason>, shown_id: Text?) {
+  <Menu popup_class="season-menu">
+    view label() { "Seasons" <Icon name={icons.chevron_down}/> }
+    <MenuLink href="/leaderboard/all-time" aria-current={if shown_id is none { "page" }}>
+      "All time"
+    </MenuLink>
+    for season in listed {
+      <MenuLink
+        href="/leaderboard/seasons/{season.id}"
+        aria-current={if shown_id == season.id { "page" }}
+      >
+        {season.name}
+      </MenuLink>
+    }
+  </Menu>
+}
+
+pub view Board(board: Leaderboard, my_id: Text) {
+  if board.standings.is_empty() {
     <p class="empty">"Nobody has been scored yet. Come back when a question is resolved."</p>
   } else {
-    <StandingsTable standings={@board.standings} my_id={@me.id}/>
+    <StandingsTable standings={board.standings} my_id={my_id}/>
     <p class="muted">{luck_explanation}</p>
     <div class="columns">
       <section class="card stack">
@@ -32,14 +79,14 @@ view LeaderboardScreen() at "/leaderboard" in Shell {
           <h2>"Whose confidence was justified?"</h2>
           <p>"Those in the stripe were right about as often as they said."</p>
         </hgroup>
-        <PeopleChart standings={@board.standings} my_id={@me.id}/>
+        <PeopleChart standings={board.standings} my_id={my_id}/>
       </section>
       <section class="card stack">
         <hgroup>
           <h2>"All of us together"</h2>
           <p>"Forecasts grouped by confidence. A larger dot has more days."</p>
         </hgroup>
-        <BandChart bands={@board.bands}/>
+        <BandChart bands={board.bands}/>
       </section>
     </div>
   }
@@ -65,7 +112,7 @@ fn row_for(standing: Standing) -> Row {
     id: standing.person_id,
     rank: standing.rank,
     name: standing.name,
-    points: standing.score.points(),
+    points: standing.weighted.points(),
     error: standing.score.average_error(),
     questions: standing.question_count,
     days: standing.score.days,

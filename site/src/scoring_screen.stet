@@ -31,6 +31,16 @@ view ScoringScreen() at "/scoring" in Shell {
         "A wider gap only makes you overconfident or too modest if it's more than luck would usually give, over as many questions as yours. "
         {luck_explanation}
       </p>
+      <h2>"Seasons weight their questions"</h2>
+      <p>
+        "A question in a season has a weight from 1 to 20. "
+        "Your season points are your points on each of its resolved questions, times that weight, all added up. "
+        "So +42 on a question of weight 5 makes +210, and −22 makes −110. A season's ranks and ties go by those points."
+      </p>
+      <p>
+        "Days, average error, confidence figures and verdicts aren't weighted. "
+        "A question's own results and the all-time figures ignore seasons and weights."
+      </p>
     </div>
     <section class="card stack"><h2>"Points for one day"</h2><PayoffTable/></section>
   </div>
