@@ -1,4 +1,5 @@
 import tasks
+import test_tabs { css }
 import server/scenarios { TestClient, anonymous, set_disk_fault }
 import ./account { joined, signed_in }
 import ./main { play }
@@ -59,5 +60,39 @@ test "of two seasons that are started under one name at once, just one gets it" 
 
     expect replies.count(reply => reply.contains("That name is taken.")) == 1
     expect season_names(admin).size == 1
+  })
+}
+
+// ## Through the page
+
+test "a moderator starts and renames a season, and a bad name is refused beside its field"
+    with scenarios, test_tabs {
+  play(() => {
+    ((mo, _), ann) = (invited("mo", :moderator), joined("ann"))
+    spring = started(mo, "Spring")
+    refusals: List<(Text, Text)> = [
+      (" SPRÍNG", "That name is taken."),
+      ("alltime", "That name is taken."),
+      (" ", "Enter a name of up to 60 characters."),
+      ("x".repeat(61), "Enter a name of up to 60 characters."),
+    ]
+
+    address: Text = each("/leaderboard", "/leaderboard/seasons/{spring}")
+    tab = mo.open_tab(address)
+    for (opening, saving, name) in [
+      ("New season", "Start season", "Autum"), ("Rename", "Save name", "Autumn"),
+    ] {
+      tab.click(opening)
+      for (typed, refusal) in refusals {
+        tab.type("Name", typed)
+        tab.click(saving)
+        expect tab.texts(css("label + .field-error")) == [refusal] and tab.value("Name") == typed
+      }
+
+      tab.type("Name", name)
+      tab.click(saving)
+      expect tab.texts(css("h1")) == [name] and tab.count(css("dialog")) == 0
+      expect not ann.open_tab(tab.address()).is_visible(opening)
+    }
   })
 }

@@ -13,6 +13,7 @@ import ../../src/seasons { ListedSeason }
 import ./confidence_charts { BandChart, PeopleChart }
 import ./figures { JudgmentBadge, Points, Rank, error_text, luck_explanation, percent_text }
 import ./layout { Shell }
+import ./season_tools { StartSeason }
 
 // This moves on to a lasting address, so that a ruling can't switch the season under a reader.
 view LeaderboardScreen() at "/leaderboard" in Shell {
@@ -45,6 +46,7 @@ view AllTimeScreen() at "/leaderboard/all-time" in Shell {
     </hgroup>
     <div class="row">
       <SeasonMenu listed={@listed} shown_id={none}/>
+      if @me.is_moderator { <StartSeason/> }
     </div>
   </header>
   <Board board={@board} my_id={@me.id}/>

@@ -8,6 +8,7 @@ import ../../src/seasons
 import ./figures { Points, answer_text, no_figure }
 import ./layout { Shell }
 import ./leaderboard_screen { Board, SeasonMenu }
+import ./season_tools { RenameSeason, StartSeason }
 
 view SeasonScreen(id: Text) at "/leaderboard/seasons/{id}" in Shell {
   live me = await Server.account.me()
@@ -26,6 +27,10 @@ view SeasonScreen(id: Text) at "/leaderboard/seasons/{id}" in Shell {
     </hgroup>
     <div class="row">
       <SeasonMenu listed={@listed} shown_id={id}/>
+      if @me.is_moderator {
+        <StartSeason/>
+        <RenameSeason season={@season}/>
+      }
     </div>
   </header>
   <Board board={@season.board} my_id={@me.id}/>
