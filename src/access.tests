@@ -91,7 +91,11 @@ fn set_up_users(name: Str) -> Customer {
       "/_calls/moderation/*",
       "/_calls/seasons/* except /_calls/seasons/list",
     ],
-    refused: [(signed_out, "/_calls/account/me"), (clerk, only_for_admins)],
+    refused: [
+      (signed_out, "/_calls/account/me"),
+      (clerk, only_for_admins),
+      (clerk, "/_calls/seasons/finish"),
+    ],
     leavers: [(leaver, admin.new_call(Server.people.set_disabled(leaver_id, true)))],
   }
 }

@@ -1,5 +1,5 @@
-// The standings over all resolved questions, or a season's. They're worked out from the forecasts
-// each time, so a corrected ruling leaves nothing out of date.
+// The standings over all resolved questions, or a season's. Unless the season has finished, they're
+// worked out from the forecasts each time, so a corrected ruling leaves nothing out of date.
 import calls
 import server/backend { User }
 import ../share/points { Score }
@@ -8,7 +8,7 @@ import ./account
 import ./calibration { Band, Calibration, Judgment }
 import ./ledger
 import ./ranking
-import ./rows { Counted, Outcome }
+import ./rows { Counted, FinalStanding, Finish, Outcome }
 import ./scoring { Scored }
 import ./state { State }
 
@@ -21,6 +21,18 @@ pub data Standing {
   question_count: Int,
   calibration: Calibration?,
   judgment: Judgment,
+}
+
+pub fn Standing.unnamed(self) -> FinalStanding {
+  Standing { person_id, name: _, rank, score, weighted, question_count, calibration, judgment } =
+    self
+  FinalStanding { person_id, rank, score, weighted, question_count, calibration, judgment }
+}
+
+fn named(standing: FinalStanding, name: Text) -> Standing {
+  FinalStanding { person_id, rank, score, weighted, question_count, calibration, judgment } =
+    standing
+  Standing { person_id, name, rank, score, weighted, question_count, calibration, judgment }
 }
 
 // `standings` has those who have a scored day, best first. `bands` are everyone's together.
@@ -75,6 +87,13 @@ pub fn over(db: State, questions: [Counted]) -> Leaderboard {
   }
 
   Leaderboard { standings: ranked(standings), bands: calibration.bands(everything) }
+}
+
+// A finished season's figures, under people's current names.
+pub fn as_finished(db: State, finish: Finish) -> Leaderboard {
+  var standings = finish.standings.map(it => named(it, account.name_of(db, it.person_id)))
+  standings.sort_by(it => ranking.order(it.rank, it.name))
+  Leaderboard { standings, bands: finish.bands }
 }
 
 spec fn has_totals(db: State, standing: Standing) -> Bool {

@@ -1,7 +1,8 @@
 // The rows that the server saves. A form shows the message that follows each `where`.
 import time { Date }
 import tzdata
-import ../share/points { Answer, Percent }
+import ../share/points { Answer, Percent, Score }
+import ./calibration { Band, Calibration, Judgment }
 
 pub type SeasonName = Text
   where not it.is_blank() and it.char_count() <= 60, "Enter a name of up to 60 characters."
@@ -74,6 +75,26 @@ pub data Counted { id: Text, weight: Weight, outcome: Outcome?, ruling_count: In
 
 pub fn Counted.new(id: Str, question: Question, weight: Weight) -> Counted {
   Counted { id, weight, outcome: question.outcome(), ruling_count: question.rulings.size }
+}
+
+// A season's figures as it finished. They're saved because a later ruling may hide the forecasts
+// behind them.
+pub data Finish {
+  admin_id: Text,
+  questions: List<Counted>,
+  standings: List<FinalStanding>,
+  bands: List<Band>,
+}
+
+// This has no name, since people appear under their current ones.
+pub data FinalStanding {
+  person_id: Text,
+  rank: Int?,
+  score: Score,
+  weighted: Score,
+  question_count: Int,
+  calibration: Calibration?,
+  judgment: Judgment,
 }
 
 // Returns none if there's no such time zone.

@@ -1,6 +1,7 @@
 // How people are doing in each season.
 import server/backend { User }
 import ./access
+import ./account
 import ./leaderboard { Leaderboard }
 import ./rows { Counted, SeasonName }
 import ./scoring
@@ -9,25 +10,38 @@ import ./state { State }
 pub data SeasonQuestion {
   counted: Counted,
   title: Text,
+  is_ruled_on_since: Bool,
   my_points: Int?,  // the user's season points, if they have a scored day
 }
 
 pub data SeasonPage {
   id: Text,
   name: SeasonName,
+  finished_by: Text?,  // the admin's name, or none while it's running
   board: Leaderboard,
   questions: List<SeasonQuestion>,
 }
 
 export query one(user: User, db: State, id: Text) -> SeasonPage {
   name = access.season(db, id).name
-  counted = access.season_questions(db, id)
+  (counted, board) = figures(db, id)
   SeasonPage {
     id,
     name,
-    board: leaderboard.over(db, counted),
+    finished_by: db.finishes.get(id).map(it => account.name_of(db, it.admin_id)),
+    board,
     questions: counted.map(it => show_question(db, user, it)),
   }
+}
+
+// A season's questions as it counts them, and what they add up to.
+fn figures(db: State, id: Str) -> (List<Counted>, Leaderboard) {
+  if db.finishes.get(id) is some(finish) {
+    return (finish.questions, leaderboard.as_finished(db, finish))
+  }
+
+  counted = access.season_questions(db, id)
+  (counted, leaderboard.over(db, counted))
 }
 
 fn show_question(db: State, user: User, counted: Counted) -> SeasonQuestion {
@@ -35,6 +49,7 @@ fn show_question(db: State, user: User, counted: Counted) -> SeasonQuestion {
   SeasonQuestion {
     counted,
     title: question.wording.title,
+    is_ruled_on_since: question.rulings.size > counted.ruling_count,
     my_points: own_points(db, user, counted),
   }
 }
@@ -52,5 +67,6 @@ export query latest_ranked(_: User, db: State) -> Text? {
 
 // This goes a question at a time, since the first that's resolved usually settles it.
 fn has_anyone_ranked(db: State, id: Str) -> Bool {
+  if db.finishes.get(id) is some(finish) { return not finish.standings.is_empty() }
   access.season_questions(db, id).any(it => not leaderboard.over(db, [it]).standings.is_empty())
 }

@@ -1,16 +1,19 @@
-// Starting seasons, and naming them.
-import calls { Edit }
+// Starting, renaming and finishing seasons.
+import calls { Edit, Seen }
 import server/backend { Staff, Tx, User }
 import ./access
+import ./leaderboard
 import ./namesakes { name_key }
-import ./rows { Season, SeasonName }
+import ./roles { Role }
+import ./rows { Finish, Season, SeasonName }
 import ./state { State }
 
-pub data ListedSeason { key id: Text, name: SeasonName }
+pub data ListedSeason { key id: Text, name: SeasonName, is_finished: Bool }
 
 // The most recently started comes first.
 export query list(_: User, db: State) -> List<ListedSeason> {
-  access.seasons(db).map(((id, season)) => ListedSeason { id, name: season.name })
+  access.seasons(db)
+    .map(((id, season)) => ListedSeason { id, name: season.name, is_finished: db.finishes.has(id) })
 }
 
 // Returns the new season's id.
@@ -25,11 +28,16 @@ export mutation start(_: Staff, edit db: State, edit tx: Tx, name: SeasonName) -
 pub data Naming { name: SeasonName }
 
 export mutation rename(_: Staff, edit db: State, id: Text, change: Edit<Naming>) -> Naming {
-  season = access.season(db, id)
+  season = running_season(db, id)
   renamed = change.over(Naming { name: season.name })
   if name_key(renamed.name) != name_key(season.name) { check_name_is_free(db, renamed.name) }
   db.seasons.put(id, Season { name: renamed.name })
   renamed
+}
+
+fn running_season(db: State, id: Str) -> Season {
+  if db.finishes.has(id) { fail calls.invalid("This season has finished.") }
+  access.season(db, id)
 }
 
 fn check_name_is_free(db: State, name: Str) {
@@ -41,4 +49,34 @@ fn check_name_is_free(db: State, name: Str) {
   if key == name_key("All time") or db.seasons.count_by(it => it.name_key, key) > 0 {
     fail calls.invalid("That name is taken.", field: "name")
   }
+}
+
+// What an admin was looking at when they finished a season. `ruling_count` is over all of its
+// questions. Any ruling raises it, and nothing lowers it, since a closed question can't be moved.
+pub data FinishBasis { id: Text, ruling_count: Int }
+
+export mutation finish(_: Staff, edit db: State, edit tx: Tx, seen: Seen<FinishBasis>) {
+  if tx.role < Role.admin.rank() { fail calls.forbidden("Only an admin can finish a season.") }
+
+  id = seen.value.id
+  _ = running_season(db, id)
+  questions = access.season_questions(db, id)
+  open = questions.filter(it => it.ruling_count == 0)
+  if not open.is_empty() {
+    titles = open.map(it => "“{access.question(db, it.id).wording.title}”").join(", ")
+    fail calls.invalid("First resolve or cancel what's still open: {titles}.")
+  }
+
+  seen.check_unchanged(
+    FinishBasis { id, ruling_count: questions.sum(it => it.ruling_count) },
+    message: "A ruling has changed since you looked. Check who would win first.",
+  )
+
+  board = leaderboard.over(db, questions)
+  db.finishes.insert(id, Finish {
+    admin_id: tx.user_id,
+    questions,
+    standings: board.standings.map(it => it.unnamed()),
+    bands: board.bands,
+  })
 }

@@ -8,7 +8,7 @@ import server/store
 import ./changes
 import ./namesakes { name_key }
 import ./roles { Role }
-import ./rows { Clarification, Forecast, ForecastKey, Question, Season }
+import ./rows { Clarification, Finish, Forecast, ForecastKey, Question, Season }
 
 // A form shows the message that follows each `where`.
 pub type UserName = Text
@@ -55,13 +55,14 @@ pub type State {
   pub forecasts: store.Table<ForecastKey, Private<Forecast>, store.InMemory, ForecastIndexes> =
     store.Table(),
   pub seasons: store.Table<Text, Season, store.InMemory, SeasonIndexes> = store.Table(),  // by id
+  pub finishes: store.Table<Text, Finish> = store.Table(),  // by the season's id
 }
 
 pub State is store.Tables
 
 pub fn State.is_none_or_running(self, season_id: Text?) -> Bool {
   id = season_id else return true
-  @seasons.has(id)
+  @seasons.has(id) and not @finishes.has(id)
 }
 
 pub const database = saved_state.Database<State>.new()
@@ -84,7 +85,7 @@ pub State is saved_state.Stored {
   // This runs after every change. If a rule is broken, nothing is saved. Each `proved require` also
   // has `stet prove` show that no mutation can break its rule.
   fn rules(before: State, after: State, edit tx: saved_state.Tx) {
-    State { names, questions, clarifications, forecasts, seasons } = after
+    State { names, questions, clarifications, forecasts, seasons, finishes } = after
     is_moderator = tx.role >= Role.moderator.rank()
 
     only_own_name = names.all_changes(before.names, (member_id, _, _) => member_id == tx.user_id)
@@ -255,5 +256,29 @@ pub State is saved_state.Stored {
       are_moved_while_running,
     )
     proved require kept_moves
+
+    are_finished_by_admin = finishes.all_changes(before.finishes, (_, _, now) => {
+      tx.role >= Role.admin.rank() and now?.admin_id == tx.user_id
+    })
+
+    kept_finishers =
+      tx.keeps_rule("only an admin finishes a season, in their own name", are_finished_by_admin)
+    proved require kept_finishers
+
+    are_finished_in_time = finishes.all_changes(before.finishes, (id, _, _) => {
+      seasons.has(id)
+        and not questions.all_with_key(it => it.season, id).values().any(it => it.is_open())
+    })
+
+    kept_finished_in_time =
+      tx.keeps_rule("a season isn't finished while it has an open question", are_finished_in_time)
+    proved require kept_finished_in_time
+
+    kept_finishes = tx.keeps_rule(
+      "a finished season keeps its name and its figures, and never reopens",
+      finishes.all_old_rows(before.finishes, _ => false)
+        and seasons.all_changes(before.seasons, (id, _, _) => not before.finishes.has(id)),
+    )
+    proved require kept_finishes
   }
 }

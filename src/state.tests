@@ -31,6 +31,10 @@ fn clarification_by(moderator_id: Str, text: rows.Remark = "By noon.") -> Clarif
   Clarification { text, moderator_id, made_on: march(10) }
 }
 
+fn finish_by(admin_id: Str) -> Finish {
+  Finish { admin_id, questions: [], standings: [], bands: [] }
+}
+
 fn sample_state() -> State {
   var sample = State {}
   sample.questions.insert("new", opened(2))
@@ -40,17 +44,23 @@ fn sample_state() -> State {
   sample.clarifications.insert(("busy", "1"), clarification_by("mo"))
   sample.seasons.insert("spring", Season { name: "Spring" })
   sample.seasons.insert("winter", Season { name: "Winter" })
+  sample.finishes.insert("winter", finish_by("ada"))
   sample
 }
 
 // Returns whether the rules let someone make this edit as March 10 begins in UTC. Only Mo is a
-// moderator.
+// moderator, and only Ada is an admin.
 fn is_allowed(user_id: Str, make_edit: fn(edit State)) -> Bool {
   is_allowed_in(sample_state(), user_id, make_edit)
 }
 
 fn is_allowed_in(before: State, user_id: Str, make_edit: fn(edit State)) -> Bool {
-  role = if user_id == "mo" { Role.moderator } else { Role.forecaster }
+  role = match user_id {
+    "ada" => Role.admin
+    "mo" => Role.moderator
+    else => Role.forecaster
+  }
+
   var after = copy before, tx = saved_state.fake_tx(user_id, march(10).start_of_day(), role.rank())
   make_edit(edit after)
   saved_state.run_rules(before, after, edit tx)
@@ -235,5 +245,27 @@ test "a question's season and weight don't change once it has a forecast or has 
 test "a question only joins or leaves a season that's running" {
   id = each("new", "another")
   expect may_move(id, none, Placement { season_id: "spring" })
-  expect not may_move(id, none, Placement { season_id: "missing" })
+  expect not may_move(id, none, Placement { season_id: each("missing", "winter") })
+  expect not may_move("new", Placement { season_id: "winter" }, none)
+}
+
+test "only an admin finishes a season, in their own name" {
+  expect is_allowed("ada", db => db.finishes.put("spring", finish_by("ada")))
+  expect not is_allowed(each("ada", "mo"), db => db.finishes.put("spring", finish_by("mo")))
+}
+
+test "a season isn't finished while it has an open question" {
+  (id, is_closed) = each(("closed", true), ("new", false))
+  var before = sample_state()
+  place(edit before, id, Placement { season_id: "spring" })
+  expect is_allowed_in(before, "ada", db => db.finishes.put("spring", finish_by("ada")))
+    == is_closed
+  expect not is_allowed("ada", db => db.finishes.put("missing", finish_by("ada")))
+}
+
+test "a finished season keeps its name and its figures, and never reopens" {
+  recounted = Finish { ..finish_by("ada"), questions: [rows.Counted("new", opened(2), 1)] }
+  expect not is_allowed("ada", db => db.finishes.put("winter", recounted))
+  expect not is_allowed("ada", db => db.finishes.remove("winter"))
+  expect not may_name_season("ada", "winter", "WINTER")
 }

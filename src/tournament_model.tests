@@ -5,6 +5,7 @@ import server/scenarios { TestClient, kill, move_clock, start }
 import ../share/points { Answer, Percent, Score }
 import ./account { signed_in }
 import ./calibration { Band, Calibration, Judgment }
+import ./finishing { finish_season }
 import ./forecasts { forecast }
 import ./leaderboard { Leaderboard, Standing }
 import ./main { play }
@@ -125,8 +126,9 @@ fn judgment_of(by_question: [List<ScoredDay>]) -> Judgment {
 data Tournament {
   admin: TestClient,
   players: List<(TestClient, Text)>,
-  questions: List<ModelQuestion> = [],  // The newest comes first.
-  season_ids: List<Text> = [],          // So does the newest of these.
+  questions: List<ModelQuestion> = [],               // The newest comes first.
+  season_ids: List<Text> = [],                       // So does the newest of these.
+  finished: Map<Text, List<ModelQuestion>> = Map(),  // each season's questions, as it finished
   hour: Int = 9,
 }
 
@@ -155,6 +157,7 @@ test "every figure is what a plain model gives" (seed: u32) with scenarios {
     for index in 0..zones.size {
       game.rule(index, edit rng)
       for _ in 0..3 { game.forecast_later(edit rng) }
+      game.try_finishing(edit rng)
       game.compare()
     }
 
@@ -194,6 +197,17 @@ fn Tournament.rule(edit self, index: Int, edit rng: random.Rng) {
     (answer, known) = (Answer.all[rng.below(2)], max(question.opened, closed - rng.below(3)))
     resolve(@admin, question.id, answer, known, "I checked.")
     question.outcome = (answer, known)
+  }
+}
+
+fn Tournament.try_finishing(edit self, edit rng: random.Rng) {
+  id = @season_ids[rng.below(@season_ids.size)]
+  counted = @counted_in(id)
+  if @finished.has(id) or counted.any(it => it.closed is none) {
+    expect finish_season(@admin, id) fails e and e.kind is :invalid
+  } else {
+    finish_season(@admin, id)
+    @finished[id] = counted
   }
 }
 
@@ -269,7 +283,7 @@ fn Tournament.board(self, counted: [ModelQuestion]) -> Leaderboard {
 }
 
 fn Tournament.counted_in(self, season_id: Str) -> List<ModelQuestion> {
-  @questions.filter(it => it.season_id == season_id)
+  @finished.get(season_id) else @questions.filter(it => it.season_id == season_id)
 }
 
 fn Tournament.compare_season(self, id: Str) {

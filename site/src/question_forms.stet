@@ -87,7 +87,9 @@ view SeasonFields(edit wording: Draft<Wording>, listed: List<ListedSeason>) {
       on.change={@wording.placement.switch(@wording.placement.season_id.text() != "")}
     >
       <option value="">"No season"</option>
-      for season in listed { <option value={season.id}>{season.name}</option> }
+      for season in listed if not season.is_finished {
+        <option value={season.id}>{season.name}</option>
+      }
     </select>
   </Hinted>
   if @wording.placement.is_on() {
