@@ -1,7 +1,8 @@
 // Finishing a season, and what later rulings leave alone.
 import calls { Seen }
 import tasks
-import server/scenarios { TestClient, kill, set_disk_fault, start }
+import test_tabs { css }
+import server/scenarios { TestClient, kill, set_disk_fault, start, wait }
 import ./account { joined, rename_to, signed_in }
 import ./forecasts { forecast }
 import ./main { play, skip_days }
@@ -9,10 +10,11 @@ import ./moderation { cancel, posted, posted_in, resolve, resolving, reword_to }
 import ./people { id_of }
 import ./results
 import ./season_results {
-  Spring, all_time, places, resolved_spring, season_page, spring_with_a_open,
+  Spring, all_time, places, questions_in, resolved_spring, season_page, spring_with_a_open,
 }
 import ./seasons { FinishBasis, rename_season, started }
 import ./state { worded_in }
+import ./questions
 
 // The call that the season's page would make, if it were opened now.
 pub fn finishing(viewer: TestClient, id: Str) -> calls.ExportCall<()> {
@@ -156,5 +158,129 @@ test "a canceled question that's resolved after the finish counts only in All ti
     expect places(season_page(admin, id).board) == ["1 ann -3300", "1 bo -3300"]
     rename_to(signed_in("ann"), "Zoe")
     expect places(season_page(admin, id).board) == ["1 bo -3300", "1 Zoe -3300"]
+  })
+}
+
+// ## Through the page
+
+const winners = ".winners :is(strong, .points)"
+
+test "an admin is shown what's open, then who would win, and then the celebration"
+    with scenarios, test_tabs {
+  play(() => {
+    Spring { id, a, mo, .. } = spring_with_a_open()
+    tab = signed_in("admin").open_tab("/leaderboard/seasons/{id}")
+    watching = mo.open_tab(tab.address())
+    expect watching.is_visible("Rename") and not watching.is_visible("Finish season")
+    tab.click("Finish season")
+    expect tab.texts(css(".still-open li")) == ["A"] and not tab.is_visible("Finish for good")
+
+    resolve(mo, a, :yes, 11)
+    wait(5s)
+    expect tab.texts(css(winners)) == ["bo", "+300.00"]
+      and tab.has_text(css("dialog"), "This is final.")
+    expect watching.count(css(".celebration")) == 0
+    tab.click("Finish for good")
+    wait(5s)
+    for shown in [tab, watching] {
+      expect shown.texts(css(".celebration :is(h2, strong, .points, small)"))
+        == ["Congratulations to our winner", "bo", "+300.00", "Finished by Admin"]
+      expect shown.texts(css("main > header :is(.badge, button)"))
+        == ["Finished", "Seasons", "New season"]
+    }
+
+    _ = started(mo, "Autumn")
+    tab.visit("/new")
+    expect tab.count(css("select option")) == 2 and tab.count(css("option[value='{id}']")) == 0
+  })
+}
+
+test "an admin who was looking at one winner doesn't crown another" with scenarios, test_tabs {
+  play(() => {
+    Spring { id, b, mo, .. } = resolved_spring()
+    tab = signed_in("admin").open_tab("/leaderboard/seasons/{id}")
+    tab.click("Finish season")
+    expect tab.texts(css(winners)) == ["bo", "+300.00"]
+
+    // The correction comes while their confirmation is on its way, or else just before they send
+    // it.
+    is_on_its_way = each(true, false)
+    tab.set_network(:late_request(2s), only: "/_calls/seasons/finish")
+    if is_on_its_way { tab.click("Finish for good") }
+    resolve(mo, b, :yes, 3, "I misread it.")
+    wait(5s)
+    if not is_on_its_way { tab.click("Finish for good") }
+    wait(5s)
+    expect tab.has_text(css("dialog"), "has changed since")
+      and season_page(mo, id).finished_by is none
+    expect tab.texts(css(winners)) == ["ann", "+300.00"]
+
+    tab.click("Finish for good")
+    wait(5s)
+    expect tab.texts(css(".celebration strong")) == ["ann"]
+    expect places(season_page(mo, id).board) == ["1 ann 30000", "2 bo -30000"]
+  })
+}
+
+test "a finished season's page marks what's been ruled on since, and changes nothing else"
+    with scenarios, test_tabs {
+  play(() => {
+    Spring { id, b, mo, ann, .. } = resolved_spring()
+    (tab, figures) = (ann.open_tab("/leaderboard"), css("tr:has(.rank), .columns"))
+    before = tab.texts(figures)
+    finish_season(signed_in("admin"), id)
+    for is_canceled in [false, true] {
+      if is_canceled { cancel(mo, b) } else { resolve(mo, b, :yes, 3, "I misread it.") }
+      wait(5s)
+      expect before.size == 3 and tab.texts(figures) == before
+      expect questions_in(tab) == [
+        "B | Ruled on since Counted as: No, known on Mar 3, 2027 | 5 | −110.00",
+        "A | Yes, known on Mar 11, 2027 | 1 | +210.00",
+      ]
+    }
+  })
+}
+
+test "everyone who is ranked first wins, and nobody wins an empty season"
+    with scenarios, test_tabs {
+  play(() => {
+    (_, admin) = (finished_summer(), signed_in("admin"))
+    tab = admin.open_tab("/leaderboard/seasons/{started(admin, "Winter")}")
+    tab.click("Finish season")
+    expect tab.is_visible("Nobody is ranked, so nobody would win.")
+    tab.click("Finish for good")
+    expect tab.texts(css(".celebration > *"))
+      == ["Nobody was ranked, so nobody won", "Finished by Admin"]
+
+    tab.click("Leaderboard")
+    expect tab.is_visible("Congratulations to our winners")
+    expect tab.texts(css(winners)) == ["ann", "−33.00", "bo", "−33.00"]
+  })
+}
+
+test "a moderator whose season finishes while they write a question has to choose again"
+    with scenarios, test_tabs {
+  play(() => {
+    admin = signed_in("admin")
+    id = started(admin, "Spring")
+    tab = admin.open_tab("/new")
+    tab.type("Question", "Will it snow?")
+    tab.type("Answer expected by", "2027-03-20")
+    tab.type("Season", "Spring")
+    is_on_its_way = each(true, false)
+    tab.set_network(:late_request(2s), only: "/_calls/moderation/post")
+    if is_on_its_way { tab.click("Post question") }
+    finish_season(admin, id)
+    wait(5s)
+    if not is_on_its_way { tab.click("Post question") }
+    wait(5s)
+    expect admin.send(Server.questions.list()).is_empty()
+    expect tab.attribute("Season", "aria-invalid") == "true"
+    expect tab.is_visible("That season isn't running.")
+
+    tab.type("Season", "No season")
+    tab.click("Post question")
+    wait(5s)
+    expect tab.texts(css("h1, .season-tag")) == ["Will it snow?"]
   })
 }

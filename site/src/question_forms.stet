@@ -87,7 +87,9 @@ view SeasonFields(edit wording: Draft<Wording>, listed: List<ListedSeason>) {
       on.change={@wording.placement.switch(@wording.placement.season_id.text() != "")}
     >
       <option value="">"No season"</option>
-      for season in listed if not season.is_finished {
+      // One that finishes while it's picked stays, or else its refusal would vanish with it.
+      for season in listed
+          if not season.is_finished or season.id == @wording.placement.season_id.text() {
         <option value={season.id}>{season.name}</option>
       }
     </select>

@@ -41,6 +41,10 @@ view ScoringScreen() at "/scoring" in Shell {
         "Days, average error, confidence figures and verdicts aren't weighted. "
         "A question's own results and the all-time figures ignore seasons and weights."
       </p>
+      <p>
+        "When an admin finishes a season, everyone who is ranked first wins. "
+        "Its figures are then final, so a later correction changes only the question's results and the all-time figures."
+      </p>
     </div>
     <section class="card stack"><h2>"Points for one day"</h2><PayoffTable/></section>
   </div>
