@@ -5,7 +5,7 @@ import test_tabs { css }
 import server/scenarios { TestClient, kill, set_disk_fault, start, wait }
 import ./account { joined, rename_to, signed_in }
 import ./forecasts { forecast }
-import ./main { play, skip_days }
+import ./main { play, rows_of, skip_days }
 import ./moderation { cancel, posted, posted_in, resolve, resolving, reword_to }
 import ./people { id_of }
 import ./results
@@ -283,4 +283,31 @@ test "a moderator whose season finishes while they write a question has to choos
     wait(5s)
     expect tab.texts(css("h1, .season-tag")) == ["Will it snow?"]
   })
+}
+
+test "a record lists the seasons in which someone is ranked, and marks their wins"
+    with scenarios, test_tabs {
+  play(() => {
+    Spring { id, a, b, mo, ann, bo, .. } = resolved_spring()
+    finish_season(signed_in("admin"), id)
+    question = posted_in(mo, started(mo, "Autumn"), 2, "D")
+    forecast(ann, question, 80)
+    skip_days(1)
+    resolve(mo, question, :yes, 12)
+
+    // Bo then has no all-time figures at all.
+    if each(false, true) {
+      for counted in [a, b] { cancel(mo, counted) }
+    }
+
+    expect seasons_on_record(ann)
+      == ["Autumn | Running | 1 | +42.00", "Spring | Finished | 2 | +100.00"]
+    expect seasons_on_record(bo) == ["Spring | Winner | 1 | +300.00"]
+    expect seasons_on_record(mo).is_empty()
+  })
+}
+
+fn seasons_on_record(person: TestClient) -> List<Text> {
+  tab = signed_in("admin").open_tab("/forecasters/{person.send(Server.account.me()).id}")
+  rows_of(tab, ".season-places tbody tr")
 }

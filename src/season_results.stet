@@ -70,3 +70,22 @@ fn has_anyone_ranked(db: State, id: Str) -> Bool {
   if db.finishes.get(id) is some(finish) { return not finish.standings.is_empty() }
   access.season_questions(db, id).any(it => not leaderboard.over(db, [it]).standings.is_empty())
 }
+
+pub data SeasonPlace { key id: Text, name: Text, is_finished: Bool, rank: Int?, points: Int }
+
+// The seasons in which someone is ranked. The most recently started comes first.
+export query of_person(_: User, db: State, person_id: Text) -> List<SeasonPlace> {
+  access.seasons(db).filter_map(((id, season)) => place_in(db, id, season.name, person_id))
+}
+
+fn place_in(db: State, id: Str, name: Str, person_id: Str) -> SeasonPlace? {
+  (_, board) = figures(db, id)
+  standing = try board.standings.first_where(it => it.person_id == person_id)
+  SeasonPlace {
+    id,
+    name,
+    is_finished: db.finishes.has(id),
+    rank: standing.rank,
+    points: standing.weighted.points(),
+  }
+}

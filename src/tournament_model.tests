@@ -263,6 +263,15 @@ fn Tournament.compare_record(self, person: Int) {
   expect record.questions.map(it => (it.id, it.score))
     == @questions.map(it => (it.id, score_of(it.scored_days(person)))).filter(it => it.1.days > 0)
   expect record.name == names[person] and record.bands == bands_of(@all_days(person))
+
+  places = @admin.send(Server.season_results.of_person(@players[person].1))
+  expect places.map(it => (it.id, it.is_finished, it.rank, it.points))
+    == @season_ids.filter_map(id => {
+      counted = @counted_in(id)
+      standing = try @board(counted).standings.first_where(it => it.name == names[person])
+      earned = counted.sum(it => it.weight * points_of(it.scored_days(person)))
+      some((id, @finished.has(id), standing.rank, earned))
+    })
 }
 
 fn Tournament.board(self, counted: [ModelQuestion]) -> Leaderboard {

@@ -3,19 +3,23 @@ import fields
 import extra/data_table
 import ../../share/points { Answer }
 import ../../src/leaderboard { ScoredQuestion, Standing }
+import ../../src/season_results
 import ./confidence_charts { BandChart }
 import ./figures { JudgmentBadge, Points, answer_text, days_text, error_text, luck_explanation }
 import ./layout { Shell }
+import ./season_places { SeasonPlaces }
 
 view RecordScreen(id: Text) at "/forecasters/{id}" in Shell {
   live record = await Server.leaderboard.track_record(id)
   live board = await Server.leaderboard.current()
+  live places = await Server.season_results.of_person(id)
 
   <title>{@record.name}</title>
   <h1>{@record.name}</h1>
   if @board.standings.first_where(it => it.person_id == id) is some(standing) {
     <Totals standing={standing} ranked_count={@board.standings.size}/>
     if standing.judgment is :could_be_luck { <p class="muted">{luck_explanation}</p> }
+    if not @places.is_empty() { <SeasonPlaces places={@places}/> }
     <div class="columns">
       <section class="card stack">
         <h2>"Scored questions"</h2>
@@ -29,6 +33,9 @@ view RecordScreen(id: Text) at "/forecasters/{id}" in Shell {
         <BandChart bands={@record.bands}/>
       </section>
     </div>
+  } else if not @places.is_empty() {
+    // A finished season keeps their place, even if all of their questions are canceled.
+    <SeasonPlaces places={@places}/>
   } else {
     <p class="empty">
       "Nothing has been scored yet. Forecasts show up here once their questions are resolved."
