@@ -33,6 +33,23 @@ tr:has(.person[aria-pressed=true], .person.picked) { --row-background: color-mix
 .season-menu [aria-current] { color: var(--primary-text); font-weight: 650 }
 .form-column { max-width: 40rem }
 
+/* A data table's rows are cards at this width. Those of the standings take just two lines. */
+@media (max-width: 48rem) {
+  .standings tbody tr { display: grid; grid-template: "who who who points" "sure right judgment judgment" / auto auto minmax(0, 1fr) auto; gap: 0 0.6rem; padding-block: 0.5rem }
+  .standings td:not(.wide-only) { display: flex; align-self: center; gap: 0.25em; width: auto; min-width: 0; margin: 0; padding: 0; white-space: nowrap }
+  .standings tbody td::before { content: none }
+  .standings td:first-child { grid-area: who }
+  .standings td.card-top { grid-area: points; justify-content: end }
+  .standings td.sure { grid-area: sure }
+  .standings td.right { grid-area: right }
+  .standings td.judgment { grid-area: judgment; justify-content: end }
+  .standings td:is(.sure, .right) { color: var(--muted-foreground) }
+  .standings td.sure::after { content: "sure" }
+  .standings td.right::after { content: "right" }
+  .standings .person { min-width: 0 }
+  .standings .person .name { max-width: none; overflow: hidden; white-space: nowrap; text-overflow: ellipsis }
+}
+
 .welcome { display: grid; grid-template-columns: repeat(auto-fit, minmax(min(20rem, 100%), 1fr)); gap: 2.5rem; place-content: center; align-items: center; min-height: 100dvh; max-width: 60rem; margin-inline: auto; padding: 1.5rem }
 .welcome h1 { font-size: 3rem }
 .welcome .pitch { font-size: 1.125rem }

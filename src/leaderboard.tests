@@ -232,6 +232,26 @@ test "one person's long name doesn't push the scores off everyone's leaderboard"
   })
 }
 
+test "on a phone, each person takes two lines, which have their rank, points and verdict"
+    with scenarios, test_tabs {
+  play(() => {
+    play_season()
+    _ = signed_in("bo").send(Server.account.rename(calls.Edit.of("bo", "WWW ".repeat(25))))
+    tab = signed_in("cy").open_tab("/leaderboard")
+    for width in [320, 390, 768] {
+      tab.resize(width, 800)
+      [rows, ranks, points, verdicts] = ["tr", ".rank", ".points", ".badge"].map(
+        it => tab.bounding_boxes(css("tbody {it}"))
+      ) else panic("there are four")
+      expect rows.size == 3 and not tab.overflows_horizontally(css(".standings, .standings td"))
+      for i, row in rows {
+        expect row.height < 85.0
+        expect [ranks[i], points[i], verdicts[i]].all(it => it.width > 0.0 and it.overlaps(row))
+      }
+    }
+  })
+}
+
 test "an empty leaderboard says so, and leads to how scoring works" with scenarios, test_tabs {
   play(() => {
     tab = joined("ann").open_tab("/leaderboard")

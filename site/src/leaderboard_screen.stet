@@ -131,13 +131,13 @@ view StandingsTable(standings: List<Standing>, my_id: Text) {
     data_table.column("error", "Avg. error", cell_class: "wide-only"),
     data_table.column("questions", "Questions", cell_class: "wide-only"),
     data_table.column("days", "Days", cell_class: "wide-only"),
-    data_table.column("sure", "How sure"),
-    data_table.column("right", "How often right"),
-    data_table.column("judgment", "Confidence"),
+    data_table.column("sure", "How sure", cell_class: "sure"),
+    data_table.column("right", "How often right", cell_class: "right"),
+    data_table.column("judgment", "Confidence", cell_class: "judgment"),
   ]
   live table = data_table.table(standings.map(row_for), row => row.id, @columns)
 
-  <data_table.Table table={@table} label="Standings">
+  <data_table.Table table={@table} label="Standings" class="standings">
     view cell(row, field) {
       match field {
         "name" => <a class="person" class.picked={row.id == my_id} href="/forecasters/{row.id}">
