@@ -252,6 +252,26 @@ test "on a phone, each person takes two lines, which have their rank, points and
   })
 }
 
+test "no mark can cover a chart's labels, even from a corner" with scenarios, test_tabs {
+  play(() => {
+    admin = signed_in("admin")
+    id = posted(admin)
+    for percent in [0, 49, 51, 100] { forecast(joined("at{percent}"), id, percent) }
+    skip_days(1)
+    resolve(admin, id, :yes, 2)
+
+    tab = admin.open_tab("/leaderboard")
+    for width in [1280, 320] {
+      tab.resize(width, 800)
+      labels = tab.bounding_boxes(css(".region"))
+      expect labels.size == 4
+      for covered in tab.bounding_boxes(css(".plot, .mark")) {
+        expect not labels.any(label => label.overlaps(covered))
+      }
+    }
+  })
+}
+
 test "an empty leaderboard says so, and leads to how scoring works" with scenarios, test_tabs {
   play(() => {
     tab = joined("ann").open_tab("/leaderboard")

@@ -3,9 +3,8 @@ svg { position: absolute; inset: 0; width: 100%; height: 100% }
 polygon { fill: color-mix(in srgb, var(--success) 14%, transparent) }
 line { stroke: var(--success); stroke-dasharray: 4 4; vector-effect: non-scaling-stroke }
 
-.region { position: absolute; font-style: italic }
-.above { top: 8%; left: 0.4rem; max-width: 40% }
-.below { right: 0.4rem; bottom: 0.4rem }
+.axis { width: 100%; margin-bottom: 0.4rem; text-align: center }
+.region b { font-weight: 600 }
 
 .mark { position: absolute; display: flex; border-radius: 50%; outline: 2px solid var(--card); font-size: var(--font-size); translate: -50% 50% }
 .mark:hover, .mine { z-index: 1 }

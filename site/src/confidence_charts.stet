@@ -47,7 +47,8 @@ pub view BandChart(bands: List<Band>) {
 }
 
 // The stripe is where confidence is within 10 points of the results. The regions beside it aren't
-// named for verdicts, since a mark can be in one by luck.
+// named for verdicts, since a mark can be in one by luck. Their labels go under the plot, since a
+// mark can be anywhere on it.
 view Frame(label: Str, children: view()) {
   <figure>
     <small class="muted">"How often right"</small>
@@ -59,11 +60,13 @@ view Frame(label: Str, children: view()) {
         <polygon points="50,40 90,0 100,0 100,10 50,60"/>
         <line x1="50" y1="50" x2="100" y2="0"/>
       </svg>
-      <span class="region above">"Right more often than said"</span>
-      <span class="region below">"Right less often than said"</span>
       children()
     </Plot>
-    <figcaption class="row muted">"How sure"</figcaption>
+    <figcaption class="row muted">
+      <span class="axis">"How sure"</span>
+      <span class="region"><b>"Above the stripe:"</b>" Right more often than said"</span>
+      <span class="region"><b>"Below the stripe:"</b>" Right less often than said"</span>
+    </figcaption>
   </figure>
 }
 
