@@ -1,8 +1,8 @@
 svg { position: absolute; inset: 0; width: 100%; height: 100%; overflow: visible }
 polyline { fill: none; stroke: var(--line); stroke-width: var(--thickness); stroke-linejoin: round; vector-effect: non-scaling-stroke }
-.picked { --line: var(--primary-text); --thickness: 3px }
+.picked { --line: var(--primary-text); --thickness: 4px }
 .average { --line: var(--crowd); --thickness: 2px; --pattern: dashed; stroke-dasharray: 5 3 }
-.anyone { --line: color-mix(in srgb, var(--muted-foreground) 35%, transparent); --thickness: 1px }
+.anyone { --line: light-dark(#14a091, #2bb3a3); --thickness: 1.75px }
 
 .revision { position: absolute; width: 0.7rem; height: 0.7rem; border: 2px solid var(--primary-text); border-radius: 50%; background: var(--card); translate: -50% 50% }
 .unscored { position: absolute; inset: 0; border-left: 1px solid var(--foreground); background: repeating-linear-gradient(135deg, var(--border) 0 1px, transparent 1px 6px) }
