@@ -3,10 +3,12 @@ import calls { Edit }
 import test_tabs { BrowserTab, css }
 import server/scenarios
 import ./account { joined, signed_in }  // so that stet eval has them
+import ./finishing { finish_season }
 import ./forecasts { forecast }
 import ./moderation { resolve }
 import ./rows { Wording }
-import ./state { worded }
+import ./seasons { started }
+import ./state { worded_in }
 
 // Starts the server and runs a scene.
 pub fn play(scene: fn()) { play_with(main, scene) }
@@ -41,8 +43,12 @@ test "every screen fits its window, with the longest text in every field"
   play(() => {
     admin = signed_in("admin")
     _ = admin.send(Server.account.rename(Edit.of("Admin", "W".repeat(100))))
-    wording = Wording { ..worded("W".repeat(200)), details: "W".repeat(2_000) }
-    ids = List.filled_by(2, _ => admin.send(Server.moderation.post(wording, "UTC")))
+    season_ids = ["W", "M"].map(letter => started(admin, letter.repeat(60)))
+    ids = season_ids.map(season_id => {
+      wording = Wording { ..worded_in(season_id, 20, "W".repeat(200)), details: "W".repeat(2_000) }
+      admin.send(Server.moderation.post(wording, "UTC"))
+    })
+
     for id in ids {
       admin.send(Server.moderation.clarify(id, "W".repeat(1_000)))
       forecast(admin, id, 80, "W".repeat(500))
@@ -51,19 +57,28 @@ test "every screen fits its window, with the longest text in every field"
     forecast(joined("ann"), ids[0], 30)
     skip_days(1)
     resolve(admin, ids[0], :yes, 2, "W".repeat(500))
+    finish_season(admin, season_ids[0])
+    resolve(admin, ids[0], :no, 2, "W".repeat(500))
 
     record: Text = "/forecasters/{admin.send(Server.account.me()).id}"
-    addresses: List<Text> = ["/", "/leaderboard", "/people", record]
+    addresses: List<Text> = ["/", "/new", "/leaderboard/all-time", "/people", record]
+    season_addresses: List<Text> = season_ids.map(id => "/leaderboard/seasons/{id}")
     tab = admin.open_tab("/")
     tab.resize(each(1280, 390), 800)
     var too_wide = List<Text>()
-    for address in addresses + ids.map(id => "/questions/{id}") {
+    for address in addresses + ids.map(id => "/questions/{id}") + season_addresses {
       tab.visit(address)
-      for part in ["html", "div:has(> table)", ".card"] {
+      for part in ["html", "div:has(> table)", ".card", ".celebration"] {
         if tab.count(css(part)) > 0 and tab.overflows_horizontally(css(part)) {
           too_wide.push("{part} at {address}")
         }
       }
+    }
+
+    for (button, part) in [("Seasons", ".season-menu"), ("Finish season", "dialog")] {
+      tab.click(button)
+      if tab.overflows_horizontally(css(part)) { too_wide.push(part) }
+      tab.press("escape")
     }
 
     expect too_wide == []

@@ -16,10 +16,13 @@ view RecordScreen(id: Text) at "/forecasters/{id}" in Shell {
 
   <title>{@record.name}</title>
   <h1>{@record.name}</h1>
+  if not @places.is_empty() {
+    <SeasonPlaces places={@places}/>
+    <h2>"All time"</h2>
+  }
   if @board.standings.first_where(it => it.person_id == id) is some(standing) {
     <Totals standing={standing} ranked_count={@board.standings.size}/>
     if standing.judgment is :could_be_luck { <p class="muted">{luck_explanation}</p> }
-    if not @places.is_empty() { <SeasonPlaces places={@places}/> }
     <div class="columns">
       <section class="card stack">
         <h2>"Scored questions"</h2>
@@ -33,9 +36,6 @@ view RecordScreen(id: Text) at "/forecasters/{id}" in Shell {
         <BandChart bands={@record.bands}/>
       </section>
     </div>
-  } else if not @places.is_empty() {
-    // A finished season keeps their place, even if all of their questions are canceled.
-    <SeasonPlaces places={@places}/>
   } else {
     <p class="empty">
       "Nothing has been scored yet. Forecasts show up here once their questions are resolved."
