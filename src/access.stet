@@ -29,7 +29,21 @@ pub fn season(db: State, id: Str) -> Season {
 
 // A season's questions under their latest rulings. The newest come first.
 pub fn season_questions(db: State, season_id: Str) -> List<Counted> {
+  claim identical(result, ledger.counted(db, season_id))
+
   found = db.questions.all_with_key(it => it.season, season_id).reversed().to_list()
+  prove every it in found {
+    db.questions.row(it.0) is some(saved) and identical(saved, it.1)
+  }
+
+  prove every it in found { it.1.wording.placement?.season_id == season_id }
+  prove every it in found { db.questions.entries().has(it) }
+  prove every it in ledger.in_season(db, season_id) { found.has(it) } by {
+    prove db.questions.row(it.0) is some(saved) and identical(saved, it.1)
+    prove db.questions.rows_with(by => by.season, season_id).has(it.0)
+  }
+
+  proof same_members_sorted(found, ledger.in_season(db, season_id), (a, b) => a.0 > b.0)
   found.map(((id, question)) => {
     placement = question.wording.placement else panic("the index has only questions with a season")
     Counted(id, question, placement.weight)

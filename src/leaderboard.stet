@@ -47,18 +47,42 @@ export query current(_: User, db: State) -> Leaderboard {
 
   claim succeeds and are_ranked(result.standings)
 
-  over(db, access.questions(db).map(((id, question)) => Counted(id, question, 1)))
+  questions = access.questions(db).map(((id, question)) => Counted(id, question, 1))
+  board = over(db, questions)
+  prove every it in board.standings { has_totals(db, it) } by { sums_are_totals(db, questions, it) }
+  board
+}
+
+proof fn sums_are_totals(db: State, questions: [Counted], standing: Standing) {
+  require identical(questions.map(it => it.id), db.questions.entries().reversed().map(it => it.0))
+  require every it in questions { it.weight == 1 }
+  require has_sums(db, questions, standing)
+  claim has_totals(db, standing)
+
+  (ids, person_id) = (questions.map(it => it.id), standing.person_id)
+  prove standing.score.days == ids.sum(id => ledger.days(db, id, person_id))
+  prove standing.score.error == ids.sum(id => ledger.error(db, id, person_id))
+  prove standing.question_count == ids.count(id => ledger.days(db, id, person_id) > 0)
+  posted = db.questions.entries().reversed()
+  prove standing.score.days == posted.sum(it => ledger.days(db, it.0, person_id))
+  prove standing.score.error == posted.sum(it => ledger.error(db, it.0, person_id))
+  prove standing.question_count == posted.count(it => ledger.days(db, it.0, person_id) > 0)
+}
+
+// Weighting the days and the errors comes to the same as weighting the points.
+proof fn weighs_points(db: State, questions: [Counted], person_id: Str) {
+  claim ledger.weighted_points(db, questions, person_id)
+    == 2_500 * questions.sum(it => it.weight * ledger.days(db, it.id, person_id))
+      - questions.sum(it => it.weight * ledger.error(db, it.id, person_id))
+
+  if questions.size > 0 {
+    weighs_points(db, questions[..questions.size - 1], person_id)
+  }
 }
 
 pub fn over(db: State, questions: [Counted]) -> Leaderboard {
   proved require every it in questions { it.outcome == ledger.outcome(db, it.id) }
-  claim every it in result.standings { has_sums(db, questions, it) }
-  claim every person_id: Text {
-    result.standings.count(it => it.person_id == person_id)
-      == min(1, questions.count(it => ledger.days(db, it.id, person_id) > 0))
-  }
-
-  claim are_ranked(result.standings)
+  claim are_standings(db, questions, result.standings)
 
   by_person = scored_by_person(db, questions)
   var standings = List<Standing>(), everything = List<Scored>()
@@ -74,6 +98,7 @@ pub fn over(db: State, questions: [Counted]) -> Leaderboard {
     prove adds_up(db, questions, person_id, tally)
     prove scoring.day_total(forecasts) == by_question.sum(it => scoring.day_total(it))
     prove scoring.error_total(forecasts) == by_question.sum(it => scoring.error_total(it))
+    proof weighs_points(db, questions, person_id)
     everything.extend(forecasts)
     standings.push(Standing {
       person_id,
@@ -91,9 +116,17 @@ pub fn over(db: State, questions: [Counted]) -> Leaderboard {
 
 // A finished season's figures, under people's current names.
 pub fn as_finished(db: State, finish: Finish) -> Leaderboard {
+  claim has_figures_of(finish, result)
+
   var standings = finish.standings.map(it => named(it, account.name_of(db, it.person_id)))
+  prove identical(standings.map(it => it.unnamed()), finish.standings)
   standings.sort_by(it => ranking.order(it.rank, it.name))
   Leaderboard { standings, bands: finish.bands }
+}
+
+pub spec fn has_figures_of(finish: Finish, board: Leaderboard) -> Bool {
+  is_permutation(board.standings.map(it => it.unnamed()), finish.standings)
+    and board.bands == finish.bands
 }
 
 spec fn has_totals(db: State, standing: Standing) -> Bool {
@@ -102,13 +135,24 @@ spec fn has_totals(db: State, standing: Standing) -> Bool {
     and standing.question_count == ledger.scored_question_count(db, standing.person_id)
 }
 
+// Whether these are everyone with a scored day on these questions, with their figures and ranks.
+pub spec fn are_standings(db: State, questions: [Counted], standings: [Standing]) -> Bool {
+  every it in standings { has_sums(db, questions, it) }
+    and are_ranked(standings)
+    and every person_id: Text {
+      standings.count(it => it.person_id == person_id)
+        == min(1, questions.count(it => ledger.days(db, it.id, person_id) > 0))
+    }
+}
+
 // Whether a standing has all that its person scored on these questions.
-pub spec fn has_sums(db: State, questions: [Counted], standing: Standing) -> Bool {
+spec fn has_sums(db: State, questions: [Counted], standing: Standing) -> Bool {
   person_id = standing.person_id
   standing.question_count == questions.count(it => ledger.days(db, it.id, person_id) > 0)
     and standing.score.days == questions.sum(it => ledger.days(db, it.id, person_id))
     and standing.score.error == questions.sum(it => ledger.error(db, it.id, person_id))
     and is_weighted(db, questions, person_id, standing.weighted)
+    and ranking.worth(standing.weighted) == ledger.weighted_points(db, questions, person_id)
 }
 
 spec fn is_weighted(db: State, questions: [Counted], person_id: Str, score: Score) -> Bool {
@@ -141,7 +185,7 @@ fn ranked(take standings: List<Standing>) -> List<Standing> {
 
 spec fn unranked(it: Standing) -> Standing { Standing { ..it, rank: none } }
 
-pub spec fn are_ranked(standings: [Standing]) -> Bool {
+spec fn are_ranked(standings: [Standing]) -> Bool {
   scores = standings.map(it => it.weighted)
   every it in standings { it.rank == ranking.due_rank(it.weighted, scores) }
     and every i in 1..standings.size {

@@ -3,7 +3,7 @@
 import server/private_rows
 import ../share/points { Score }
 import ./daily
-import ./rows { Forecast, ForecastKey, Outcome }
+import ./rows { Counted, Forecast, ForecastKey, Outcome, Question }
 import ./state { State }
 
 pub spec fn outcome(db: State, question_id: Str) -> Outcome? {
@@ -55,6 +55,28 @@ pub spec fn is_total(db: State, person_id: Str, score: Score) -> Bool {
 
 pub spec fn scored_question_count(db: State, person_id: Str) -> Int {
   db.questions.entries().count(it => days(db, it.0, person_id) > 0)
+}
+
+// The newest comes first.
+pub spec fn in_season(db: State, season_id: Str) -> List<(Text, Question)> {
+  db.questions.entries().reversed().filter(it => it.1.wording.placement?.season_id == season_id)
+}
+
+// Those questions, with their weights and their latest rulings.
+pub spec fn counted(db: State, season_id: Str) -> List<Counted> {
+  in_season(db, season_id).map(it => Counted {
+    id: it.0,
+    weight: it.1.wording.placement?.weight else 1,
+    outcome: outcome(db, it.0),
+    ruling_count: it.1.rulings.size,
+  })
+}
+
+// The sum of the person's points on each of these questions, times its weight.
+pub spec fn weighted_points(db: State, questions: [Counted], person_id: Str) -> Int {
+  questions.sum(
+    it => it.weight * (2_500 * days(db, it.id, person_id) - error(db, it.id, person_id))
+  )
 }
 
 // `State.rules` only lets a forecast be saved this way.

@@ -17,7 +17,7 @@ pub fn order(place: Int?, name: Str) -> (Int, Text) {
   (place else Int.max_value(), text_order.sort_key(name))
 }
 
-spec fn worth(score: Score) -> Int { 2_500 * score.days - score.error }
+pub spec fn worth(score: Score) -> Int { 2_500 * score.days - score.error }
 
 pub spec fn due_rank(score: Score, everyone: [Score]) -> Int? {
   if score.days == 0 { return none }

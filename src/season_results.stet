@@ -2,7 +2,10 @@
 import server/backend { User }
 import ./access
 import ./account
+import ./daily
 import ./leaderboard { Leaderboard }
+import ./ledger
+import ./ranking
 import ./rows { Counted, SeasonName }
 import ./scoring
 import ./state { State }
@@ -23,6 +26,15 @@ pub data SeasonPage {
 }
 
 export query one(user: User, db: State, id: Text) -> SeasonPage {
+  claim succeeds == (db.seasons.row(id) is not none)
+  claim if succeeds {
+    are_figures(db, id, result.questions.map(it => it.counted), result.board)
+  }
+
+  claim if succeeds and ledger.authors_own_their_forecasts(db) {
+    every it in result.questions { it.my_points == due_points(db, user.id, it.counted) }
+  }
+
   name = access.season(db, id).name
   (counted, board) = figures(db, id)
   SeasonPage {
@@ -36,12 +48,24 @@ export query one(user: User, db: State, id: Text) -> SeasonPage {
 
 // A season's questions as it counts them, and what they add up to.
 fn figures(db: State, id: Str) -> (List<Counted>, Leaderboard) {
+  claim are_figures(db, id, result.0, result.1)
+
   if db.finishes.get(id) is some(finish) {
     return (finish.questions, leaderboard.as_finished(db, finish))
   }
 
   counted = access.season_questions(db, id)
   (counted, leaderboard.over(db, counted))
+}
+
+// A finished season's figures depend only on its Finish, which `State.rules` never lets change.
+spec fn are_figures(db: State, id: Str, questions: [Counted], board: Leaderboard) -> Bool {
+  if db.finishes.row(id) is some(finish) {
+    identical(questions, finish.questions) and leaderboard.has_figures_of(finish, board)
+  } else {
+    identical(questions, ledger.counted(db, id))
+      and leaderboard.are_standings(db, questions, board.standings)
+  }
 }
 
 fn show_question(db: State, user: User, counted: Counted) -> SeasonQuestion {
@@ -55,13 +79,25 @@ fn show_question(db: State, user: User, counted: Counted) -> SeasonQuestion {
 }
 
 fn own_points(db: State, user: User, counted: Counted) -> Int? {
+  claim if ledger.authors_own_their_forecasts(db) { result == due_points(db, user.id, counted) }
+
   outcome = try counted.outcome
   score = scoring.total(scoring.score_each(access.own_history(db, user, counted.id), outcome))
   if score.days > 0 { counted.weight * score.points() } else { none }
 }
 
+spec fn due_points(db: State, person_id: Str, counted: Counted) -> Int? {
+  outcome = try counted.outcome
+  (history, known) = (ledger.history(db, counted.id, person_id), outcome.known_on.day_number())
+  if daily.days(history, known) == 0 { return none }
+  counted.weight
+    * (2_500 * daily.days(history, known) - daily.error(history, known, outcome.answer))
+}
+
 // The id of the most recently started season that has anyone ranked.
 export query latest_ranked(_: User, db: State) -> Text? {
+  claim succeeds
+
   access.seasons(db).first_where(((id, _)) => has_anyone_ranked(db, id))?.0
 }
 
@@ -75,10 +111,14 @@ pub data SeasonPlace { key id: Text, name: Text, is_finished: Bool, rank: Int?, 
 
 // The seasons in which someone is ranked. The most recently started comes first.
 export query of_person(_: User, db: State, person_id: Text) -> List<SeasonPlace> {
+  claim succeeds and every place in result { is_place(db, person_id, place) }
+
   access.seasons(db).filter_map(((id, season)) => place_in(db, id, season.name, person_id))
 }
 
 fn place_in(db: State, id: Str, name: Str, person_id: Str) -> SeasonPlace? {
+  claim if result is some(place) { is_place(db, person_id, place) }
+
   (_, board) = figures(db, id)
   standing = try board.standings.first_where(it => it.person_id == person_id)
   SeasonPlace {
@@ -87,5 +127,18 @@ fn place_in(db: State, id: Str, name: Str, person_id: Str) -> SeasonPlace? {
     is_finished: db.finishes.has(id),
     rank: standing.rank,
     points: standing.weighted.points(),
+  }
+}
+
+spec fn is_place(db: State, person_id: Str, place: SeasonPlace) -> Bool {
+  if db.finishes.row(place.id) is some(finish) {
+    place.is_finished and any it in finish.standings {
+      it.person_id == person_id
+        and it.rank == place.rank
+        and ranking.worth(it.weighted) == place.points
+    }
+  } else {
+    not place.is_finished
+      and place.points == ledger.weighted_points(db, ledger.counted(db, place.id), person_id)
   }
 }

@@ -3,6 +3,7 @@ import calls { Edit, Seen }
 import server/backend { Staff, Tx, User }
 import ./access
 import ./leaderboard
+import ./ledger
 import ./namesakes { name_key }
 import ./roles { Role }
 import ./rows { Finish, Season, SeasonName }
@@ -56,6 +57,20 @@ fn check_name_is_free(db: State, name: Str) {
 pub data FinishBasis { id: Text, ruling_count: Int }
 
 export mutation finish(_: Staff, edit db: State, edit tx: Tx, seen: Seen<FinishBasis>) {
+  // `State.rules` would also be kept by refusing every call, or by saving other figures.
+  spec counted = ledger.counted(old db, seen.value.id)
+  claim succeeds
+    == ((old tx).role >= Role.admin.rank()
+      and (old db).seasons.row(seen.value.id) is not none
+      and (old db).finishes.row(seen.value.id) is none
+      and every it in counted { it.ruling_count > 0 }
+      and counted.sum(it => it.ruling_count) == seen.value.ruling_count)
+  claim if succeeds {
+    db.finishes.row(seen.value.id) is some(saved)
+      and identical(saved.questions, counted)
+      and leaderboard.has_figures_of(saved, leaderboard.over(old db, saved.questions))
+  }
+
   if tx.role < Role.admin.rank() { fail calls.forbidden("Only an admin can finish a season.") }
 
   id = seen.value.id

@@ -277,7 +277,10 @@ pub State is saved_state.Stored {
     kept_finishes = tx.keeps_rule(
       "a finished season keeps its name and its figures, and never reopens",
       finishes.all_old_rows(before.finishes, _ => false)
-        and seasons.all_changes(before.seasons, (id, _, _) => not before.finishes.has(id)),
+        and seasons.all_changes(
+          before.seasons,
+          (id, was, _) => was is none or not before.finishes.has(id),
+        ),
     )
     proved require kept_finishes
   }
