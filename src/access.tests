@@ -2,6 +2,7 @@ import server/access_test { Customer }
 import server/scenarios { anonymous }
 import server/two_worlds
 import ./account { joined, signed_in }
+import ./finishing { finish_season }
 import ./forecasts { entering, forecast }
 import ./main { play, skip_days }
 import ./moderation { cancel, posted, posted_in, resolve }
@@ -46,9 +47,12 @@ test "nobody can tell what Ann forecast on an open or a canceled question" with 
   set_time_limit(5m)
   two_worlds.run(play, worlds => {
     (admin, ann, bo) = (signed_in("admin"), joined("ann"), joined("bo"))
-    spring = started(admin, "Spring")
-    (open, canceled, resolved) =
-      (posted_in(admin, spring, 1, "A"), posted(admin), posted_in(admin, spring, 5, "B"))
+    (spring, winter) = (started(admin, "Spring"), started(admin, "Winter"))
+    (open, canceled, resolved) = (
+      posted_in(admin, spring, 1, "A"),
+      posted_in(admin, winter, 2, "C"),
+      posted_in(admin, spring, 5, "B"),
+    )
     forecast(ann, resolved, 60)
     _ = worlds.secretly_either(
       owner: ann,
@@ -66,6 +70,7 @@ test "nobody can tell what Ann forecast on an open or a canceled question" with 
     for id in [open, canceled, resolved] { forecast(bo, id, 40) }
     skip_days(1)
     cancel(admin, canceled)
+    finish_season(admin, winter)
     resolve(admin, resolved, :yes, 2)
   })
 }
