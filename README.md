@@ -1,11 +1,11 @@
 # Called It
 
-A forecasting tournament for one company. A moderator posts yes or no questions, and employees enter private probabilities and revise them as news arrives. Once the outcome is recorded, each day's standing forecast is scored by its squared error. Everyone then sees the histories, a leaderboard and charts of confidence against results. NOTES.md has the rules.
+A forecasting tournament for one company. A moderator posts yes or no questions, and employees enter private probabilities and revise them as news arrives. Once the outcome is recorded, each day's standing forecast is scored by its squared error. Everyone then sees the histories, a leaderboard and charts of confidence against results. Questions can be given weights in seasons, each of which has its own leaderboard and, once an admin finishes it, its winners. NOTES.md has the rules.
 
     stet build
     ADMIN_EMAIL=you@example.com ADMIN_PASSWORD=… SMTP=log tmp/main
 
-Open http://127.0.0.1:8080, sign in, and invite your colleagues under People. With `SMTP=log`, each invitation is printed instead of mailed. The server starts with no settings too, but nobody can sign in until it has an admin. Only admins give out roles, and disable or enable people, including each other.
+Open http://127.0.0.1:8080, sign in, and invite your colleagues under People. With `SMTP=log`, each invitation is printed instead of mailed. The server starts with no settings too, but nobody can sign in until it has an admin. Moderators start seasons from the leaderboard. Only admins finish them, give out roles, and disable or enable people, including each other.
 
 ## What's proved
 
@@ -18,17 +18,24 @@ For every mutation, in `State.rules`:
 - Rulings and clarifications are only added, in their maker's name. An outcome's day is between the day its question was posted and the day it closed.
 - A question, forecast, clarification or ruling is dated by the server, in the question's time zone. That zone and the question's first day never change.
 - Nobody is given a name that another account has, though namesakes in older data may keep theirs. Which spellings count as the same name is only tested.
+- Only moderators start or rename seasons, and none is removed. No season is given another's name, or "All time".
+- A question only joins or leaves a season that's running. Its season and weight don't change once it has a forecast or has closed.
+- Only an admin finishes a season, in their own name, and not while it has an open question. It never reopens, and its name and its saved figures never change.
 
 For what the server answers, whatever is saved:
 
 - A call to disable or enable an account succeeds only for an admin. The compiler checks that no other code does either.
-- A forecast is accepted if its question is open and is worded as its author saw it, unless they've used up that allowance or it would be out of date order. The percentage and the reason are saved as they were sent.
+- A forecast is accepted if its question is open and has the wording, season and weight that its author saw, unless they've used up that allowance or it would be out of date order. The percentage and the reason are saved as they were sent.
 - A ruling that's accepted is the one in force, with the answer, the known day and the note that were sent.
-- A person's score on a question is what their whole history gives under the latest ruling: the squared error of the forecast that stood on each day before the outcome was known. The question's results, "You scored" and their record all have that score, and the leaderboard has its sum over all questions. Open and canceled questions add nothing.
-- The leaderboard has everyone with a scored day, once, and nobody else. A record has just the questions on which that person has one.
+- A person's score on a question is what their whole history gives under the latest ruling: the squared error of the forecast that stood on each day before the outcome was known. The question's results, "You scored" and their record all have that score, and "All time" has its unweighted sum over all questions. Open and canceled questions add nothing.
+- "All time" has everyone with a scored day, once, and nobody else. A record has just the questions on which that person has one.
 - A resolved question's results have everyone who forecast on it, once, with their whole history in order. Any other question's results are empty.
 - "Your history" and "You say" come from the caller's own forecasts, and none is left out of the history.
-- On the leaderboard and on a question, more points mean a better rank, equal points share one, and someone with no scored day has none. People come in order of rank and then of name.
+- In "All time", in a running season and on a question, more points mean a better rank, equal points share one, and someone with no scored day has none. People come in order of rank and then of name.
+- A running season lists just its own questions, and ranks just those who have a scored day on one. Their points, there and on their records, are exactly the weighted sum over its resolved questions. Their days and errors aren't weighted.
+- A season is finished just if an admin asks, it's running, none of its questions is open, and they've had as many rulings as the admin saw. What's saved is its questions and its leaderboard as they then stood.
+- A finished season's questions, weights, outcomes, standings and chart figures are those that were saved, whatever has been ruled since. So are its rank and points on a record.
+- The viewer's points from a season's question are its weight times what their history scores, under the outcome that the season counts.
 
 For the scoring rule itself:
 
@@ -39,7 +46,7 @@ For the scoring rule itself:
 For secrecy:
 
 - The three functions in src/access.stet that open a saved forecast give it only to its owner, or while its question is resolved. The compiler checks that no other code that's built can open one, apart from the rules, and that no index is built from what one says.
-- The queries for questions, histories, results, records and the leaderboard refuse a signed-in caller only if there's no such question or person. So their refusals can't give a forecast away.
+- The queries for questions, histories, results, records and leaderboards refuse a signed-in caller only if there's no such question, person or season. So their refusals can't give a forecast away.
 
 ### Where the proofs stop
 
@@ -54,19 +61,23 @@ Only a moderator can set someone else's name. The proved rules in `State.rules` 
 
 ## What's only tested
 
-- **The confidence figures:** how sure, how often right, the bands, and the choice among the other three verdicts. Random tournaments are played on the server and on a plain model, in four time zones, and these are compared along with the scores and ranks.
+- **The confidence figures:** how sure, how often right, the bands, and the choice among the other three verdicts. Random tournaments are played on the server and on a plain model, in four time zones and two seasons, and these are compared along with the scores and ranks.
 - **The rest of each reply:** names, dates, statuses, counts of forecasters, and the lists of rulings and clarifications. So is the rounding of the average error.
+- **The rest about seasons:** which one the leaderboard opens on, which ones a record lists, a running one's rank there, the order in which a finished one shows people, and which of its questions are marked. The page picks the winners, as those who are ranked first.
 - **That no part of a reply depends on a hidden forecast.** One test plays the same scene with different forecasts, and checks that nobody else is sent anything different.
-- **That a moderator's valid request is accepted,** and that a wording or a clarification is saved as it was sent.
+- **That a moderator's valid request is accepted,** and that a wording, a season, a weight or a clarification is saved as it was sent.
 - **Accounts:** signing in, roles, invitations, that a free name is accepted, that data with namesakes starts, and that disabling someone leaves their results alone.
-- **Races, stale screens, lost replies and crashes.** Forecasts race a ruling and a rewording, rulings race each other, and two people race for a name, in a sample of the possible orders.
-- **Everything on the page.** Scenes use the forms, and read back the tables and charts. Chromium checks that the longest names and titles fit a laptop and a phone.
+- **That questions from before seasons** keep their figures, and have no season.
+- **Races, stale screens, lost replies and crashes.** Forecasts race a ruling, a rewording and a new weight, rulings race each other, finishing a season races a new question and a correction, and two people or seasons race for a name, in a sample of the possible orders.
+- **Everything on the page.** Scenes use the forms, and read back the tables and charts. Chromium checks that the longest names and titles fit a laptop and a phone, that a phone's leaderboard has two lines to a person, and that no mark covers the labels of a chart's regions. Colors were only checked by eye.
 
 ## Limits
 
 Admins and whoever runs the server are trusted, and shouldn't compete for a prize. An admin can disable a rival, whose forecasts go on being scored. Whoever runs the server can read its data folder, including the open forecasts. Its log shows who forecast and when.
 
 Names are compared ignoring case, accents, spaces and invisible characters. Other look-alikes aren't caught, such as letters from another alphabet, a 1 for an l, or a name that's typed backward and shown right to left. Anyone who is signed in can learn that a name is in use, even by an invitee, by trying to take it.
+
+A finished season keeps its figures even if one of its questions is later canceled. If it had few questions, they can still show what someone said on that one, as everyone could see while it was resolved.
 
 The test for luck is approximate, and takes the questions to be independent. It's weakest near 100% on a few questions: someone whose 97% is exactly right has a one in six chance of being "Overconfident" after six.
 
@@ -81,9 +92,9 @@ The leaderboard is worked out from every forecast on a resolved question. With 3
     stet test --thorough --scripts
     stet accept                       # records the saved types, after they change
 
-Start at src/rows.stet and src/state.stet for the data and its rules, src/access.stet for who sees what, and src/scoring.stet and share/points.stet for the scores. The claims compare those with src/daily.stet and src/ledger.stet. The page is in site/src/.
+Start at src/rows.stet and src/state.stet for the data and its rules, src/access.stet for who sees what, and src/scoring.stet and share/points.stet for the scores. Seasons are in src/seasons.stet and src/season_results.stet. The claims compare the scores with src/daily.stet and src/ledger.stet. The page is in site/src/.
 
-The page uses Stet's look, data tables, tabs, dialogs, menus, toasts, tooltips and combobox. Stet has no charts, so those are drawn here. Questions are cards and a history is a list, and not data tables, since they're read as prose and have one natural order.
+The page uses Stet's look, data tables, tabs, dialogs, menus, toasts, tooltips and combobox. Stet has no charts, so those are drawn here. Questions are cards and a history is a list, and not data tables, since they're read as prose and have one natural order. Seasons are offered in a menu of links, and not in tabs, since there's no limit to how many there are.
 
 ## Putting it online
 Stet's pages are experimental, and `stet doc KNOWN.pages` lists their known bugs.
