@@ -7,7 +7,7 @@ import ./forecasts { entering, forecast }
 import ./main { play, skip_days }
 import ./moderation { cancel, posted, posted_in, resolve }
 import ./people { invited }
-import ./seasons { started }
+import ./seasons { rename_season, started }
 
 // This fails if a user can see or change what's another's, or use what's only for staff. It finds
 // each export by itself. What the app is meant to share is listed here.
@@ -70,6 +70,7 @@ test "nobody can tell what Ann forecast on an open or a canceled question" with 
     for id in [open, canceled, resolved] { forecast(bo, id, 40) }
     skip_days(1)
     cancel(admin, canceled)
+    rename_season(admin, spring, "Early spring")
     finish_season(admin, winter)
     resolve(admin, resolved, :yes, 2)
   })

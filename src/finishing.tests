@@ -131,6 +131,34 @@ test "a correction that races a finish never gives the prize to someone whom the
   })
 }
 
+test "of two finishes that race, just one is saved" with scenarios {
+  play(() => {
+    admin = signed_in("admin")
+    call = finishing(admin, started(admin, "Spring"))
+    replies = simulate(only: [], () => tasks.map_index(2, _ => admin.post_call(call)))
+    expect replies.count(it => it.status() == 200) == 1
+    expect replies.count(it => it.contains("This season has finished.")) == 1
+  })
+}
+
+test "a finish counts no correction that races it" with scenarios {
+  play(() => {
+    admin = signed_in("admin")
+    id = started(admin, "Spring")
+    question = posted_in(admin, id, 1, "D")
+    resolve(admin, question, :no, 1)
+    var racing = [finishing(admin, id), resolving(admin, question, :yes, 1, "I misread it.")]
+    if each(false, true) { racing.reverse() }
+    set_disk_fault(each(:ok, :slow(20ms)))
+    _ = simulate(only: [], () => tasks.map_index(2, i => admin.post_call(racing[i])))
+
+    page = season_page(admin, id)
+    is_finished = page.finished_by is not none
+    expect (page.questions[0].counted.outcome?.answer == :no) == is_finished
+    expect page.questions[0].is_ruled_on_since == is_finished
+  })
+}
+
 // Ann and Bo each lose 11 points a day. Returns the season's id, and that of Cy's canceled
 // question.
 fn finished_summer() -> (Text, Text) {
