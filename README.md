@@ -81,9 +81,11 @@ A finished season keeps its figures even if one of its questions is later cancel
 
 The test for luck is approximate, and takes the questions to be independent. It's weakest near 100% on a few questions: someone whose 97% is exactly right has a one in six chance of being "Overconfident" after six.
 
+Once a season has been started, a release from before seasons won't start on the data.
+
 Keep the server's clock right. Someone who forecast while it was days fast can't revise until that date comes. A slow clock can backdate a forecast as far as its author's last one, or the question's first day if they have none.
 
-The leaderboard is worked out from every forecast on a resolved question. With 300,000 of those it takes at least a third of a second. A question's results come in one reply, which loaded with 33 MB of reasons and failed with 128 MB.
+The leaderboard is worked out from every forecast on a resolved question. With 300,000 of those it takes at least a third of a second. A running season of that size takes as long, on its page and again for each record, and a finished one takes almost none. A question's results come in one reply, which loaded with 33 MB of reasons and failed with 128 MB.
 
 ## Working on it
 
