@@ -39,8 +39,13 @@ export query of_question(_: User, db: State, id: Text) -> List<PersonResult> {
 
   outcome = access.question(db, id).outcome() else return []
   var results = List<PersonResult>()
-  for person_id, entered in access.revealed_histories(db, id) {
+  histories = access.revealed_histories(db, id)
+  for person_id, entered in histories {
     invariant every person in results { is_as_saved(db, id, person) }
+    invariant every person: Text {
+      results.count(it => it.person_id == person)
+        == if histories.has(person) and not _rest.has(person) { 1 } else { 0 }
+    }
 
     history = scored_entries(entered, outcome)
     score = points.total(history.map(it => it.score))
