@@ -2,7 +2,8 @@
 
 ## Open questions for the owner
 
-There are none.
+- "Whose points" was asked to show someone's latest forecast if none has counted, or a dash if they have none. On an open or a canceled question, that would tell others what they said, or that they forecast at all. So the rule on secrecy is kept, and such a row says "Hidden". Is that what you want?
+- If a finished season counted a question that has been canceled since, someone else's days and points on it say "Hidden" too, since they'd give the forecast away. Their total still includes those points. Should a finished season show them anyway?
 
 ## Rules that must always hold
 
@@ -42,6 +43,7 @@ Seasons:
 - A question is in one season or none, and only joins one that's running. There it has a whole weight from 1 to 20.
 - A question's season and weight never change once anyone has forecast on it, or once it has closed.
 - A running season's points are exactly the sum, over its resolved questions, of the points on each times its weight. Its ranks go by those points. No other figure is weighted, and a question's own results and the all-time figures ignore seasons.
+- Someone's total under a season's questions is always their points in its standings. In a running season, the points in their rows add up exactly to it.
 - A season isn't finished while any of its questions is open, or if one has been ruled on since the admin looked. Everyone who is ranked first then wins, even on negative points.
 - Once a season is finished, its name, set of questions, figures, ranks and winners never change, whatever is ruled later.
 
@@ -69,3 +71,8 @@ Seasons:
 - A new question has no season unless the moderator picks one, and its weight there starts at 1.
 - The leaderboard opens on the most recently started season that has anyone ranked, or else on "All time". It then takes that one's address, so it doesn't switch while someone is reading it. Seasons are listed by when they were started, newest first.
 - A finished season shows people under their current names, and those who share a rank come in the order of those names. It marks a question after any later ruling, even one that puts back the outcome that it counted.
+- A season's questions show the figures of whoever is picked in "Whose points". That offers the viewer, and then everyone else who is ranked, in the standings' order. The choice is in the address, and a season's link on a record picks that record's person.
+- An address that names nobody who is offered shows the viewer's own figures. So if a ruling takes away the picked person's rank, the viewer's own are shown until that person is ranked again.
+- A row has the person's last forecast that counted, their unweighted days and their season points, under the outcome that the season counts. If none counted, it has their latest, marked "Not scored", or else a dash. The total is the whole season's, on every page of the list, or a dash if they aren't ranked.
+- On a question that's now open or canceled, someone else's forecast says "Hidden", whether or not they have one. If a finished season counted that question, so do their days and points, and a sentence says that the total still includes them.
+- On a question's page, the season's name is a link to the season. Where the weight is above 1, the forecast form also gives the season points a day.
