@@ -147,3 +147,18 @@ test "a forecast from a page that showed another weight is refused, and the typi
       == ["70 A hunch."]
   })
 }
+
+test "the season's name on a question's page leads to the season" with scenarios, test_tabs {
+  play(() => {
+    admin = signed_in("admin")
+    (spring, _) = (started(admin, "Spring"), started(admin, "Summer"))
+    (a, b) = (posted_in(admin, spring, 1, "A"), posted_in(admin, spring, 5, "B"))
+    tab = joined("ann").open_tab("/")
+    expect tab.count(css(".season-tag")) == 2 and tab.count(css(".season-tag a")) == 0
+    for id in [a, b] {
+      tab.visit("/questions/{id}")
+      tab.click("Spring")
+      expect tab.address() == "/leaderboard/seasons/{spring}" and tab.texts(css("h1")) == ["Spring"]
+    }
+  })
+}

@@ -31,11 +31,18 @@ view QuestionCard(question: Summary) {
   </li>
 }
 
-pub view SeasonTag(question: Summary) {
+// A card is one link to its question, so there the season's name isn't another.
+pub view SeasonTag(question: Summary, is_linked: Bool = false) {
   placement = question.wording.placement else return
   name = question.season_name else return
 
-  <small class="season-tag"><Icon name={icons.trophy}/>"{name} · Weight {placement.weight}"</small>
+  <small class="season-tag">
+    <Icon name={icons.trophy}/>
+    <span>
+      if is_linked { <a href="/leaderboard/seasons/{placement.season_id}">{name}</a> } else { {name} }
+      " · Weight {placement.weight}"
+    </span>
+  </small>
 }
 
 fn timing(question: Summary) -> Text {

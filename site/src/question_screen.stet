@@ -53,6 +53,6 @@ view Heading(question: Summary) {
       " · Answer expected by {locale.date(question.wording.expected_on)}"
       " · {question.forecaster_count.with_noun("forecaster", "forecasters")}"
     </p>
-    <SeasonTag question={question}/>
+    <SeasonTag question={question} is_linked/>
   </hgroup>
 }
