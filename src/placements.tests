@@ -1,11 +1,11 @@
 // Giving a question a season and a weight.
 import calls
 import tasks
-import test_tabs { css }
+import test_tabs { BrowserTab, css }
 import server/scenarios { wait }
 import ./account { joined, signed_in }
 import ./forecasts { entering, forecast }
-import ./main { play }
+import ./main { play, rows_of }
 import ./moderation { cancel, posted, posted_in, resolving, reword_to }
 import ./questions
 import ./seasons { rename_season, started }
@@ -161,4 +161,25 @@ test "the season's name on a question's page leads to the season" with scenarios
       expect tab.address() == "/leaderboard/seasons/{spring}" and tab.texts(css("h1")) == ["Spring"]
     }
   })
+}
+
+test "the form also gives season points a day, just where the weight is above 1"
+    with scenarios, test_tabs {
+  play(() => {
+    admin = signed_in("admin")
+    (spring, tab) = (started(admin, "Spring"), joined("ann").open_tab("/"))
+    (no, yes) = ("If it's no | −39.00 points a day", "If it's yes | +21.00 points a day")
+    expect stakes_at_80(tab, posted_in(admin, spring, 1, "A")) == [no, yes]
+    expect stakes_at_80(tab, posted_in(admin, spring, 5, "B"))
+      == ["{no} | −195.00 season points a day", "{yes} | +105.00 season points a day"]
+    expect stakes_at_80(tab, posted(admin, "C")) == [no, yes]
+    expect stakes_at_80(tab, posted_in(admin, spring, 2, "D"))
+      == ["{no} | −78.00 season points a day", "{yes} | +42.00 season points a day"]
+  })
+}
+
+fn stakes_at_80(tab: BrowserTab, question_id: Str) -> List<Text> {
+  tab.visit("/questions/{question_id}")
+  tab.type("Chance of yes", "80")
+  rows_of(tab, ".stakes > div")
 }

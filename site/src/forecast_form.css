@@ -6,3 +6,4 @@ input[type=range] { width: 100% }
 .stakes dt { color: var(--muted-foreground); font-size: 0.85em }
 .stakes dd { margin: 0; font-size: 0.85em }
 .stakes :global(.points) { display: block; font-size: 1.25rem }
+.stakes dd + dd { margin-top: 0.4rem }

@@ -5,7 +5,7 @@ import widgets/toasts
 import ../../share/points { Answer, Percent }
 import ../../src/forecasts
 import ../../src/questions { Summary }
-import ../../src/rows { Note }
+import ../../src/rows { Note, Weight }
 import ./figures { Points }
 import ./layout { Hinted }
 
@@ -45,7 +45,7 @@ pub view ForecastForm(question: Summary) {
       if @percent is some(percent) { <span class="badge end">{in_words(percent)}</span> }
     </div>
     <input type="range" aria-label="Chance slider" min="0" max="100" value={edit @typed}/>
-    <Stakes percent={@percent else 50}/>
+    <Stakes percent={@percent else 50} weight={question.wording.placement?.weight else 1}/>
     <Hinted label="Why? (optional)" hint="Everyone can read this once the question is resolved.">
       <textarea name="reason"></textarea>
     </Hinted>
@@ -58,12 +58,14 @@ pub view ForecastForm(question: Summary) {
   </form>
 }
 
-view Stakes(percent: Percent) {
+view Stakes(percent: Percent, weight: Weight) {
   <dl class="stakes">
     for answer in [Answer.no, Answer.yes] {
+      daily = points.points_per_day(percent, answer)
       <div>
         <dt>"If it's {answer.name}"</dt>
-        <dd><Points hundredths={points.points_per_day(percent, answer)}/>" points a day"</dd>
+        <dd><Points hundredths={daily}/>" points a day"</dd>
+        if weight > 1 { <dd><Points hundredths={weight * daily}/>" season points a day"</dd> }
       </div>
     }
   </dl>
