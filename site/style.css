@@ -31,6 +31,7 @@ tr:has(.person[aria-pressed=true], .person.picked) { --row-background: color-mix
 .clarification { padding-inline-start: 0.9rem; border-inline-start: 3px solid var(--primary-text) }
 .season-menu a { max-width: min(22rem, 85vw); white-space: normal; overflow-wrap: anywhere }
 .season-menu [aria-current] { color: var(--primary-text); font-weight: 650 }
+.season-total { display: flex; justify-content: end; gap: 0.75rem; font-size: 1.1rem; font-weight: 600 }
 .form-column { max-width: 40rem }
 
 /* A data table's rows are cards at this width. Those of the standings take just two lines. */

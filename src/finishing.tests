@@ -262,8 +262,8 @@ test "a finished season's page marks what's been ruled on since, and changes not
       wait(5s)
       expect before.size == 3 and tab.texts(figures) == before
       expect questions_in(tab) == [
-        "B | Ruled on since Counted as: No, known on Mar 3, 2027 | 5 | −110.00",
-        "A | Yes, known on Mar 11, 2027 | 1 | +210.00",
+        "B | Ruled on since Counted as: No, known on Mar 3, 2027 | 5 | 60% | 2 | −110.00",
+        "A | Yes, known on Mar 11, 2027 | 1 | 80% | 10 | +210.00",
       ]
     }
   })

@@ -1,21 +1,27 @@
 // How people are doing in each season.
 import server/backend { User }
+import ../share/points { Percent }
 import ./access
 import ./account
 import ./daily
 import ./leaderboard { Leaderboard }
 import ./ledger
 import ./ranking
-import ./rows { Counted, SeasonName }
+import ./rows { Counted, Forecast, SeasonName }
 import ./scoring
 import ./state { State }
 
-pub data SeasonQuestion {
-  counted: Counted,
-  title: Text,
-  is_ruled_on_since: Bool,
-  my_points: Int?,  // the user's season points, if they have a scored day
+// How one person did on one of a season's questions.
+pub type Showing =
+  | no_forecast
+  | not_scored(latest: Percent)
+  | scored(last_counted: Percent, days: Int, season_points: Int)
+
+pub fn Showing.points(self) -> Int? {
+  if self is :scored(_, _, season_points) { season_points } else { none }
 }
+
+pub data SeasonQuestion { counted: Counted, title: Text, is_ruled_on_since: Bool, showing: Showing }
 
 pub data SeasonPage {
   id: Text,
@@ -23,6 +29,7 @@ pub data SeasonPage {
   finished_by: Text?,  // the admin's name, or none while it's running
   board: Leaderboard,
   questions: List<SeasonQuestion>,
+  total: Int?,  // the user's season points, if they're ranked
 }
 
 export query one(user: User, db: State, id: Text) -> SeasonPage {
@@ -32,7 +39,7 @@ export query one(user: User, db: State, id: Text) -> SeasonPage {
   }
 
   claim if succeeds and ledger.authors_own_their_forecasts(db) {
-    every it in result.questions { it.my_points == due_points(db, user.id, it.counted) }
+    every it in result.questions { it.showing.points() == due_points(db, user.id, it.counted) }
   }
 
   name = access.season(db, id).name
@@ -43,6 +50,7 @@ export query one(user: User, db: State, id: Text) -> SeasonPage {
     finished_by: db.finishes.get(id).map(it => account.name_of(db, it.admin_id)),
     board,
     questions: counted.map(it => show_question(db, user, it)),
+    total: board.standings.first_where(it => it.person_id == user.id)?.weighted.points(),
   }
 }
 
@@ -74,16 +82,17 @@ fn show_question(db: State, user: User, counted: Counted) -> SeasonQuestion {
     counted,
     title: question.wording.title,
     is_ruled_on_since: question.rulings.size > counted.ruling_count,
-    my_points: own_points(db, user, counted),
+    showing: showing_of(access.own_history(db, user, counted.id), counted),
   }
 }
 
-fn own_points(db: State, user: User, counted: Counted) -> Int? {
-  claim if ledger.authors_own_their_forecasts(db) { result == due_points(db, user.id, counted) }
-
-  outcome = try counted.outcome
-  score = scoring.total(scoring.score_each(access.own_history(db, user, counted.id), outcome))
-  if score.days > 0 { counted.weight * score.points() } else { none }
+fn showing_of(history: [Forecast], counted: Counted) -> Showing {
+  latest = history.last()?.percent else return :no_forecast
+  outcome = counted.outcome else return :not_scored(latest)
+  scored = scoring.score_each(history, outcome)
+  last_counted = scored.last_where(it => it.days > 0) else return :not_scored(latest)
+  score = scoring.total(scored)
+  :scored(last_counted.percent, score.days, counted.weight * score.points())
 }
 
 spec fn due_points(db: State, person_id: Str, counted: Counted) -> Int? {

@@ -60,12 +60,12 @@ test "a season weights its own resolved questions, and nothing else is weighted"
   play(() => {
     Spring { id, a, b, mo, ann, .. } = spring_with_a_open()
     expect places(season_page(ann, id).board) == ["1 bo 21000", "2 ann -11000"]
-    expect season_page(ann, id).questions.map(it => it.my_points) == [-11_000, none]
+    expect season_page(ann, id).questions.map(it => it.showing.points()) == [-11_000, none]
 
     resolve(mo, a, :yes, 11)
     expect places(season_page(ann, id).board) == ["1 bo 30000", "2 ann 10000"]
-    expect season_page(ann, id).questions.map(it => it.my_points) == [-11_000, 21_000]
-    expect season_page(mo, id).questions.map(it => it.my_points) == [none, none]
+    expect season_page(ann, id).questions.map(it => it.showing.points()) == [-11_000, 21_000]
+    expect season_page(mo, id).questions.map(it => it.showing.points()) == [none, none]
     expect ann.send(Server.results.of_question(b)).map(it => it.score.points()) == [4_200, -2_200]
     expect all_time(ann) == ["1 ann 28400", "2 bo 13200"]
 
@@ -108,7 +108,8 @@ test "a season's page has its standings, its charts, and one's own points from e
   play(() => {
     Spring { id, mo, ann, .. } = resolved_spring()
     cancel(mo, posted_in(mo, id, 2, "D"))
-    _ = posted_in(mo, id, 20, "E")
+    open = posted_in(mo, id, 20, "E")
+    for percent in [75, 35] { forecast(ann, open, percent) }
     tab = ann.open_tab("/leaderboard/seasons/{id}")
     expect tab.texts(css("h1, hgroup .badge")) == ["Spring", "Running"]
     expect standings_in(tab) == [
@@ -116,11 +117,12 @@ test "a season's page has its standings, its charts, and one's own points from e
       "2 a ann | +100.00 | 0.093 | 2 | 12 | 77% | 83% | Too early to say",
     ]
     expect questions_in(tab) == [
-      "E | Open | 20 | –",
-      "D | Canceled | 2 | –",
-      "B | No, known on Mar 3, 2027 | 5 | −110.00",
-      "A | Yes, known on Mar 11, 2027 | 1 | +210.00",
+      "E | Open | 20 | 35% Not scored | – | –",
+      "D | Canceled | 2 | – | – | –",
+      "B | No, known on Mar 3, 2027 | 5 | 60% | 2 | −110.00",
+      "A | Yes, known on Mar 11, 2027 | 1 | 80% | 10 | +210.00",
     ]
+    expect tab.texts(css(".season-total")) == ["Season total +100.00"]
     expect has_mark(tab, "ann: 77% sure, and right on 83% of 12 days", 54, 83)
     expect tab.texts(css(".bands li"))
       == ["60% sure, and right on 83% of 12 days", "80% sure, and right on 100% of 12 days"]

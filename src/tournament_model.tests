@@ -14,7 +14,7 @@ import ./people { invited }
 import ./questions
 import ./results
 import ./rows { Weight }
-import ./season_results { season_page }
+import ./season_results { Showing, season_page }
 import ./seasons { started }
 import ./state { march, worded, worded_in }
 
@@ -302,10 +302,21 @@ fn Tournament.compare_season(self, id: Str) {
     expect page.board == @board(counted)
     expect page.questions.map(it => (it.counted.id, Int(it.counted.weight)))
       == counted.map(it => (it.id, it.weight))
-    for i, question in counted {
-      days = question.scored_days(person)
-      expect page.questions[i].my_points
-        == if days.is_empty() { none } else { question.weight * points_of(days) }
-    }
+    expect page.questions.map(it => it.showing) == counted.map(it => it.showing(person))
+    days = counted.flat_map(it => it.repeated_days(person))
+    expect page.total == if days.is_empty() { none } else { points_of(days) }
+  }
+}
+
+fn ModelQuestion.showing(self, person: Int) -> Showing {
+  days = @scored_days(person)
+  if days.last() is some(last) {
+    return :scored(Percent(last.percent), days.size, @weight * points_of(days))
+  }
+
+  if @history(person).last() is some(latest) {
+    :not_scored(Percent(latest.percent))
+  } else {
+    :no_forecast
   }
 }

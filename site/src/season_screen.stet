@@ -5,7 +5,7 @@ import extra/data_table
 import ../../src/account
 import ../../src/season_results { SeasonQuestion }
 import ../../src/seasons
-import ./figures { Points, answer_text, no_figure }
+import ./figures { Points, answer_text, no_figure, percent_text }
 import ./layout { Shell }
 import ./leaderboard_screen { Board, SeasonMenu }
 import ./season_finish { Celebration, FinishSeason }
@@ -45,21 +45,40 @@ view SeasonScreen(id: Text) at "/leaderboard/seasons/{id}" in Shell {
   <section class="card stack season-questions">
     <h2>"Questions"</h2>
     <QuestionTable questions={@season.questions}/>
+    <p class="season-total">"Season total " <SeasonPoints hundredths={@season.total}/></p>
   </section>
 }
 
-data Row { id: Text, title: Text, weight: Int, status: Text, is_ruled_on_since: Bool, points: Int? }
+view SeasonPoints(hundredths: Int?) {
+  if hundredths is some(earned) { <Points hundredths={earned}/> } else { {no_figure} }
+}
+
+data Row {
+  id: Text,
+  title: Text,
+  weight: Int,
+  status: Text,
+  is_ruled_on_since: Bool,
+  percent: Int? = none,
+  days: Int? = none,
+  points: Int? = none,
+}
 
 Row is fields.Fields
 
 fn row_for(question: SeasonQuestion) -> Row {
-  Row {
+  row = Row {
     id: question.counted.id,
     title: question.title,
     weight: question.counted.weight,
     status: status_text(question),
     is_ruled_on_since: question.is_ruled_on_since,
-    points: question.my_points,
+  }
+
+  match question.showing {
+    :no_forecast => row
+    :not_scored(percent) => Row { ..row, percent }
+    :scored(percent, days, points) => Row { ..row, percent, days, points }
   }
 }
 
@@ -74,7 +93,9 @@ view QuestionTable(questions: List<SeasonQuestion>) {
     data_table.column("title", "Question", cell_class: "wrap"),
     data_table.column("status", "Status", cell_class: "wrap"),
     data_table.column("weight", "Weight"),
-    data_table.column("points", "Your points"),
+    data_table.column("percent", "Forecast"),
+    data_table.column("days", "Days"),
+    data_table.column("points", "Points"),
   ]
   live table = data_table.table(questions.map(row_for), row => row.id, @columns)
 
@@ -93,11 +114,12 @@ view QuestionTable(questions: List<SeasonQuestion>) {
         } else {
           {row.status}
         }
-        "points" => if row.points is some(points) {
-          <Points hundredths={points}/>
-        } else {
-          {no_figure}
-        }
+        "percent" if row.percent is not none and row.days is none => <span>
+          "{percent_text(row.percent)} " <span class="badge">"Not scored"</span>
+        </span>
+        "percent" => "{percent_text(row.percent)}"
+        "days" if row.days is none => "{no_figure}"
+        "points" => <SeasonPoints hundredths={row.points}/>
         else => "{@table.cell_text(row, field)}"
       }
     }
