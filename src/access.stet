@@ -123,6 +123,15 @@ pub fn revealed_history(db: State, question_id: Str, person_id: Str) -> List<For
   keys.filter_map(key => revealed_forecast(db, key))
 }
 
+// This is none if the user may not see that history, even if it's empty.
+pub fn visible_history(db: State, user: User, question_id: Str, person_id: Str) -> List<Forecast>? {
+  if db.questions.read(question_id, question => question.outcome() is not none) == true {
+    return revealed_history(db, question_id, person_id)
+  }
+
+  if person_id == user.id { own_history(db, user, question_id) } else { none }
+}
+
 // This is the only way to read someone else's forecast.
 pub fn revealed_forecast(db: State, key: ForecastKey) -> Forecast? {
   claim (result is not none) == (db.forecasts.row(key) is not none and is_resolved(db, key.0))

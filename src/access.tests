@@ -6,7 +6,7 @@ import ./finishing { finish_season }
 import ./forecasts { entering, forecast }
 import ./main { play, skip_days }
 import ./moderation { cancel, posted, posted_in, resolve }
-import ./people { invited }
+import ./people { id_of, invited }
 import ./seasons { rename_season, started }
 
 // This fails if a user can see or change what's another's, or use what's only for staff. It finds
@@ -73,6 +73,67 @@ test "nobody can tell what Ann forecast on an open or a canceled question" with 
     rename_season(admin, spring, "Early spring")
     finish_season(admin, winter)
     resolve(admin, resolved, :yes, 2)
+  })
+}
+
+// Ann and Bo are both ranked, so each can be picked in the season's list of questions.
+test "nobody can tell which open or canceled questions Ann forecast on, if the counts are the same"
+    with scenarios {
+  set_time_limit(5m)
+  two_worlds.run(play, worlds => {
+    (admin, ann, bo) = (signed_in("admin"), joined("ann"), joined("bo"))
+    spring = started(admin, "Spring")
+    ids = ["A", "B", "C"].map(title => posted_in(admin, spring, 2, title))
+    for person in [ann, bo] { forecast(person, ids[0], 60) }
+    _ = worlds.secretly_either(
+      owner: ann,
+      outsiders: [admin],
+      () => {
+        forecast(bo, ids[1], 70)
+        ann.post_call(entering(ann, ids[2], 70))
+      },
+      () => {
+        forecast(ann, ids[1], 70)
+        bo.post_call(entering(bo, ids[2], 70))
+      },
+    )
+
+    skip_days(1)
+    resolve(admin, ids[0], :yes, 2)
+    cancel(admin, ids[1])
+
+    // The test can't make up a withdrawal by itself.
+    admin.send(Server.people.invite("Cy", "cy@example.com", :forecaster))
+    admin.send(Server.people.withdraw(id_of(admin, "cy")))
+  })
+}
+
+// Her two forecasts are swapped, so the season's saved figures are the same in both worlds.
+test "nobody can tell what Ann forecast on a question that was canceled after its season finished"
+    with scenarios {
+  set_time_limit(5m)
+  two_worlds.run(play, worlds => {
+    (admin, ann) = (signed_in("admin"), joined("ann"))
+    spring = started(admin, "Spring")
+    ids = ["A", "B"].map(title => posted_in(admin, spring, 2, title))
+    _ = worlds.secretly_either(
+      owner: ann,
+      outsiders: [admin],
+      () => {
+        forecast(ann, ids[0], 60)
+        ann.post_call(entering(ann, ids[1], 90))
+      },
+      () => {
+        forecast(ann, ids[0], 90)
+        ann.post_call(entering(ann, ids[1], 60))
+      },
+    )
+
+    skip_days(1)
+    for id in ids { resolve(admin, id, :yes, 2) }
+    finish_season(admin, spring)
+    for id in ids { cancel(admin, id) }
+    rename_season(admin, started(admin, "Summer"), "Early summer")  // so that renaming is tried too
   })
 }
 

@@ -13,6 +13,7 @@ import ./state { State }
 
 // How one person did on one of a season's questions.
 pub type Showing =
+  | hidden  // It's someone else, and the question is now open or canceled.
   | no_forecast
   | not_scored(latest: Percent)
   | scored(last_counted: Percent, days: Int, season_points: Int)
@@ -28,29 +29,33 @@ pub data SeasonPage {
   name: SeasonName,
   finished_by: Text?,  // the admin's name, or none while it's running
   board: Leaderboard,
+  person_id: Text,  // whose figures `questions` and `total` have
   questions: List<SeasonQuestion>,
-  total: Int?,  // the user's season points, if they're ranked
+  total: Int?,  // their season points, if they're ranked
 }
 
-export query one(user: User, db: State, id: Text) -> SeasonPage {
+// It has the figures of `picked_id` if they're ranked in the season, and otherwise the user's own.
+export query one(user: User, db: State, id: Text, picked_id: Text?) -> SeasonPage {
   claim succeeds == (db.seasons.row(id) is not none)
   claim if succeeds {
     are_figures(db, id, result.questions.map(it => it.counted), result.board)
   }
 
-  claim if succeeds and ledger.authors_own_their_forecasts(db) {
+  claim if succeeds and result.person_id == user.id and ledger.authors_own_their_forecasts(db) {
     every it in result.questions { it.showing.points() == due_points(db, user.id, it.counted) }
   }
 
   name = access.season(db, id).name
   (counted, board) = figures(db, id)
+  person_id = board.standings.first_where(it => it.person_id == picked_id)?.person_id else user.id
   SeasonPage {
     id,
     name,
     finished_by: db.finishes.get(id).map(it => account.name_of(db, it.admin_id)),
     board,
-    questions: counted.map(it => show_question(db, user, it)),
-    total: board.standings.first_where(it => it.person_id == user.id)?.weighted.points(),
+    person_id,
+    questions: counted.map(it => show_question(db, user, person_id, it)),
+    total: board.standings.first_where(it => it.person_id == person_id)?.weighted.points(),
   }
 }
 
@@ -76,13 +81,14 @@ spec fn are_figures(db: State, id: Str, questions: [Counted], board: Leaderboard
   }
 }
 
-fn show_question(db: State, user: User, counted: Counted) -> SeasonQuestion {
+fn show_question(db: State, user: User, person_id: Str, counted: Counted) -> SeasonQuestion {
   question = db.questions.get(counted.id) else panic("a question is never removed")
+  visible = access.visible_history(db, user, counted.id, person_id)
   SeasonQuestion {
     counted,
     title: question.wording.title,
     is_ruled_on_since: question.rulings.size > counted.ruling_count,
-    showing: showing_of(access.own_history(db, user, counted.id), counted),
+    showing: if visible is some(history) { showing_of(history, counted) } else { :hidden },
   }
 }
 

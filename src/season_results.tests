@@ -43,8 +43,8 @@ pub fn resolved_spring() -> Spring {
   spring
 }
 
-pub fn season_page(viewer: TestClient, id: Str) -> SeasonPage {
-  viewer.send(Server.season_results.one(id))
+pub fn season_page(viewer: TestClient, id: Str, picked_id: Text? = none) -> SeasonPage {
+  viewer.send(Server.season_results.one(id, picked_id))
 }
 
 // Each person's rank, name, and points in hundredths.

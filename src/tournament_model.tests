@@ -14,7 +14,7 @@ import ./people { invited }
 import ./questions
 import ./results
 import ./rows { Weight }
-import ./season_results { Showing, season_page }
+import ./season_results { SeasonPage, Showing, season_page }
 import ./seasons { started }
 import ./state { march, worded, worded_in }
 
@@ -297,15 +297,35 @@ fn Tournament.counted_in(self, season_id: Str) -> List<ModelQuestion> {
 
 fn Tournament.compare_season(self, id: Str) {
   counted = @counted_in(id)
-  for person, (player, _) in @players {
-    page = season_page(player, id)
-    expect page.board == @board(counted)
-    expect page.questions.map(it => (it.counted.id, Int(it.counted.weight)))
-      == counted.map(it => (it.id, it.weight))
-    expect page.questions.map(it => it.showing) == counted.map(it => it.showing(person))
-    days = counted.flat_map(it => it.repeated_days(person))
-    expect page.total == if days.is_empty() { none } else { points_of(days) }
+  for viewer, (player, _) in @players {
+    for picked in [none, some(0), some(1), some(2)] {
+      page = season_page(player, id, picked.map(it => @players[it].1))
+      expect page.board == @board(counted)
+      expect page.questions.map(it => (it.counted.id, Int(it.counted.weight)))
+        == counted.map(it => (it.id, it.weight))
+
+      is_offered = picked is some(other) and counted.any(it => not it.scored_days(other).is_empty())
+      @compare_points(page, counted, viewer, if is_offered { picked else viewer } else { viewer })
+    }
   }
+}
+
+fn Tournament.compare_points(
+  self,
+  page: SeasonPage,
+  counted: [ModelQuestion],
+  viewer: Int,
+  person: Int,
+) {
+  expect page.person_id == @players[person].1
+  for i, question in counted {
+    is_resolved_now = @questions.any(it => it.id == question.id and it.outcome is not none)
+    expect page.questions[i].showing
+      == if person == viewer or is_resolved_now { question.showing(person) } else { :hidden }
+  }
+
+  days = counted.flat_map(it => it.repeated_days(person))
+  expect page.total == if days.is_empty() { none } else { points_of(days) }
 }
 
 fn ModelQuestion.showing(self, person: Int) -> Showing {

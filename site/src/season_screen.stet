@@ -13,7 +13,7 @@ import ./season_tools { RenameSeason, StartSeason }
 
 view SeasonScreen(id: Text) at "/leaderboard/seasons/{id}" in Shell {
   live me = await Server.account.me()
-  live season = await Server.season_results.one(id)
+  live season = await Server.season_results.one(id, none)
   live listed = await Server.seasons.list()
   live is_running = @season.finished_by is none
 
@@ -76,7 +76,7 @@ fn row_for(question: SeasonQuestion) -> Row {
   }
 
   match question.showing {
-    :no_forecast => row
+    :hidden | :no_forecast => row
     :not_scored(percent) => Row { ..row, percent }
     :scored(percent, days, points) => Row { ..row, percent, days, points }
   }
