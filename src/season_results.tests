@@ -122,7 +122,7 @@ test "a season's page has its standings, its charts, and one's own points from e
       "B | No, known on Mar 3, 2027 | 5 | 60% | 2 | −110.00",
       "A | Yes, known on Mar 11, 2027 | 1 | 80% | 10 | +210.00",
     ]
-    expect tab.texts(css(".season-total")) == ["Season total +100.00"]
+    expect tab.texts(css(".season-total")) == ["Your season total +100.00"]
     expect has_mark(tab, "ann: 77% sure, and right on 83% of 12 days", 54, 83)
     expect tab.texts(css(".bands li"))
       == ["60% sure, and right on 83% of 12 days", "80% sure, and right on 100% of 12 days"]

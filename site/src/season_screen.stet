@@ -2,8 +2,9 @@
 import fields
 import locale
 import extra/data_table
-import ../../src/account
-import ../../src/season_results { SeasonQuestion }
+import ../../src/account { Me }
+import ../../src/leaderboard { Standing }
+import ../../src/season_results { SeasonPage, SeasonQuestion }
 import ../../src/seasons
 import ./figures { Points, answer_text, no_figure, percent_text }
 import ./layout { Shell }
@@ -11,9 +12,10 @@ import ./leaderboard_screen { Board, SeasonMenu }
 import ./season_finish { Celebration, FinishSeason }
 import ./season_tools { RenameSeason, StartSeason }
 
-view SeasonScreen(id: Text) at "/leaderboard/seasons/{id}" in Shell {
+// `person` is the id of the forecaster whose points are broken down.
+view SeasonScreen(id: Text, edit person: Text? = none) at "/leaderboard/seasons/{id}" in Shell {
   live me = await Server.account.me()
-  live season = await Server.season_results.one(id, none)
+  live season = await Server.season_results.one(id, @person)
   live listed = await Server.seasons.list()
   live is_running = @season.finished_by is none
 
@@ -42,11 +44,43 @@ view SeasonScreen(id: Text) at "/leaderboard/seasons/{id}" in Shell {
   if @is_running or not @season.board.standings.is_empty() {
     <Board board={@season.board} my_id={@me.id}/>
   }
+  <Breakdown season={@season} me={@me} person={edit @person}/>
+}
+
+view Breakdown(season: SeasonPage, me: Me, edit person: Text?) {
+  live others = season.board.standings.filter(it => it.person_id != me.id)
+
+  // These two differ until the server has answered, so the total says whose it is.
+  live chosen_id: Text = @others.first_where(it => it.person_id == @person)?.person_id else me.id
+  live shown: Standing? = @others.first_where(it => it.person_id == season.person_id)
+
   <section class="card stack season-questions">
-    <h2>"Questions"</h2>
-    <QuestionTable questions={@season.questions}/>
-    <p class="season-total">"Season total " <SeasonPoints hundredths={@season.total}/></p>
+    <header class="row">
+      <h2>"Questions"</h2>
+      <label class="end">
+        "Whose points"
+        <select value={@chosen_id} on.change={@person = value}>
+          <option value={me.id}>{me.name}</option>
+          for other in @others { <option value={other.person_id}>{other.name}</option> }
+        </select>
+      </label>
+    </header>
+    <QuestionTable questions={season.questions} is_loading={@chosen_id != season.person_id}/>
+    <p class="season-total" role="status">
+      if @shown is some(other) { "{other.name}'s season total " } else { "Your season total " }
+      <SeasonPoints hundredths={season.total}/>
+    </p>
+    if season.questions.any(has_hidden_score) {
+      <p class="muted hidden-points">
+        "The total includes any points from questions that were canceled after the season finished. "
+        "Those are hidden, since they would give the forecasts away."
+      </p>
+    }
   </section>
+}
+
+fn has_hidden_score(question: SeasonQuestion) -> Bool {
+  question.showing is :hidden and question.counted.outcome is not none
 }
 
 view SeasonPoints(hundredths: Int?) {
@@ -59,6 +93,8 @@ data Row {
   weight: Int,
   status: Text,
   is_ruled_on_since: Bool,
+  is_forecast_hidden: Bool,
+  is_score_hidden: Bool,
   percent: Int? = none,
   days: Int? = none,
   points: Int? = none,
@@ -73,6 +109,8 @@ fn row_for(question: SeasonQuestion) -> Row {
     weight: question.counted.weight,
     status: status_text(question),
     is_ruled_on_since: question.is_ruled_on_since,
+    is_forecast_hidden: question.showing is :hidden,
+    is_score_hidden: has_hidden_score(question),
   }
 
   match question.showing {
@@ -88,7 +126,7 @@ fn status_text(question: SeasonQuestion) -> Text {
   "{answer_text(outcome.answer)}, known on {locale.date(outcome.known_on)}"
 }
 
-view QuestionTable(questions: List<SeasonQuestion>) {
+view QuestionTable(questions: List<SeasonQuestion>, is_loading: Bool) {
   live columns = [
     data_table.column("title", "Question", cell_class: "wrap"),
     data_table.column("status", "Status", cell_class: "wrap"),
@@ -97,7 +135,7 @@ view QuestionTable(questions: List<SeasonQuestion>) {
     data_table.column("days", "Days"),
     data_table.column("points", "Points"),
   ]
-  live table = data_table.table(questions.map(row_for), row => row.id, @columns)
+  live table = data_table.table(questions.map(row_for), row => row.id, @columns, is_loading: is_loading)
 
   <data_table.Table
     table={@table}
@@ -114,6 +152,8 @@ view QuestionTable(questions: List<SeasonQuestion>) {
         } else {
           {row.status}
         }
+        "percent" if row.is_forecast_hidden => <Hidden/>
+        "days" | "points" if row.is_score_hidden => <Hidden/>
         "percent" if row.percent is not none and row.days is none => <span>
           "{percent_text(row.percent)} " <span class="badge">"Not scored"</span>
         </span>
@@ -126,3 +166,5 @@ view QuestionTable(questions: List<SeasonQuestion>) {
   </data_table.Table>
   if @table.page_count > 1 { <data_table.Footer table={@table}/> }
 }
+
+view Hidden() { <span class="muted">"Hidden"</span> }

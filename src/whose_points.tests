@@ -1,0 +1,205 @@
+// Picking whose points a season's list of questions shows.
+import test_tabs { BrowserTab, css }
+import server/scenarios { TestClient, wait }
+import ./account { joined, signed_in }
+import ./finishing { finish_season }
+import ./forecasts { forecast }
+import ./main { play, skip_days }
+import ./moderation { cancel, posted_in, resolve }
+import ./season_results { Spring, questions_in, resolved_spring }
+import ./seasons { started }
+
+fn own_id(person: TestClient) -> Text { person.send(Server.account.me()).id }
+
+fn naming(season_id: Str, person: TestClient) -> Text {
+  "/leaderboard/seasons/{season_id}?person={own_id(person)}"
+}
+
+// The name in the choice, then the rows, and then the total.
+fn breakdown(tab: BrowserTab) -> List<Text> {
+  chosen = tab.texts(css("option[value='{tab.value("Whose points")}']"))
+  chosen + questions_in(tab) + tab.texts(css(".season-total"))
+}
+
+const anns_spring: List<Text> = [
+  "ann",
+  "B | No, known on Mar 3, 2027 | 5 | 60% | 2 | −110.00",
+  "A | Yes, known on Mar 11, 2027 | 1 | 80% | 10 | +210.00",
+  "Your season total +100.00",
+]
+
+fn bos_spring(name: Text = "bo") -> List<Text> {
+  [
+    name,
+    "B | No, known on Mar 3, 2027 | 5 | 20% | 2 | +210.00",
+    "A | Yes, known on Mar 11, 2027 | 1 | 60% | 10 | +90.00",
+    "{name}'s season total +300.00",
+  ]
+}
+
+test "Ann sees her own points first, and can pick Bo's and share them" with scenarios, test_tabs {
+  play(() => {
+    Spring { id, ann, bo, .. } = resolved_spring()
+    tab = ann.open_tab("/leaderboard/seasons/{id}")
+    expect tab.texts(css("option")) == ["ann", "bo"] and breakdown(tab) == anns_spring
+    tab.type("Whose points", "bo")
+    expect breakdown(tab) == bos_spring() and tab.address() == naming(id, bo)
+    tab.reload()
+    expect breakdown(tab) == bos_spring()
+    tab.type("Whose points", "ann")
+    expect breakdown(tab) == anns_spring and tab.address() == naming(id, ann)
+  })
+}
+
+test "a row has the last forecast that counted, or else the latest, or else a dash"
+    with scenarios, test_tabs {
+  play(() => {
+    (admin, ann, bo) = (signed_in("admin"), joined("ann"), joined("bo"))
+    id = started(admin, "Summer")
+    (e, f, g) =
+      (posted_in(admin, id, 3, "E"), posted_in(admin, id, 2, "F"), posted_in(admin, id, 1, "G"))
+    forecast(bo, e, 40)
+    skip_days(2)
+    for percent in [10, 70] { forecast(bo, e, percent) }
+    skip_days(1)
+    forecast(bo, f, 90)
+    skip_days(2)
+    forecast(bo, e, 99)
+    skip_days(1)
+    for (question, known) in [(e, 6), (f, 4), (g, 2)] { resolve(admin, question, :yes, known) }
+
+    tab = ann.open_tab("/leaderboard/seasons/{id}")
+    tab.type("Whose points", "bo")
+    expect breakdown(tab) == [
+      "bo",
+      "G | Yes, known on Mar 2, 2027 | 1 | – | – | –",
+      "F | Yes, known on Mar 4, 2027 | 2 | 90% Not scored | – | –",
+      "E | Yes, known on Mar 6, 2027 | 3 | 70% | 5 | +78.00",
+      "bo's season total +78.00",
+    ]
+  })
+}
+
+test "the choice stays through new rulings, for as long as that person is ranked"
+    with scenarios, test_tabs {
+  play(() => {
+    Spring { id, a, b, mo, ann, .. } = resolved_spring()
+    tab = ann.open_tab("/leaderboard/seasons/{id}")
+    tab.type("Whose points", "bo")
+    resolve(mo, b, :yes, 3, "I misread it.")
+    wait(5s)
+    expect breakdown(tab) == [
+      "bo",
+      "B | Yes, known on Mar 3, 2027 | 5 | 20% | 2 | −390.00",
+      "A | Yes, known on Mar 11, 2027 | 1 | 60% | 10 | +90.00",
+      "bo's season total −300.00",
+    ]
+
+    for question in [a, b] { cancel(mo, question) }
+    wait(5s)
+    expect breakdown(tab) == [
+      "ann",
+      "B | Canceled | 5 | 60% Not scored | – | –",
+      "A | Canceled | 1 | 80% Not scored | – | –",
+      "Your season total –",
+    ]
+
+    resolve(mo, a, :yes, 11, "It was clear after all.")
+    resolve(mo, b, :no, 3, "So was this.")
+    wait(5s)
+    expect breakdown(tab) == bos_spring()
+  })
+}
+
+test "someone who isn't ranked is offered only to themselves" with scenarios, test_tabs {
+  play(() => {
+    Spring { id, ann, .. } = resolved_spring()
+    cy = joined("cy")
+    tab = cy.open_tab("/leaderboard/seasons/{id}")
+    expect tab.texts(css("option")) == ["cy", "bo", "ann"]
+    expect breakdown(tab) == [
+      "cy",
+      "B | No, known on Mar 3, 2027 | 5 | – | – | –",
+      "A | Yes, known on Mar 11, 2027 | 1 | – | – | –",
+      "Your season total –",
+    ]
+
+    expect breakdown(ann.open_tab(naming(id, cy))) == anns_spring
+    for nobody in ["nobody", ""] {
+      expect breakdown(ann.open_tab("/leaderboard/seasons/{id}?person={nobody}")) == anns_spring
+    }
+  })
+}
+
+test "the total is the whole season's, on every page of the list" with scenarios, test_tabs {
+  play(() => {
+    (admin, ann, bo) = (signed_in("admin"), joined("ann"), joined("bo"))
+    id = started(admin, "Spring")
+    questions = List.filled_by(60, _ => posted_in(admin, id, 2, "D"))
+    for question in questions { forecast(bo, question, 60) }
+    skip_days(1)
+    for question in questions { resolve(admin, question, :yes, 2) }
+
+    tab = ann.open_tab("/leaderboard/seasons/{id}")
+    tab.type("Whose points", "bo")
+    for page, row_count in [25, 25, 10] {
+      if page > 0 { tab.click("Next page") }
+      expect tab.texts(css(".season-questions td .points")) == List.filled(row_count, "+18.00")
+      expect tab.texts(css(".season-total")) == ["bo's season total +1,080.00"]
+    }
+  })
+}
+
+test "until the picked person's figures come, the total says whose are shown"
+    with scenarios, test_tabs {
+  play(() => {
+    Spring { id, ann, bo, .. } = resolved_spring()
+    tab = ann.open_tab("/leaderboard/seasons/{id}")
+    tab.set_network(:offline)
+    tab.type("Whose points", "bo")
+    expect tab.value("Whose points") == own_id(bo) and breakdown(tab)[1..] == anns_spring[1..]
+    expect tab.count(css(".season-questions [aria-busy=true]")) == 1
+    tab.set_network(:ok)
+    wait(10s)
+    expect breakdown(tab) == bos_spring() and tab.count(css("[aria-busy=true]")) == 0
+  })
+}
+
+test "someone else's row on an open or a canceled question is the same whether they forecast or not"
+    with scenarios, test_tabs {
+  play(() => {
+    Spring { id, mo, ann, bo, .. } = resolved_spring()
+    (canceled, open) = (posted_in(mo, id, 2, "D"), posted_in(mo, id, 3, "E"))
+    if each(true, false) {
+      for question in [canceled, open] { forecast(bo, question, 77) }
+    }
+
+    cancel(mo, canceled)
+    for viewer in [ann, mo, signed_in("admin")] {
+      tab = viewer.open_tab(naming(id, bo))
+      expect questions_in(tab)[..2]
+        == ["E | Open | 3 | Hidden | – | –", "D | Canceled | 2 | Hidden | – | –"]
+      expect breakdown(tab)[3..] == bos_spring()[1..] and tab.count(css(".hidden-points")) == 0
+    }
+  })
+}
+
+test "a finished season's rows go by the outcomes that it counted, and hide what's been canceled"
+    with scenarios, test_tabs {
+  play(() => {
+    Spring { id, b, mo, ann, bo, .. } = resolved_spring()
+    finish_season(signed_in("admin"), id)
+    (anns, bos) = (ann.open_tab(naming(id, bo)), bo.open_tab(naming(id, bo)))
+    ruled_on = "B | Ruled on since Counted as: No, known on Mar 3, 2027 | 5"
+    for is_canceled in [true, false] {
+      if is_canceled { cancel(mo, b) } else { resolve(mo, b, :yes, 1, "We knew all along.") }
+      wait(5s)
+      counted = "{ruled_on} | 20% | 2 | +210.00"
+      expect questions_in(bos)[0] == counted and bos.count(css(".hidden-points")) == 0
+      expect questions_in(anns)[0]
+        == if is_canceled { "{ruled_on} | Hidden | Hidden | Hidden" } else { counted }
+      expect breakdown(anns)[2..] == bos_spring()[2..]
+      expect anns.is_visible(css(".hidden-points")) == is_canceled
+    }
+  })
+}
