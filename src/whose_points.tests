@@ -1,11 +1,12 @@
 // Picking whose points a season's list of questions shows.
-import test_tabs { BrowserTab, css }
+import test_tabs { BrowserTab, css, open_tab }
 import server/scenarios { TestClient, wait }
-import ./account { joined, signed_in }
+import ./account { joined, rename_to, sign_in_by_form, signed_in }
 import ./finishing { finish_season }
 import ./forecasts { forecast }
 import ./main { play, skip_days }
 import ./moderation { cancel, posted_in, resolve }
+import ./people
 import ./season_results { Spring, questions_in, resolved_spring }
 import ./seasons { started }
 
@@ -201,5 +202,27 @@ test "a finished season's rows go by the outcomes that it counted, and hide what
       expect breakdown(anns)[2..] == bos_spring()[2..]
       expect anns.is_visible(css(".hidden-points")) == is_canceled
     }
+  })
+}
+
+test "a record's link picks its person, even once they're renamed and disabled"
+    with scenarios, test_tabs {
+  play(() => {
+    Spring { id, mo, ann, bo, .. } = resolved_spring()
+    (admin, bo_id) = (signed_in("admin"), own_id(bo))
+    finish_season(admin, id)
+    rename_to(bo, "Robert")
+    admin.send(Server.people.set_disabled(bo_id, true))
+    tab = ann.open_tab("/forecasters/{bo_id}")
+    tab.click("Spring")
+    expect breakdown(tab) == bos_spring("Robert")
+    expect breakdown(mo.open_tab(tab.address())) == bos_spring("Robert")
+
+    visitor = open_tab(tab.address())
+    expect visitor.is_visible("Sign in")
+      and visitor.texts(css("body")) == open_tab("/").texts(css("body"))
+    expect not visitor.received_text().contains("Robert")
+    sign_in_by_form(visitor, "mo", "a-password")
+    expect breakdown(visitor) == bos_spring("Robert")
   })
 }

@@ -17,7 +17,7 @@ view RecordScreen(id: Text) at "/forecasters/{id}" in Shell {
   <title>{@record.name}</title>
   <h1>{@record.name}</h1>
   if not @places.is_empty() {
-    <SeasonPlaces places={@places}/>
+    <SeasonPlaces places={@places} person_id={id}/>
     <h2>"All time"</h2>
   }
   if @board.standings.first_where(it => it.person_id == id) is some(standing) {

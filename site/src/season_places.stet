@@ -15,7 +15,7 @@ fn row_for(place: SeasonPlace) -> Row {
   Row { id: place.id, name: place.name, status, has_won, rank: place.rank, points: place.points }
 }
 
-pub view SeasonPlaces(places: List<SeasonPlace>) {
+pub view SeasonPlaces(places: List<SeasonPlace>, person_id: Text) {
   live columns = [
     data_table.column("name", "Season", cell_class: "wrap"),
     data_table.column("status", "Status", cell_class: "card-top"),
@@ -29,7 +29,7 @@ pub view SeasonPlaces(places: List<SeasonPlace>) {
     <data_table.Table table={@table} label="Seasons">
       view cell(row, field) {
         match field {
-          "name" => <a href="/leaderboard/seasons/{row.id}">{row.name}</a>
+          "name" => <a href="/leaderboard/seasons/{row.id}?person={person_id}">{row.name}</a>
           "status" if row.has_won => <span class="badge rank-1">
             <Icon name={icons.trophy}/>{row.status}
           </span>
