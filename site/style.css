@@ -31,7 +31,10 @@ tr:has(.person[aria-pressed=true], .person.picked) { --row-background: color-mix
 .clarification { padding-inline-start: 0.9rem; border-inline-start: 3px solid var(--primary-text) }
 .season-menu a { max-width: min(22rem, 85vw); white-space: normal; overflow-wrap: anywhere }
 .season-menu [aria-current] { color: var(--primary-text); font-weight: 650 }
-.season-total { display: flex; justify-content: end; gap: 0.75rem; font-size: 1.1rem; font-weight: 600 }
+.season-questions > header label { min-width: 0; max-width: min(20rem, 100%) }
+.season-questions > header select { width: 100%; min-width: 0; text-overflow: ellipsis }
+.season-total { max-width: none; font-size: 1.1rem; font-weight: 600; text-align: end; overflow-wrap: anywhere }
+.season-total .points { margin-inline-start: 0.5rem; white-space: nowrap }
 .form-column { max-width: 40rem }
 
 /* A data table's rows are cards at this width. Those of the standings take just two lines. */

@@ -226,3 +226,27 @@ test "a record's link picks its person, even once they're renamed and disabled"
     expect breakdown(visitor) == bos_spring("Robert")
   })
 }
+
+test "the choice, the rows and the total fit a phone, with the longest name and title"
+    with scenarios, test_tabs {
+  set_time_limit(2m)
+  play(() => {
+    Spring { id, b, mo, ann, bo, .. } = resolved_spring()
+    late = posted_in(mo, id, 20, "W".repeat(200))
+    forecast(bo, late, 100)
+    resolve(mo, late, :yes, 11)
+    finish_season(signed_in("admin"), id)
+    cancel(mo, b)
+    rename_to(bo, "W".repeat(100))
+    tab = ann.open_tab(naming(id, bo))
+    var too_wide = List<Text>()
+    for width in [320, 390, 800, 1280] {
+      tab.resize(width, 800)
+      for part in ["html", ".season-questions", ".season-questions div:has(> table)"] {
+        if tab.overflows_horizontally(css(part)) { too_wide.push("{part} at {width}") }
+      }
+    }
+
+    expect too_wide == []
+  })
+}

@@ -70,10 +70,15 @@ view Breakdown(season: SeasonPage, me: Me, edit person: Text?) {
       if @shown is some(other) { "{other.name}'s season total " } else { "Your season total " }
       <SeasonPoints hundredths={season.total}/>
     </p>
-    if season.questions.any(has_hidden_score) {
-      <p class="muted hidden-points">
-        "The total includes any points from questions that were canceled after the season finished. "
-        "Those are hidden, since they would give the forecasts away."
+    if season.questions.any(it => it.showing is :hidden) {
+      <p class="muted">
+        "Other people's forecasts are hidden while a question is open or canceled. "
+        if season.questions.any(has_hidden_score) {
+          <span class="hidden-points">
+            "So are their days and points on one that was canceled after the season finished, "
+            "though the total still includes those points."
+          </span>
+        }
       </p>
     }
   </section>
@@ -133,7 +138,7 @@ view QuestionTable(questions: List<SeasonQuestion>, is_loading: Bool) {
     data_table.column("weight", "Weight"),
     data_table.column("percent", "Forecast"),
     data_table.column("days", "Days"),
-    data_table.column("points", "Points"),
+    data_table.column("points", "Points", cell_class: "card-top"),
   ]
   live table = data_table.table(questions.map(row_for), row => row.id, @columns, is_loading: is_loading)
 
