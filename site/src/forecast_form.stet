@@ -65,7 +65,9 @@ view Stakes(percent: Percent, weight: Weight) {
       <div>
         <dt>"If it's {answer.name}"</dt>
         <dd><Points hundredths={daily}/>" points a day"</dd>
-        if weight > 1 { <dd><Points hundredths={weight * daily}/>" season points a day"</dd> }
+        if weight > 1 {
+          <dd><Points hundredths={weight * daily}/>" season points a day"</dd>
+        }
       </div>
     }
   </dl>

@@ -39,7 +39,11 @@ pub view SeasonTag(question: Summary, is_linked: Bool = false) {
   <small class="season-tag">
     <Icon name={icons.trophy}/>
     <span>
-      if is_linked { <a href="/leaderboard/seasons/{placement.season_id}">{name}</a> } else { {name} }
+      if is_linked {
+        <a href="/leaderboard/seasons/{placement.season_id}">{name}</a>
+      } else {
+        {name}
+      }
       " · Weight {placement.weight}"
     </span>
   </small>

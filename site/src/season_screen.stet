@@ -140,7 +140,8 @@ view QuestionTable(questions: List<SeasonQuestion>, is_loading: Bool) {
     data_table.column("days", "Days"),
     data_table.column("points", "Points", cell_class: "card-top"),
   ]
-  live table = data_table.table(questions.map(row_for), row => row.id, @columns, is_loading: is_loading)
+  live table =
+    data_table.table(questions.map(row_for), row => row.id, @columns, is_loading: is_loading)
 
   <data_table.Table
     table={@table}
