@@ -125,6 +125,12 @@ pub fn revealed_history(db: State, question_id: Str, person_id: Str) -> List<For
 
 // This is none if the user may not see that history, even if it's empty.
 pub fn visible_history(db: State, user: User, question_id: Str, person_id: Str) -> List<Forecast>? {
+  claim (result is none) == (person_id != user.id and not is_resolved(db, question_id))
+  claim if result is some(history)
+      and (is_resolved(db, question_id) or ledger.authors_own_their_forecasts(db)) {
+    history == ledger.history(db, question_id, person_id)
+  }
+
   if db.questions.read(question_id, question => question.outcome() is not none) == true {
     return revealed_history(db, question_id, person_id)
   }

@@ -7,7 +7,7 @@ import ./rows { Forecast }
 const first_day = -(1 << 31)
 
 // The forecast that stands at the end of a day is the last one that had been entered by then.
-spec fn standing(history: [Forecast], day: Int) -> Percent? {
+pub spec fn standing(history: [Forecast], day: Int) -> Percent? {
   claim (result is none) == every it in history { it.day.day_number() > day }
 
   last = try history.last()

@@ -79,6 +79,16 @@ pub spec fn weighted_points(db: State, questions: [Counted], person_id: Str) -> 
   )
 }
 
+pub proof fn unscored_earn_nothing(db: State, questions: [Counted], person_id: Str) {
+  claim if questions.count(it => days(db, it.id, person_id) > 0) == 0 {
+    weighted_points(db, questions, person_id) == 0
+  }
+
+  if questions.size > 0 {
+    unscored_earn_nothing(db, questions[..questions.size - 1], person_id)
+  }
+}
+
 // `State.rules` only lets a forecast be saved this way.
 pub spec fn authors_own_their_forecasts(db: State) -> Bool {
   every key: ForecastKey {

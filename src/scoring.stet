@@ -29,6 +29,8 @@ pub fn score_each(history: [Forecast], outcome: Outcome) -> List<Scored> {
   claim result.size == history.size and every it in result { it.days >= 0 }
   claim day_total(result) == daily.days(history, outcome.known_on.day_number())
   claim error_total(result) == daily.error(history, outcome.known_on.day_number(), outcome.answer)
+  claim result.last_where(it => it.days > 0)?.percent
+    == daily.standing(history, outcome.known_on.day_number() - 1)
 
   days = days_counted(history, outcome.known_on)
   scored = List.filled_by(history.size, i => Scored {
@@ -95,6 +97,7 @@ proof fn adds_up_daily(history: [Forecast], scored: [Scored], end: time.DayNumbe
   require every i, it in scored { stood_for(history, i, end, it.days) }
   claim day_total(scored) == daily.days(history, end)
   claim error_total(scored) == daily.error(history, end, answer)
+  claim scored.last_where(it => it.days > 0)?.percent == daily.standing(history, end - 1)
 
   if history.size > 0 {
     last = history.size - 1

@@ -4,7 +4,7 @@ import ../share/points { Percent }
 import ./access
 import ./account
 import ./daily
-import ./leaderboard { Leaderboard }
+import ./leaderboard { Leaderboard, Standing }
 import ./ledger
 import ./ranking
 import ./rows { Counted, Forecast, SeasonName }
@@ -41,20 +41,41 @@ export query one(user: User, db: State, id: Text, picked_id: Text?) -> SeasonPag
     are_figures(db, id, result.questions.map(it => it.counted), result.board)
   }
 
-  claim if succeeds and result.person_id == user.id and ledger.authors_own_their_forecasts(db) {
-    every it in result.questions { it.showing.points() == due_points(db, user.id, it.counted) }
+  claim if succeeds {
+    is_offered = any it in result.board.standings { it.person_id == picked_id }
+    if is_offered { result.person_id == picked_id } else { result.person_id == user.id }
+  }
+
+  claim if succeeds {
+    every it in result.questions { is_due(db, user.id, result.person_id, it) }
+  }
+
+  // The total agrees with the standings, and in a running season with the rows too.
+  claim if succeeds {
+    is_total(result.total, result.person_id, result.board.standings)
+  }
+
+  claim if succeeds and db.finishes.row(id) is none {
+    result.questions.sum(it => it.showing.points() else 0) == (result.total else 0)
   }
 
   name = access.season(db, id).name
   (counted, board) = figures(db, id)
   person_id = board.standings.first_where(it => it.person_id == picked_id)?.person_id else user.id
+  questions = counted.map(it => show_question(db, user, person_id, it))
+  proof ledger.unscored_earn_nothing(db, counted, person_id)
+  prove if db.finishes.row(id) is none {
+    questions.sum(it => it.showing.points() else 0)
+      == ledger.weighted_points(db, counted, person_id)
+  }
+
   SeasonPage {
     id,
     name,
     finished_by: db.finishes.get(id).map(it => account.name_of(db, it.admin_id)),
     board,
     person_id,
-    questions: counted.map(it => show_question(db, user, person_id, it)),
+    questions,
     total: board.standings.first_where(it => it.person_id == person_id)?.weighted.points(),
   }
 }
@@ -82,6 +103,13 @@ spec fn are_figures(db: State, id: Str, questions: [Counted], board: Leaderboard
 }
 
 fn show_question(db: State, user: User, person_id: Str, counted: Counted) -> SeasonQuestion {
+  claim identical(result.counted, counted) and is_due(db, user.id, person_id, result)
+  claim if counted.outcome == ledger.outcome(db, counted.id) {
+    (result.showing.points() else 0)
+      == counted.weight
+        * (2_500 * ledger.days(db, counted.id, person_id) - ledger.error(db, counted.id, person_id))
+  }
+
   question = db.questions.get(counted.id) else panic("a question is never removed")
   visible = access.visible_history(db, user, counted.id, person_id)
   SeasonQuestion {
@@ -93,6 +121,8 @@ fn show_question(db: State, user: User, person_id: Str, counted: Counted) -> Sea
 }
 
 fn showing_of(history: [Forecast], counted: Counted) -> Showing {
+  claim sums_up(result, history, counted)
+
   latest = history.last()?.percent else return :no_forecast
   outcome = counted.outcome else return :not_scored(latest)
   scored = scoring.score_each(history, outcome)
@@ -101,12 +131,33 @@ fn showing_of(history: [Forecast], counted: Counted) -> Showing {
   :scored(last_counted.percent, score.days, counted.weight * score.points())
 }
 
-spec fn due_points(db: State, person_id: Str, counted: Counted) -> Int? {
-  outcome = try counted.outcome
-  (history, known) = (ledger.history(db, counted.id, person_id), outcome.known_on.day_number())
-  if daily.days(history, known) == 0 { return none }
-  counted.weight
-    * (2_500 * daily.days(history, known) - daily.error(history, known, outcome.answer))
+// Whether a row has this person's figures, or else is hidden just if the viewer mayn't see them.
+spec fn is_due(db: State, viewer_id: Str, person_id: Str, row: SeasonQuestion) -> Bool {
+  is_resolved = ledger.outcome(db, row.counted.id) is not none
+  if person_id != viewer_id and not is_resolved { return row.showing is :hidden }
+  if is_resolved or ledger.authors_own_their_forecasts(db) {
+    sums_up(row.showing, ledger.history(db, row.counted.id, person_id), row.counted)
+  }
+}
+
+// The last forecast that counted is the one that stood on the day before the outcome was known.
+spec fn sums_up(showing: Showing, history: [Forecast], counted: Counted) -> Bool {
+  latest = history.last() else return showing is :no_forecast
+  outcome = counted.outcome else return showing == :not_scored(latest.percent)
+  known = outcome.known_on.day_number()
+  if daily.days(history, known) == 0 { return showing == :not_scored(latest.percent) }
+  showing is :scored(last_counted, days, season_points)
+    and last_counted == daily.standing(history, known - 1)
+    and days == daily.days(history, known)
+    and season_points
+      == counted.weight * (2_500 * days - daily.error(history, known, outcome.answer))
+}
+
+spec fn is_total(total: Int?, person_id: Str, standings: [Standing]) -> Bool {
+  earned = total else return every it in standings { it.person_id != person_id }
+  any it in standings {
+    it.person_id == person_id and ranking.worth(it.weighted) == earned
+  }
 }
 
 // The id of the most recently started season that has anyone ranked.
