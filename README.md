@@ -1,6 +1,6 @@
 # Called It
 
-A forecasting tournament for one company. A moderator posts yes or no questions, and employees enter private probabilities and revise them as news arrives. Once the outcome is recorded, each day's standing forecast is scored by its squared error. Everyone then sees the histories, a leaderboard and charts of confidence against results. Questions can be given weights in seasons, each of which has its own leaderboard and, once an admin finishes it, its winners. NOTES.md has the rules.
+A forecasting tournament for one company. A moderator posts yes or no questions, and employees enter private probabilities and revise them as news arrives. Once the outcome is recorded, each day's standing forecast is scored by its squared error. Everyone then sees the histories, a leaderboard and charts of confidence against results. Questions can be given weights in seasons, each of which has its own leaderboard and, once an admin finishes it, its winners. A season's page shows how anyone who is ranked earned their points. NOTES.md has the rules.
 
     stet build
     ADMIN_EMAIL=you@example.com ADMIN_PASSWORD=… SMTP=log tmp/main
@@ -35,7 +35,9 @@ For what the server answers, whatever is saved:
 - A running season lists just its own questions, and ranks just those who have a scored day on one. Their points, there and on their records, are exactly the weighted sum over its resolved questions. Their days and errors aren't weighted.
 - A season is finished just if an admin asks, it's running, none of its questions is open, and they've had as many rulings as the admin saw. What's saved is its questions and its leaderboard as they then stood.
 - A finished season's questions, weights, outcomes, standings and chart figures are those that were saved, whatever has been ruled since. So are its rank and points on a record.
-- The viewer's points from a season's question are its weight times what their history scores, under the outcome that the season counts.
+- A season's list of questions has the figures of the person who was asked for if they're ranked in it, and otherwise the viewer's.
+- Unless it's hidden, each row there has their last forecast that counted, their scored days, and the weight times what their history scores, under the outcome that the season counts. With no scored day it has just their latest forecast, if there is one.
+- Their total is their points in that season's standings, and they have none just if they aren't ranked. In a running season, the points in their rows add up exactly to it.
 
 For the scoring rule itself:
 
@@ -46,6 +48,7 @@ For the scoring rule itself:
 For secrecy:
 
 - The three functions in src/access.stet that open a saved forecast give it only to its owner, or while its question is resolved. The compiler checks that no other code that's built can open one, apart from the rules, and that no index is built from what one says.
+- A row in a season's list is hidden just if it's someone else's and its question is now open or canceled, even in a finished season. It then has no forecast, days or points, and doesn't say whether they forecast.
 - The queries for questions, histories, results, records and leaderboards refuse a signed-in caller only if there's no such question, person or season. So their refusals can't give a forecast away.
 
 ### Where the proofs stop
@@ -63,8 +66,8 @@ Only a moderator can set someone else's name. The proved rules in `State.rules` 
 
 - **The confidence figures:** how sure, how often right, the bands, and the choice among the other three verdicts. Random tournaments are played on the server and on a plain model, in four time zones and two seasons, and these are compared along with the scores and ranks.
 - **The rest of each reply:** names, dates, statuses, counts of forecasters, and the lists of rulings and clarifications. So is the rounding of the average error.
-- **The rest about seasons:** which one the leaderboard opens on, which ones a record lists, a running one's rank there, the order in which a finished one shows people, and which of its questions are marked. The page picks the winners, as those who are ranked first.
-- **That no part of a reply depends on a hidden forecast.** One test plays the same scene with different forecasts, and checks that nobody else is sent anything different.
+- **The rest about seasons:** which one the leaderboard opens on, which ones a record lists, a running one's rank there, the order in which a finished one shows people, and which of its questions are marked. The page picks the winners, as those who are ranked first. It also lists the people under "Whose points", keeps that choice in the address, and works out the form's season points a day.
+- **That no part of a reply depends on a hidden forecast.** Three tests each play a scene twice, and check that nobody else is sent anything different. They change what was forecast, who forecast, and what was forecast on a question that was canceled after its season finished.
 - **That a moderator's valid request is accepted,** and that a wording, a season, a weight or a clarification is saved as it was sent.
 - **Accounts:** signing in, roles, invitations, that a free name is accepted, that data with namesakes starts, and that disabling someone leaves their results alone.
 - **That questions from before seasons** keep their figures, and have no season.
@@ -77,7 +80,7 @@ Admins and whoever runs the server are trusted, and shouldn't compete for a priz
 
 Names are compared ignoring case, accents, spaces and invisible characters. Other look-alikes aren't caught, such as letters from another alphabet, a 1 for an l, or a name that's typed backward and shown right to left. Anyone who is signed in can learn that a name is in use, even by an invitee, by trying to take it.
 
-A finished season keeps its figures even if one of its questions is later canceled. If it had few questions, they can still show what someone said on that one, as everyone could see while it was resolved.
+A finished season keeps its figures even if one of its questions is later canceled. If it had few questions, they can still show what someone said on that one, as everyone could see while it was resolved. So can someone's total, however many questions there were: less their other rows, it leaves their points on the ones that are hidden.
 
 The test for luck is approximate, and takes the questions to be independent. It's weakest near 100% on a few questions: someone whose 97% is exactly right has a one in six chance of being "Overconfident" after six.
 
@@ -85,7 +88,7 @@ Once a season has been started, a release from before seasons won't start on the
 
 Keep the server's clock right. Someone who forecast while it was days fast can't revise until that date comes. A slow clock can backdate a forecast as far as its author's last one, or the question's first day if they have none.
 
-The leaderboard is worked out from every forecast on a resolved question. With 300,000 of those it takes at least a third of a second. A running season of that size takes as long, on its page and again for each record, and a finished one takes almost none. A question's results come in one reply, which loaded with 33 MB of reasons and failed with 128 MB.
+The leaderboard is worked out from every forecast on a resolved question. With 300,000 of those it takes at least a third of a second. A running season of that size takes as long, on its page, for each record, and each time that someone else's points are picked. A finished one takes almost none. A question's results come in one reply, which loaded with 33 MB of reasons and failed with 128 MB.
 
 ## Working on it
 
@@ -96,7 +99,7 @@ The leaderboard is worked out from every forecast on a resolved question. With 3
 
 Start at src/rows.stet and src/state.stet for the data and its rules, src/access.stet for who sees what, and src/scoring.stet and share/points.stet for the scores. Seasons are in src/seasons.stet and src/season_results.stet. The claims compare the scores with src/daily.stet and src/ledger.stet. The page is in site/src/.
 
-The page uses Stet's look, data tables, tabs, dialogs, menus, toasts, tooltips and combobox. Stet has no charts, so those are drawn here. Questions are cards and a history is a list, and not data tables, since they're read as prose and have one natural order. Seasons are offered in a menu of links, and not in tabs, since there's no limit to how many there are.
+The page uses Stet's look, data tables, tabs, dialogs, menus, toasts, tooltips and combobox. Stet has no charts, so those are drawn here. Questions are cards and a history is a list, and not data tables, since they're read as prose and have one natural order. Seasons are offered in a menu of links, and not in tabs, since there's no limit to how many there are. "Whose points" is the browser's own select, and not the combobox, since it's read in the standings' order and isn't part of a form.
 
 ## Putting it online
 Stet's pages are experimental, and `stet doc KNOWN.pages` lists their known bugs.
