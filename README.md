@@ -9,54 +9,57 @@ Open http://127.0.0.1:8080, sign in, and invite your colleagues under People. Wi
 
 ## What's proved
 
-For every mutation, in `State.rules`:
+The proofs are about what the server saves and sends. How the page shows it is only tested.
+
+For every change that the server saves (`State.rules`):
 
 - A forecast is never changed or removed. A new one goes at the end of its author's own history, and is only saved while its question is open.
 - A forecast is never dated before its question, or before the forecast that it revises.
-- No history grows past 100 forecasts, and 10 more for each day since its question was posted.
+- On one question, a person has an allowance of 100 forecasts, and 10 more for each day since it was posted. Nobody goes over it.
 - Only moderators post, edit, clarify or rule on questions. A question is never removed or reopened, isn't reworded once it has a forecast, and isn't clarified once it has closed.
 - Rulings and clarifications are only added, in their maker's name. An outcome's day is between the day its question was posted and the day it closed.
 - A question, forecast, clarification or ruling is dated by the server, in the question's time zone. That zone and the question's first day never change.
-- Nobody is given a name that another account has, though namesakes in older data may keep theirs. Which spellings count as the same name is only tested.
+- Nobody is given a name that another account has, though namesakes in older data may keep theirs.
 - Only moderators start or rename seasons, and none is removed. No season is given another's name, or "All time".
-- A question only joins or leaves a season that's running. Its season and weight don't change once it has a forecast or has closed.
+- A question's season and weight don't change once it has a forecast or has closed.
+- A question only joins or leaves a season that's running, but the check of whether a season is running is only tested.
 - Only an admin finishes a season, in their own name, and not while it has an open question. It never reopens, and its name and its saved figures never change.
 
 For what the server answers, whatever is saved:
 
-- A call to disable or enable an account succeeds only for an admin. The compiler checks that no other code does either.
-- A forecast is accepted if its question is open and has the wording, season and weight that its author saw, unless they've used up that allowance or it would be out of date order. The percentage and the reason are saved as they were sent.
+- Only an admin's call can disable or enable an account. The compiler checks that just one function does this.
+- A forecast is accepted if its question is open and has the wording, season and weight that its author saw, unless they've used up their allowance, or the server's clock has gone back to before the question or their last forecast. The percentage and the reason are saved as they were sent.
 - A ruling that's accepted is the one in force, with the answer, the known day and the note that were sent.
 - A person's score on a question is what their whole history gives under the latest ruling: the squared error of the forecast that stood on each day before the outcome was known. The question's results, "You scored" and their record all have that score, and "All time" has its unweighted sum over all questions. Open and canceled questions add nothing.
 - "All time" has everyone with a scored day, once, and nobody else. A record has just the questions on which that person has one.
-- A resolved question's results have everyone who forecast on it, once, with their whole history in order. Any other question's results are empty.
+- A resolved question's results have everyone who forecast on it, once, with their whole history in order. How their score is split among those forecasts is only tested. An open or canceled question's results are empty.
 - "Your history" and "You say" come from the caller's own forecasts, and none is left out of the history.
 - In "All time", in a running season and on a question, more points mean a better rank, equal points share one, and someone with no scored day has none. People come in order of rank and then of name.
 - A running season lists just its own questions, and ranks just those who have a scored day on one. Their points, there and on their records, are exactly the weighted sum over its resolved questions. Their days and errors aren't weighted.
-- A season is finished just if an admin asks, it's running, none of its questions is open, and they've had as many rulings as the admin saw. What's saved is its questions and its leaderboard as they then stood.
+- A request to finish a season succeeds just if it's an admin's, the season is running, none of its questions is open, and they have the same number of rulings as when the admin looked. What's saved is its questions and its leaderboard as they then stood.
 - A finished season's questions, weights, outcomes, standings and chart figures are those that were saved, whatever has been ruled since. So are its rank and points on a record.
 - A season's list of questions has the figures of the person who was asked for if they're ranked in it, and otherwise the viewer's.
 - Unless it's hidden, each row there has their last forecast that counted, their scored days, and the weight times what their history scores, under the outcome that the season counts. With no scored day it has just their latest forecast, if there is one.
-- Their total is their points in that season's standings, and they have none just if they aren't ranked. In a running season, the points in their rows add up exactly to it.
+- Their total is their points in that season's standings, and they have none just if they aren't ranked. In a running season, the points in their rows add up exactly to it. That a finished season's rows agree with its total is only tested.
 
 For the scoring rule itself:
 
 - A forecast that's entered on or after the known day, or replaced the same day, changes no score. A revision never changes an earlier day's score, and nobody is scored for more days than have passed since they began.
 - For one day, saying what you believe has the best expected points.
-- Given someone's scored forecasts, the verdict is "Overconfident" or "Too modest" just when three questions count and their gap passes both tests in NOTES.md, and it's the one that the gap points to. The two percentages are only tested, and so is that the leaderboard judges each person on their own forecasts.
+- Someone is called "Overconfident" or "Too modest" just when they've taken a side on three or more scored questions, and the gap between how sure and how often right passes both tests in NOTES.md. They get the verdict that the gap points to. Working out those two percentages is only tested, and so is that each person is judged on their own forecasts.
 
 For secrecy:
 
 - The three functions in src/access.stet that open a saved forecast give it only to its owner, or while its question is resolved. The compiler checks that no other code that's built can open one, apart from the rules, and that no index is built from what one says.
-- A row in a season's list is hidden just if it's someone else's and its question is now open or canceled, even in a finished season. It then has no forecast, days or points, and doesn't say whether they forecast.
+- A row in a season's list is hidden just if it's someone else's and its question is now open or canceled, even in a finished season. It then has no forecast, days or points, and doesn't say whether they forecast. But a finished season's totals can still give it away, as Limits explains.
 - The queries for questions, histories, results, records and leaderboards refuse a signed-in caller only if there's no such question, person or season. So their refusals can't give a forecast away.
 
 ### Where the proofs stop
 
 - They begin once a call has been signed in and decoded, and end at what it returns. They say nothing of a call that panics or runs out of time or disk, and they trust Stet's store and the server's clock.
 - Code that can't open a forecast can still count it, see whose it is, or compare it with a guess. That no reply gives a forecast away like this is only tested.
-- They take the day that a moment falls on in a time zone, and which of two names sorts first, from code that's only tested.
-- Those about one's own history and score suppose that each saved forecast is owned by its author. That's proved of every forecast that this server saves. But no rule is checked again on rows that come from a backup or another release.
+- They rely on code that's only tested to say what day it is in a time zone, which of two names sorts first, and which spellings count as the same name, for a person or a season.
+- No rule is checked again on data from a backup or another release. The proofs about one's own history and score suppose that each forecast there is marked as its author's, as is proved of those that this server saves.
 
 ## What's checked at run time
 
