@@ -77,3 +77,17 @@ test "a question that's saved in Etc/GMT+8 keeps its days, and is shown in UTC�
     expect bo.send(Server.questions.list()).map(it => it.zone) == ["Etc/GMT+8", "Etc/GMT+8"]
   })
 }
+
+test "typing any offset finds it, and nothing on the other side of UTC" with scenarios, test_tabs {
+  set_time_limit(2m)
+  play(() => {
+    tab = signed_in("admin").open_tab("/new")
+    (typed_sign, sign, furthest) = each(("+", "+", 14), ("-", "−", 12), ("−", "−", 12))
+    for hours in 1..=furthest {
+      for base in ["GMT", "UTC"] {
+        offered = offered_for(tab, "{base}{typed_sign}{hours}")
+        expect offered.has("UTC{sign}{hours}") and offered.all(it => it.starts_with("UTC{sign}"))
+      }
+    }
+  })
+}
