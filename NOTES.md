@@ -23,6 +23,7 @@ Forecasts:
 - On one question, a person enters at most 100 forecasts, and 10 more for each day since it was posted. So nobody can swamp the results, and everyone can revise every day.
 - The server dates each forecast, so no forecaster can choose its day. If its clock is at a day before the question was posted, or before that person's last forecast, it refuses the forecast.
 - Each question has one time zone, which the moderator picks when posting it. Every date on it, including its first day, goes by that zone, for everyone.
+- A zone that's shown as so many hours ahead of UTC, or behind it, really is.
 - Only an open question takes forecasts or clarifications, and a question that has closed never opens again.
 - A question's wording can't change once anyone has forecast on it. Its time zone and its first day never change, and it's never removed.
 
@@ -58,6 +59,7 @@ Seasons:
 - Everyone can see how many people have forecast on an open question, but not who.
 - A day before someone's first forecast earns them nothing, just as a forecast of 50% would, and isn't in their average error.
 - People with equal points share a rank, and come in order of name, ignoring case and accents. Someone with no scored day has no rank: they come last on a question, and aren't on the leaderboard.
+- A zone that's just an offset is offered and shown as "UTC+8" or "UTC−8", and never by the tz database's name, which has the opposite sign. In the search for a zone, "GMT" also finds "UTC", and a hyphen finds a minus.
 - A question's expected date is only a guide, and can't be set in the past. So editing an overdue question, even just its season or weight, takes a new date. Forecasting goes on until a moderator closes the question.
 - A canceled question isn't scored, and its forecasts aren't shown to anyone else unless a later ruling resolves it.
 - If a question is reworded, clarified or ruled on while a moderator is ruling on it, they have to look again first. For rulings and forecasts alike, a change of season or weight counts as a rewording, and renaming the season doesn't.

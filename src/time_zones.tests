@@ -34,9 +34,9 @@ test "a question that's posted in GMT+8 has days that end at 16:00 UTC" with sce
     tab.close()
 
     id = ann.send(Server.questions.list())[0].id
-    move_clock(3 * 24h + 6h + 58m)  // It was 09:00 on March 1, and a few seconds.
+    move_clock(3 * 24h + 6h + 59m)  // It was 09:00 on March 1, and a few seconds.
     forecast(ann, id, 100)
-    move_clock(3m)
+    move_clock(2m)
     forecast(bo, id, 100)
     resolve(mo, id, :yes, 5)
     expect scores(ann, id) == ["ann 2027-03-04 1 2500", "bo 2027-03-05 0 0"]

@@ -35,7 +35,12 @@ pub fn percent_text(percent: Int?) -> Text { "{percent else return no_figure}%" 
 
 pub fn days_text(days: Int) -> Text { days.with_noun("day", "days") }
 
-pub fn zone_text(zone: Str) -> Text { zone.replace("_", " ") }
+// The tz database's signs are backward: its "Etc/GMT+8" is eight hours behind UTC.
+pub fn zone_text(zone: Str) -> Text {
+  if zone.strip_prefix("Etc/GMT+") is some(hours) { return "UTC−{hours}" }
+  if zone.strip_prefix("Etc/GMT-") is some(hours) { return "UTC+{hours}" }
+  zone.replace("_", " ")
+}
 
 pub view Rank(rank: Int?) {
   if rank is some(place) {

@@ -104,7 +104,7 @@ view SeasonFields(edit wording: Draft<Wording>, listed: List<ListedSeason>) {
 view ZoneField(zones: moderation.Zones) {
   var typed = ""
   var usual = zones.last_used else locale.zone_name() else "UTC"
-  live options = zones.names.map(zone_option).filter(it => text_search.contains(it.label, @typed))
+  live options = zones.names.map(zone_option).filter(it => is_match(it.label, @typed))
 
   <Hinted label="Time zone" hint="Each day of this question ends at midnight here, for everyone.">
     <combobox.SearchableSelect
@@ -115,6 +115,12 @@ view ZoneField(zones: moderation.Zones) {
       required
     />
   </Hinted>
+}
+
+// "GMT-5" finds "UTC−5" too.
+fn is_match(label: Str, typed: Str) -> Bool {
+  as_offset = typed.upper_ascii().replace("GMT", "UTC").replace("-", "−")
+  text_search.contains(label, typed) or text_search.contains(label, as_offset)
 }
 
 fn zone_option(name: Text) -> combobox.Option {
