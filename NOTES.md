@@ -2,8 +2,7 @@
 
 ## Open questions for the owner
 
-- "Whose points" was asked to show someone's latest forecast if none has counted, or a dash if they have none. On an open or a canceled question, that would tell others what they said, or that they forecast at all. So the rule on secrecy is kept, and such a row says "Hidden". Is that what you want?
-- If a finished season counted a question that has been canceled since, someone else's days and points on it say "Hidden" too, since they'd give the forecast away. Their total still includes those points, so it can be worked out what the hidden rows add up to. Should a finished season show them anyway?
+None.
 
 ## Rules that must always hold
 

@@ -79,7 +79,7 @@ Only a moderator can set someone else's name. The proved rules in `State.rules` 
 
 ## Limits
 
-Admins and whoever runs the server are trusted, and shouldn't compete for a prize. An admin can disable a rival, whose forecasts go on being scored. Whoever runs the server can read its data folder, including the open forecasts. Its log shows who forecast and when.
+Admins and whoever runs the server are trusted, and shouldn't compete for a prize. An admin can disable a rival, whose forecasts go on being scored. A moderator who competes can decide a season, since they choose its questions, their weights and their outcomes. Whoever runs the server can read its data folder, including the open forecasts. Its log shows who forecast and when.
 
 Names are compared ignoring case, accents, spaces and invisible characters. Other look-alikes aren't caught, such as letters from another alphabet, a 1 for an l, or a name that's typed backward and shown right to left. Anyone who is signed in can learn that a name is in use, even by an invitee, by trying to take it.
 
@@ -89,7 +89,7 @@ The test for luck is approximate, and takes the questions to be independent. It'
 
 Once a season has been started, a release from before seasons won't start on the data.
 
-Keep the server's clock right. Someone who forecast while it was days fast can't revise until that date comes. A slow clock can backdate a forecast as far as its author's last one, or the question's first day if they have none.
+Keep the server's clock right. Someone who forecast while it was days fast can't revise until that date comes. A slow clock can backdate a forecast as far as its author's last one, or the question's first day if they have none. A ruling on a slow clock closes its question early for good: no correction can give a later known day, so forecasts from that day on never count.
 
 The leaderboard is worked out from every forecast on a resolved question. With 300,000 of those it takes at least a third of a second. A running season of that size takes as long, on its page, for each record, and each time that someone else's points are picked. A finished one takes almost none. A question's results come in one reply, which loaded with 33 MB of reasons and failed with 128 MB.
 
