@@ -1,0 +1,103 @@
+// Starts the server on data that an earlier release could save, and that this one wouldn't.
+import test_tabs { css }
+import server/members
+import server/private_rows { Private }
+import server/rules
+import server/saved_state
+import server/scenarios
+import server/store
+import ../share/points { Answer, Percent, Score }
+import ./account { signed_in }
+import ./calibration { Band, Calibration }
+import ./main { play_with, rows_of }
+import ./rows {
+  Counted, FinalStanding, Finish, Forecast, ForecastKey, Outcome, Question, Ruling, Season,
+}
+import ./state { UserName, march, worded_in }
+
+// This has no rules.
+type LaxState {
+  names: store.Table<Text, UserName> = store.Table(),
+  questions: store.Table<Text, Question> = store.Table(),
+  forecasts: store.Table<ForecastKey, Private<Forecast>> = store.Table(),
+  seasons: store.Table<Text, Season> = store.Table(),
+  finishes: store.Table<Text, Finish> = store.Table(),
+}
+
+LaxState is store.Tables
+
+LaxState is saved_state.Stored {
+  keeps_members = true
+  keeps_jobs = true
+
+  fn rules(_before: LaxState, _after: LaxState, edit _tx: saved_state.Tx) {}
+}
+
+const lax_database = saved_state.Database<LaxState>.new()
+
+// `save` is given the id of Ann's account.
+fn save_with_ann(name: UserName, save: fn(edit LaxState, Str)) {
+  with saved_state.Store = lax_database.open(state.store_options) {
+    password = members.hash_password("a-password", lax_database)
+    lax_database.change(rules.no_caller(), (db, tx) => {
+      ann = members.add_account(edit tx, "ann@example.com", password, lax_database)
+      db.names.insert(ann.id, name)
+      save(edit db, ann.id)
+    })
+  }
+}
+
+// Ann said 100% on ten questions and was wrong on five, and 51% on ten that were all yes.
+fn save_justified_spring(edit db: LaxState, ann_id: Str) {
+  var questions = List<Counted>()
+  for i in 0..20 {
+    (id, percent) = ("q{i}", Percent(if i < 10 { 100 } else { 51 }))
+    outcome = Outcome { answer: if i < 5 { :no } else { :yes }, known_on: march(0) }
+    question = Question {
+      wording: worded_in("spring", 1, "Will it?"),
+      zone: "UTC",
+      opened_on: march(-1),
+      rulings: [Ruling { outcome, note: "", moderator_id: ann_id, made_on: march(0) }],
+    }
+
+    db.questions.insert(id, question)
+    forecast = Forecast { percent, reason: "", day: march(-1) }
+    db.forecasts.insert((id, ann_id, 0), Private(ann_id, forecast))
+    questions.push(Counted(id, question, 1))
+  }
+
+  score = Score { days: 20, error: 74_010 }
+  standing = FinalStanding {
+    person_id: ann_id,
+    rank: 1,
+    score,
+    weighted: score,
+    question_count: 20,
+    calibration: Calibration { days: 20, confidence: 76, right: 75 },
+    judgment: :justified,
+  }
+
+  db.seasons.insert("spring", Season { name: "Spring" })
+  db.finishes.insert("spring", Finish {
+    admin_id: ann_id,
+    questions,
+    standings: [standing],
+    bands: [],
+  })
+}
+
+fn main_on_justified_spring() -> u8 {
+  save_with_ann("ann", (db, id) => save_justified_spring(edit db, id)) catch e { panic("{e}") }
+  main.main()
+}
+
+test "a season that finished before anyone could be uneven keeps its verdicts"
+    with scenarios, test_tabs {
+  play_with(main_on_justified_spring, () => {
+    figures = "1 a ann | −240.10 | 0.370 | 20 | 20 | 76% | 75%"
+    tab = signed_in("ann").open_tab("/leaderboard/seasons/spring")
+    expect rows_of(tab, ".standings tbody tr") == ["{figures} | Justified"]
+    tab.visit("/leaderboard/all-time")
+    expect rows_of(tab, ".standings tbody tr") == ["{figures} | Uneven"]
+  })
+}
