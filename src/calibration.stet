@@ -54,6 +54,8 @@ pub fn judge(by_question: [List<Scored>]) -> Judgment {
     }
   }
 
+  claim if result is :justified { not has_opposite_bands(by_question) }
+
   all = overall(by_question.flat_map(it => it)) else return :too_early
   if by_question.count(it => overall(it) is not none) < questions_to_judge { return :too_early }
 
@@ -93,4 +95,30 @@ spec fn has_telling_gap(by_question: [List<Scored>]) -> Bool {
     and (gap > 10 or gap < -10)
     and gap * gap * shown.days * shown.days
       > 4 * shown.confidence * (100 - shown.confidence) * squares
+}
+
+// Whether one band of confidence is overconfident, and another is too modest.
+spec fn has_opposite_bands(by_question: [List<Scored>]) -> Bool {
+  gaps = [
+    telling_gap_within(by_question, 51, 59),
+    telling_gap_within(by_question, 60, 69),
+    telling_gap_within(by_question, 70, 79),
+    telling_gap_within(by_question, 80, 89),
+    telling_gap_within(by_question, 90, 100),
+  ]
+  gaps.any(it => it > 0) and gaps.any(it => it < 0)
+}
+
+spec fn telling_gap_within(by_question: [List<Scored>], low: Int, high: Int) -> Int {
+  telling_gap(
+    by_question.map(all => all.filter(it => low <= max(it.percent, 100 - it.percent) <= high))
+  )
+}
+
+// How much surer than right these forecasts were, or 0 if that doesn't pass the tests.
+spec fn telling_gap(by_question: [List<Scored>]) -> Int {
+  forecasts = by_question.flat_map(it => it)
+  if forecasts.size > Size.max_items() { return 0 }  // No list in memory is that long.
+  shown = overall(forecasts) else return 0
+  if has_telling_gap(by_question) { shown.confidence - shown.right } else { 0 }
 }

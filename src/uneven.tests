@@ -1,7 +1,6 @@
 // Someone whose opposite mistakes cancel out. Every question here has one scored day.
 import test_tabs { BrowserTab, css }
 import server/scenarios { TestClient, kill, start }
-import ../share/points { Percent }
 import ./account { joined, signed_in }
 import ./finishing { finish_season }
 import ./forecasts { forecast }
