@@ -35,6 +35,7 @@ Scores:
 - Every day is scored against the latest ruling, whatever was clarified along the way. A finished season goes by the rulings that were in force when it finished.
 - Each scored day earns `25 − 100 × squared error` points, and people are ranked by their total. So a long question weighs more than a short one.
 - Nobody is called overconfident or too modest unless their gap passes both tests: `G > 10`, and `G² × D² > 4 × C × (100 − C) × S`. C and R are the whole percentages shown for how sure and how often right, and G is the gap between them. D is the days that count in those figures, and S is the sum of the square of each question's counted days.
+- Nobody is newly judged "Justified" while one of their bands of confidence is overconfident and another is too modest.
 - A ruling or a clarification is never changed or removed. A correction is added after it, in the name of whoever made it.
 
 Seasons:
@@ -45,7 +46,7 @@ Seasons:
 - A running season's points are exactly the sum, over its resolved questions, of the points on each times its weight. Its ranks go by those points. No other figure is weighted, and a question's own results and the all-time figures ignore seasons.
 - Someone's total under a season's questions is always their points in its standings. In a running season, the points in their rows add up exactly to it.
 - A season isn't finished while any of its questions is open, or if one has been ruled on since the admin looked. Everyone who is ranked first then wins, even on negative points.
-- Once a season is finished, its name, set of questions, figures, ranks and winners never change, whatever is ruled later.
+- Once a season is finished, its name, set of questions, figures, verdicts, ranks and winners never change, whatever is ruled later.
 
 ## Other rules that a user would notice
 
@@ -65,6 +66,7 @@ Seasons:
 - A moderator has to say why they cancel a question or correct a ruling.
 - Confidence is the probability given to the likelier side, so 20% is 80% confident of no. A forecast of 50% takes no side, and is left out of the confidence figures. The rest count once for each day that they stood.
 - Someone's confidence is justified if their average is within 10 percentage points of how often they were right. That's only judged once they've taken a side on three scored questions.
+- Each band of someone's confidence (51–59, 60–69, 70–79, 80–89 and 90–100) is judged by itself as a person is, on three or more questions and by both tests. Someone who would be "Justified" is "Uneven" instead if one band is overconfident and another is too modest. A sentence explains that wherever it's shown.
 - A gap above 10 that fails the second test is "Could be luck", which a sentence explains wherever it's shown. The charts don't name their regions for verdicts, since someone can be in one by luck.
 - Someone whose account is disabled keeps their forecasts and their place on the leaderboard. Their forecasts go on standing and being scored. The admin is told so before they confirm, in words that don't show where the person has forecast.
 - Only an admin can withdraw the invitation of someone who is disabled, since inviting them again would enable them.

@@ -46,7 +46,9 @@ For the scoring rule itself:
 
 - A forecast that's entered on or after the known day, or replaced the same day, changes no score. A revision never changes an earlier day's score, and nobody is scored for more days than have passed since they began.
 - For one day, saying what you believe has the best expected points.
-- Someone is called "Overconfident" or "Too modest" just when they've taken a side on three or more scored questions, and the gap between how sure and how often right passes both tests in NOTES.md. They get the verdict that the gap points to. Working out those two percentages is only tested, and so is that each person is judged on their own forecasts.
+- Someone is called "Overconfident" or "Too modest" just when they've taken a side on three or more scored questions, and the gap between how sure and how often right passes both tests in NOTES.md. They get the verdict that the gap points to.
+- Nobody is newly judged "Justified" while one of their bands is overconfident by those tests and another is too modest. They're "Uneven" just if that's so and their averages alone would be "Justified".
+- Working out the two percentages behind a verdict is only tested, and so is that each person is judged on their own forecasts.
 
 For secrecy:
 
@@ -67,7 +69,7 @@ Only a moderator can set someone else's name. The proved rules in `State.rules` 
 
 ## What's only tested
 
-- **The confidence figures:** how sure, how often right, the bands, and the choice among the other three verdicts. Random tournaments are played on the server and on a plain model, in four time zones and two seasons, and these are compared along with the scores and ranks.
+- **The confidence figures:** how sure, how often right, the bands, and whether averages that fail the tests are "Justified", "Could be luck" or "Too early to say". Random tournaments are played on the server and on a plain model, in four time zones and two seasons, and these are compared along with the scores and ranks. So are the verdicts on a thousand longer records.
 - **The rest of each reply:** names, dates, statuses, counts of forecasters, and the lists of rulings and clarifications. So is the rounding of the average error.
 - **The rest about seasons:** which one the leaderboard opens on, which ones a record lists, a running one's rank there, the order in which a finished one shows people, and which of its questions are marked. The page picks the winners, as those who are ranked first. It also lists the people under "Whose points", keeps that choice in the address, and works out the form's season points a day.
 - **That no part of a reply depends on a hidden forecast.** Three tests each play a scene twice, and check that nobody else is sent anything different. They change what was forecast, who forecast, and what was forecast on a question that was canceled after its season finished.
@@ -87,7 +89,9 @@ A finished season keeps its figures even if one of its questions is later cancel
 
 The test for luck is approximate, and takes the questions to be independent. It's weakest near 100% on a few questions: someone whose 97% is exactly right has a one in six chance of being "Overconfident" after six.
 
-Once a season has been started, a release from before seasons won't start on the data.
+"Uneven" only catches opposite mistakes that are in different bands, and that each pass the tests by themselves. So someone is still "Justified" if their mistakes cancel within one band, as between 90% and 100% or between yes and no, or if just one band is clearly wrong, because the others have under three questions or could be luck. Wrong twice at 100% and right five times at 51% is "Justified". A season that finished before there was such a verdict keeps those that it had.
+
+Once a season has been started, a release from before seasons won't start on the data. Nor can one from before "Uneven" read a finished season that has that verdict.
 
 Keep the server's clock right. Someone who forecast while it was days fast can't revise until that date comes. A slow clock can backdate a forecast as far as its author's last one, or the question's first day if they have none. A ruling on a slow clock closes its question early for good: no correction can give a later known day, so forecasts from that day on never count.
 

@@ -9,7 +9,7 @@ pub data Calibration { days: Int, confidence: Int, right: Int }
 // The forecasts whose confidence was from `low` to `high`.
 pub data Band { key low: Int, high: Int, calibration: Calibration }
 
-pub type Judgment = justified | too_modest | overconfident | could_be_luck | too_early
+pub type Judgment = justified | too_modest | overconfident | could_be_luck | too_early | uneven
 
 const band_limits = [(51, 59), (60, 69), (70, 79), (80, 89), (90, 100)]
 const questions_to_judge = 3
@@ -38,9 +38,12 @@ fn rounded(total: Int, days: Int) -> Int { (total + days / 2) / days }
 // Leaves out the bands that are empty.
 pub fn bands(forecasts: [Scored]) -> List<Band> {
   band_limits.filter_map(((low, high)) => {
-    within = forecasts.filter(it => low <= confidence(it) <= high)
-    overall(within).map(calibration => Band { low, high, calibration })
+    overall(within(forecasts, low, high)).map(calibration => Band { low, high, calibration })
   })
+}
+
+fn within(forecasts: [Scored], low: Int, high: Int) -> List<Scored> {
+  forecasts.filter(it => low <= confidence(it) <= high)
 }
 
 // This goes by the rounded figures, so that it agrees with those that are shown.
@@ -55,6 +58,26 @@ pub fn judge(by_question: [List<Scored>]) -> Judgment {
   }
 
   claim if result is :justified { not has_opposite_bands(by_question) }
+  claim (result is :uneven)
+    == (judge_average(by_question) is :justified and has_opposite_bands(by_question))
+
+  verdict = judge_average(by_question)
+  if verdict is not :justified { return verdict }
+
+  by_band = band_limits.map(((low, high)) => judge_band(by_question, low, high))
+  if by_band.has(:overconfident) and by_band.has(:too_modest) { :uneven } else { :justified }
+}
+
+fn judge_band(by_question: [List<Scored>], low: Int, high: Int) -> Judgment {
+  claim (result is :overconfident) == (telling_gap_within(by_question, low, high) > 0)
+  claim (result is :too_modest) == (telling_gap_within(by_question, low, high) < 0)
+
+  judge_average(by_question.map(it => within(it, low, high)))
+}
+
+fn judge_average(by_question: [List<Scored>]) -> Judgment {
+  claim (result is :overconfident) == (telling_gap(by_question) > 0)
+  claim (result is :too_modest) == (telling_gap(by_question) < 0)
 
   all = overall(by_question.flat_map(it => it)) else return :too_early
   if by_question.count(it => overall(it) is not none) < questions_to_judge { return :too_early }

@@ -14,6 +14,7 @@ import ./people { invited }
 import ./questions
 import ./results
 import ./rows { Weight }
+import ./scoring { Scored }
 import ./season_results { SeasonPage, Showing, season_page }
 import ./seasons { started }
 import ./state { march, worded, worded_in }
@@ -109,6 +110,18 @@ fn bands_of(days: [ScoredDay]) -> List<Band> {
 }
 
 fn judgment_of(by_question: [List<ScoredDay>]) -> Judgment {
+  by_band = [5, 6, 7, 8, 9].map(tens => {
+    judgment_of_average(
+      by_question.map(days => days.filter(it => min(sureness(it) / 10, 9) == tens))
+    )
+  })
+
+  on_average = judgment_of_average(by_question)
+  is_uneven = on_average is :justified and by_band.has(:overconfident) and by_band.has(:too_modest)
+  if is_uneven { :uneven } else { on_average }
+}
+
+fn judgment_of_average(by_question: [List<ScoredDay>]) -> Judgment {
   if by_question.count(days => days.any(it => it.percent != 50)) < 3 { return :too_early }
   overall = calibration_of(by_question.flat_map(it => it)) else panic("they've taken a side")
   (sure, gap) = (overall.confidence, (overall.confidence - overall.right).abs())
@@ -119,6 +132,41 @@ fn judgment_of(by_question: [List<ScoredDay>]) -> Judgment {
   }
 
   if overall.confidence > overall.right { :overconfident } else { :too_modest }
+}
+
+// The tournaments below are too short for anyone to be uneven.
+test "longer records get the verdicts that the model gives" {
+  var rng = random.new(1), reached = Set<Judgment>()
+  for _ in 0..1_000 {
+    // Each habit is how sure someone says they are, and how often they're then right.
+    habits = List.filled_by(2 + rng.below(2), _ => (50 + rng.below(51), 25 * (1 + rng.below(4))))
+    var scored = List<List<Scored>>(), modeled = List<List<ScoredDay>>()
+    for _ in 0..rng.below(30) {
+      (answer, truth) = if rng.below(2) == 0 { (Answer.yes, 100) } else { (Answer.no, 0) }
+      history = List.filled_by(1 + rng.below(2), _ => {
+        (sure, right) = habits[rng.below(habits.size)]
+        says_yes = (rng.below(100) < right) == (answer is :yes)
+        Scored {
+          percent: Percent(if says_yes { sure } else { 100 - sure }),
+          days: rng.below(4),
+          answer,
+        }
+      })
+
+      modeled.push(history.flat_map(it => List.filled(it.days, ScoredDay {
+        entry: 0,
+        percent: it.percent,
+        truth,
+      })))
+
+      scored.push(history)
+    }
+
+    expect calibration.judge(scored) == judgment_of(modeled)
+    reached.add(judgment_of(modeled))
+  }
+
+  expect reached.size == Judgment.all.size
 }
 
 // ## Playing it on the server

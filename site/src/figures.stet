@@ -55,9 +55,12 @@ pub view JudgmentBadge(judgment: Judgment) {
     :justified => <span class="badge success">"Justified"</span>
     :too_modest => <span class="badge primary">"Too modest"</span>
     :overconfident => <span class="badge warning">"Overconfident"</span>
+    :uneven => <span class="badge warning">"Uneven"</span>
     :could_be_luck => <span class="badge">"Could be luck"</span>
     :too_early => <span class="badge">"Too early to say"</span>
   }
 }
 
 pub const luck_explanation = "“Could be luck” means that chance alone could explain the gap between how sure someone was and how often they were right."
+
+pub const uneven_explanation = "“Uneven” means that someone was overconfident at one level of confidence and too modest at another, so their mistakes only cancel out on average."

@@ -11,7 +11,9 @@ import ../../src/leaderboard { Leaderboard, Standing }
 import ../../src/season_results
 import ../../src/seasons { ListedSeason }
 import ./confidence_charts { BandChart, PeopleChart }
-import ./figures { JudgmentBadge, Points, Rank, error_text, luck_explanation, percent_text }
+import ./figures {
+  JudgmentBadge, Points, Rank, error_text, luck_explanation, percent_text, uneven_explanation,
+}
 import ./layout { Shell }
 import ./season_tools { StartSeason }
 
@@ -75,6 +77,9 @@ pub view Board(board: Leaderboard, my_id: Text) {
   } else {
     <StandingsTable standings={board.standings} my_id={my_id}/>
     <p class="muted">{luck_explanation}</p>
+    if board.standings.any(it => it.judgment is :uneven) {
+      <p class="muted">{uneven_explanation}</p>
+    }
     <div class="columns">
       <section class="card stack">
         <hgroup>

@@ -5,7 +5,9 @@ import ../../share/points { Answer }
 import ../../src/leaderboard { ScoredQuestion, Standing }
 import ../../src/season_results
 import ./confidence_charts { BandChart }
-import ./figures { JudgmentBadge, Points, answer_text, days_text, error_text, luck_explanation }
+import ./figures {
+  JudgmentBadge, Points, answer_text, days_text, error_text, luck_explanation, uneven_explanation,
+}
 import ./layout { Shell }
 import ./season_places { SeasonPlaces }
 
@@ -23,6 +25,7 @@ view RecordScreen(id: Text) at "/forecasters/{id}" in Shell {
   if @board.standings.first_where(it => it.person_id == id) is some(standing) {
     <Totals standing={standing} ranked_count={@board.standings.size}/>
     if standing.judgment is :could_be_luck { <p class="muted">{luck_explanation}</p> }
+    if standing.judgment is :uneven { <p class="muted">{uneven_explanation}</p> }
     <div class="columns">
       <section class="card stack">
         <h2>"Scored questions"</h2>

@@ -2,7 +2,7 @@
 import fields
 import extra/data_table
 import ../../share/points { Percent }
-import ./figures { Points, luck_explanation }
+import ./figures { Points, luck_explanation, uneven_explanation }
 import ./layout { Shell }
 
 view ScoringScreen() at "/scoring" in Shell {
@@ -30,6 +30,10 @@ view ScoringScreen() at "/scoring" in Shell {
       <p>
         "A wider gap only makes you overconfident or too modest if it's more than luck would usually give, over as many questions as yours. "
         {luck_explanation}
+      </p>
+      <p>
+        "Each level of confidence, from the 50s to the 90s and 100%, is also judged by itself in the same way, which can make you uneven instead of justified. "
+        {uneven_explanation}
       </p>
       <h2>"Seasons weight their questions"</h2>
       <p>
