@@ -14,6 +14,7 @@ Who may see and do what:
 - An admin is a moderator who also gives out roles.
 - Only an admin can disable or enable an account, or finish a season.
 - No change gives someone a name that another account has, even an invited or a disabled one, and even when two people ask at once.
+- No name, season's name or title changes how the words and figures around it read.
 
 Forecasts:
 
@@ -55,6 +56,7 @@ Seasons:
 - A renaming or an invitation whose name is taken is refused beside the field, and the typing stays. Such an invitation adds no account and sends no mail. A name is free again once its owner is renamed, or their invitation is withdrawn.
 - People may respell their own name, and an invitation may be resent under the same name. Namesakes in older data may keep or respell theirs, but can't take it back once they've left it to the other.
 - An admin who's added from the settings gets the first free name of "Admin", "Admin 2" and so on.
+- A name or a title runs in its own direction, so an Arabic or Hebrew one reads from right to left. It's saved as it was typed, but shown without any characters that override, embed or isolate a direction.
 - A probability is a whole percentage from 0 to 100. It may have a reason, which is revealed with it.
 - Everyone can see how many people have forecast on an open question, but not who.
 - A day before someone's first forecast earns them nothing, just as a forecast of 50% would, and isn't in their average error.

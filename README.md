@@ -85,6 +85,8 @@ Admins and whoever runs the server are trusted, and shouldn't compete for a priz
 
 Names are compared ignoring case, accents, spaces and invisible characters. Other look-alikes aren't caught, such as letters from another alphabet, a 1 for an l, or a name that's typed backward and shown right to left. Anyone who is signed in can learn that a name is in use, even by an invitee, by trying to take it.
 
+If a name or a title changes while someone is editing it, Stet's own message quotes the new one. site/catalogs/en.json sets that apart, but can't drop characters from it, so one that's built to break out of an isolate can still turn that sentence around.
+
 A finished season keeps its figures even if one of its questions is later canceled. If it had few questions, they can still show what someone said on that one, as everyone could see while it was resolved. So can someone's total, however many questions there were: less their other rows, it leaves their points on the ones that are hidden.
 
 The test for luck is approximate, and takes the questions to be independent. It's weakest near 100% on a few questions: someone whose 97% is exactly right has a one in six chance of being "Overconfident" after six.

@@ -65,7 +65,7 @@ fn shows_loose_text(tab: BrowserTab) -> Bool {
   if tab.texts(css("bdi, option")).any(it => has_loose_text(it.replace("ש", ""))) { return true }
 
   var around = tab.texts(css("body")).join(" ")
-  for apart in tab.texts(css("bdi")) {
+  for apart in tab.texts(css("bdi, select")) {
     (before, after) = around.cut_text(apart)
     around = "{before}{after else ""}"
   }
@@ -119,5 +119,18 @@ test "every name and title is set apart from what's around it, on every screen"
     expect admin.send(finishing(admin, running)) fails e
       and e.message.contains("ש")
       and not has_loose_text(e.message)
+  })
+}
+
+// These are Stet's words, which site/catalogs/en.json adjusts.
+test "a form sets apart the name that was saved while it was open" with scenarios, test_tabs {
+  play(() => {
+    bo = joined("bo")
+    tab = bo.open_tab("/account")
+    tab.type("Name", "Robert")
+    rename_to(bo, "Bo\u{202e}")
+    scenarios.wait(5s)
+    tab.click("Change name")
+    expect tab.has_text(css("form"), "to “\u{2068}Bo\u{202e}\u{2069}” while you were editing.")
   })
 }

@@ -1,6 +1,7 @@
 // Starting, renaming and finishing seasons.
 import calls { Edit, Seen }
 import server/backend { Staff, Tx, User }
+import ../share/direction { isolated }
 import ./access
 import ./leaderboard
 import ./ledger
@@ -78,7 +79,7 @@ export mutation finish(_: Staff, edit db: State, edit tx: Tx, seen: Seen<FinishB
   questions = access.season_questions(db, id)
   open = questions.filter(it => it.ruling_count == 0)
   if not open.is_empty() {
-    titles = open.map(it => "“{access.question(db, it.id).wording.title}”").join(", ")
+    titles = open.map(it => "“{isolated(access.question(db, it.id).wording.title)}”").join(", ")
     fail calls.invalid("First resolve or cancel what's still open: {titles}.")
   }
 

@@ -3,13 +3,15 @@ import locale
 import widgets/dialog
 import ../../src/moderation
 import ../../src/questions { ShownClarification }
+import ./figures { Isolated }
 import ./layout { Hinted }
 
 pub view Clarifications(clarifications: List<ShownClarification>) {
   for i, clarification in clarifications key i {
     <aside class="clarification">
       <small class="muted">
-        "Clarified by {clarification.moderator} on {locale.date(clarification.made_on)}"
+        "Clarified by " <Isolated text={clarification.moderator}/>
+        " on {locale.date(clarification.made_on)}"
       </small>
       <p class="prose">{clarification.text}</p>
     </aside>

@@ -1,5 +1,6 @@
 // Charts of how sure people were, across, against how often they were right, up.
 import avatar { Avatar }
+import ../../share/direction { isolated }
 import ../../src/calibration { Band, Calibration }
 import ../../src/leaderboard { Standing }
 import ./figures { days_text }
@@ -15,7 +16,7 @@ pub view PeopleChart(standings: List<Standing>, my_id: Text) {
         class.mine={standing.person_id == my_id}
         style.left="{across(calibration.confidence)}%"
         style.bottom="{calibration.right}%"
-        data-tip="{standing.name}: {describe(calibration)}"
+        data-tip="{isolated(standing.name)}: {describe(calibration)}"
       >
         <Avatar name={standing.name}/>
       </span>

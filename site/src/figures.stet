@@ -1,6 +1,10 @@
-// How numbers, answers and time zones are written.
+// How names, numbers, answers and time zones are written.
+import ../../share/direction { without_controls }
 import ../../share/points { Answer }
 import ../../src/calibration { Judgment }
+
+// A name or a title, which runs in its own direction and leaves what's around it alone.
+pub view Isolated(text: Str) { <bdi>{without_controls(text)}</bdi> }
 
 // Points are kept in hundredths, so 1875 is "+18.75".
 pub fn points_text(hundredths: Int) -> Text {

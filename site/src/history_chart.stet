@@ -3,6 +3,7 @@ import locale
 import time
 import ../../src/forecasts { Entry }
 import ../../src/questions { Summary }
+import ./figures { Isolated }
 import ./plot { Plot, Tick }
 import ./timeline
 
@@ -45,7 +46,7 @@ pub view HistoryChart(
     </Plot>
     if @lines.size > 1 {
       <figcaption class="row">
-        <span class="picked">{name}</span>
+        <span class="picked"><Isolated text={name}/></span>
         <span class="average">"Everyone's average"</span>
         <span class="anyone">"Others"</span>
       </figcaption>

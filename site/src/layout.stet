@@ -5,6 +5,7 @@ import router
 import widgets/toasts
 import widgets/tooltips
 import ../../src/account
+import ./figures { Isolated }
 import ./sign_in { SignInAgain }
 
 // Goes around every screen, including the sign-in form.
@@ -55,7 +56,7 @@ pub view Shell(children: view()) in Layout {
       </nav>
       <div class="row">
         <a class="person" href="/account" aria-label="Your account">
-          <Avatar name={@me.name}/><span class="name wide-only">{@me.name}</span>
+          <Avatar name={@me.name}/><span class="name wide-only"><Isolated text={@me.name}/></span>
         </a>
         <button class="ghost small" on.click={Server.sign_out("/")}>"Sign out"</button>
       </div>

@@ -12,7 +12,8 @@ import ../../src/season_results
 import ../../src/seasons { ListedSeason }
 import ./confidence_charts { BandChart, PeopleChart }
 import ./figures {
-  JudgmentBadge, Points, Rank, error_text, luck_explanation, percent_text, uneven_explanation,
+  Isolated, JudgmentBadge, Points, Rank, error_text, luck_explanation, percent_text,
+  uneven_explanation,
 }
 import ./layout { Shell }
 import ./season_tools { StartSeason }
@@ -65,7 +66,7 @@ pub view SeasonMenu(listed: List<ListedSeason>, shown_id: Text?) {
         href="/leaderboard/seasons/{season.id}"
         aria-current={if shown_id == season.id { "page" }}
       >
-        {season.name}
+        <Isolated text={season.name}/>
       </MenuLink>
     }
   </Menu>
@@ -146,7 +147,9 @@ view StandingsTable(standings: List<Standing>, my_id: Text) {
     view cell(row, field) {
       match field {
         "name" => <a class="person" class.picked={row.id == my_id} href="/forecasters/{row.id}">
-          <Rank rank={row.rank}/><Avatar name={row.name}/><span class="name">{row.name}</span>
+          <Rank rank={row.rank}/>
+          <Avatar name={row.name}/>
+          <span class="name"><Isolated text={row.name}/></span>
         </a>
         "points" => <Points hundredths={row.points}/>
         "error" => "{error_text(row.error)}"

@@ -7,9 +7,11 @@ import extra/data_table { DataTable }
 import widgets/dialog
 import widgets/menus { Menu, MenuItem }
 import widgets/toasts
+import ../../share/direction { isolated }
 import ../../src/account
 import ../../src/people { Person }
 import ../../src/roles { Role }
+import ./figures { Isolated }
 import ./layout { Field, Shell }
 
 view PeopleScreen() at "/people" in Shell {
@@ -82,7 +84,7 @@ view PeopleTable(everyone: List<Person>, is_admin: Bool) {
     view cell(row, field) {
       match field {
         "name" => <span class="person">
-          <Avatar name={row.name}/><span class="name">{row.name}</span>
+          <Avatar name={row.name}/><span class="name"><Isolated text={row.name}/></span>
         </span>
         "actions" => if everyone.first_where(it => it.id == row.id and it.may_change)
             is some(person) {
@@ -116,7 +118,7 @@ view PersonMenu(person: Person, is_admin: Bool) {
 // The warning is the same for everyone, so that it doesn't show whether or where they've forecast.
 fn disable_if_confirmed(person: Person) {
   is_confirmed = await dialog.confirm(
-    "Disable {person.name}?",
+    "Disable {isolated(person.name)}?",
     detail: "They'll be signed out, and won't be able to revise. Any forecasts that they've made will go on standing, and will still be scored.",
     accept: "Disable account",
     is_destructive: true,

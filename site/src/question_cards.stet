@@ -2,7 +2,7 @@
 import icons { Icon }
 import locale
 import ../../src/questions { Summary }
-import ./figures { Points }
+import ./figures { Isolated, Points }
 import ./rulings { Verdict }
 
 pub view QuestionCards(listed: List<Summary>) {
@@ -13,7 +13,7 @@ pub view QuestionCards(listed: List<Summary>) {
 
 view QuestionCard(question: Summary) {
   <li class="card">
-    <h2><a href="/questions/{question.id}">{question.wording.title}</a></h2>
+    <h2><a href="/questions/{question.id}"><Isolated text={question.wording.title}/></a></h2>
     <small class="muted">
       "{timing(question)} · {question.forecaster_count.with_noun("forecaster", "forecasters")}"
     </small>
@@ -40,9 +40,9 @@ pub view SeasonTag(question: Summary, is_linked: Bool = false) {
     <Icon name={icons.trophy}/>
     <span>
       if is_linked {
-        <a href="/leaderboard/seasons/{placement.season_id}">{name}</a>
+        <a href="/leaderboard/seasons/{placement.season_id}"><Isolated text={name}/></a>
       } else {
-        {name}
+        <Isolated text={name}/>
       }
       " · Weight {placement.weight}"
     </span>

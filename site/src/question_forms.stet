@@ -5,6 +5,7 @@ import router
 import text_search
 import widgets/combobox
 import widgets/dialog
+import ../../share/direction { without_controls }
 import ../../src/moderation
 import ../../src/questions { Summary }
 import ../../src/rows { Wording }
@@ -90,7 +91,7 @@ view SeasonFields(edit wording: Draft<Wording>, listed: List<ListedSeason>) {
       // One that finishes while it's picked stays, or else its refusal would vanish with it.
       for season in listed
           if not season.is_finished or season.id == @wording.placement.season_id.text() {
-        <option value={season.id}>{season.name}</option>
+        <option value={season.id}>{without_controls(season.name)}</option>
       }
     </select>
   </Hinted>

@@ -6,7 +6,7 @@ import ../../src/forecasts { Entry }
 import ../../src/questions { Summary }
 import ../../src/results { PersonResult, ScoredEntry }
 import ../../src/rows { Outcome }
-import ./figures { Points, Rank, days_text, error_text, percent_text }
+import ./figures { Isolated, Points, Rank, days_text, error_text, percent_text }
 import ./history_chart { HistoryChart }
 import ./own_history { EntryRow }
 
@@ -79,7 +79,9 @@ view ScoreTable(results: List<PersonResult>, picked_id: Text, on.pick: Text) {
           aria-label="Show {row.name}'s history"
           on.click={on.pick(row.id)}
         >
-          <Rank rank={row.rank}/><Avatar name={row.name}/><span class="name">{row.name}</span>
+          <Rank rank={row.rank}/>
+          <Avatar name={row.name}/>
+          <span class="name"><Isolated text={row.name}/></span>
         </button>
         "points" => <Points hundredths={row.points}/>
         "error" => "{error_text(row.error)}"
@@ -93,7 +95,7 @@ view ScoreTable(results: List<PersonResult>, picked_id: Text, on.pick: Text) {
 
 view History(person: PersonResult, outcome: Outcome) {
   <section class="card stack">
-    <h2>"{person.name}'s history"</h2>
+    <h2><Isolated text={person.name}/>"'s history"</h2>
     <ol class="list history">
       for i, scored in person.history.reversed() key i {
         <EntryRow entry={scored.entry}><Earnings scored={scored} outcome={outcome}/></EntryRow>

@@ -1,10 +1,12 @@
 // One question.
 import locale
+import ../../share/direction { isolated }
 import ../../src/account
 import ../../src/forecasts
 import ../../src/questions { Summary }
 import ../../src/results
 import ./clarifications { Clarifications }
+import ./figures { Isolated }
 import ./forecast_form { ForecastForm }
 import ./layout { Shell }
 import ./moderator_tools { ModeratorTools }
@@ -21,7 +23,7 @@ view QuestionScreen(id: Text, edit person: Text? = none) at "/questions/{id}" in
   live everyone = await Server.results.of_question(id)
   live question = @page.summary
 
-  <title>{@question.wording.title}</title>
+  <title>{isolated(@question.wording.title)}</title>
   <header>
     <Heading question={@question}/>
     if @me.is_moderator { <ModeratorTools key={id} page={@page}/> }
@@ -47,7 +49,7 @@ view QuestionScreen(id: Text, edit person: Text? = none) at "/questions/{id}" in
 
 view Heading(question: Summary) {
   <hgroup>
-    <h1>{question.wording.title}</h1>
+    <h1><Isolated text={question.wording.title}/></h1>
     <p>
       "Posted {locale.date(question.opened_on)}"
       " · Answer expected by {locale.date(question.wording.expected_on)}"

@@ -1,12 +1,14 @@
 // One person's record on the questions that have been resolved.
 import fields
 import extra/data_table
+import ../../share/direction { isolated }
 import ../../share/points { Answer }
 import ../../src/leaderboard { ScoredQuestion, Standing }
 import ../../src/season_results
 import ./confidence_charts { BandChart }
 import ./figures {
-  JudgmentBadge, Points, answer_text, days_text, error_text, luck_explanation, uneven_explanation,
+  Isolated, JudgmentBadge, Points, answer_text, days_text, error_text, luck_explanation,
+  uneven_explanation,
 }
 import ./layout { Shell }
 import ./season_places { SeasonPlaces }
@@ -16,8 +18,8 @@ view RecordScreen(id: Text) at "/forecasters/{id}" in Shell {
   live board = await Server.leaderboard.current()
   live places = await Server.season_results.of_person(id)
 
-  <title>{@record.name}</title>
-  <h1>{@record.name}</h1>
+  <title>{isolated(@record.name)}</title>
+  <h1><Isolated text={@record.name}/></h1>
   if not @places.is_empty() {
     <SeasonPlaces places={@places} person_id={id}/>
     <h2>"All time"</h2>
@@ -97,7 +99,7 @@ view QuestionTable(questions: List<ScoredQuestion>, person_id: Text) {
   <data_table.Table table={@table} label="Scored questions">
     view cell(row, field) {
       match field {
-        "title" => <a href="/questions/{row.id}?person={person_id}">{row.title}</a>
+        "title" => <a href="/questions/{row.id}?person={person_id}"><Isolated text={row.title}/></a>
         "answer" => "{answer_text(row.answer)}"
         "points" => <Points hundredths={row.points}/>
         else => "{@table.cell_text(row, field)}"

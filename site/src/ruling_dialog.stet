@@ -6,7 +6,7 @@ import ../../share/points { Answer }
 import ../../src/moderation { Basis }
 import ../../src/questions { QuestionPage }
 import ../../src/rows { Note, Outcome }
-import ./figures { zone_text }
+import ./figures { Isolated, zone_text }
 import ./layout { Hinted }
 
 table Choice | label: Str                              | answer: Answer? {
@@ -34,7 +34,7 @@ pub view RulingDialog(page: QuestionPage, on.close) {
 
   <dialog.AlertDialog aria-label={@title} on.close={on.close()}>
     <form on.submit={await save(form)}>
-      <hgroup><h2>{@title}</h2><p>{@question.wording.title}</p></hgroup>
+      <hgroup><h2>{@title}</h2><p><Isolated text={@question.wording.title}/></p></hgroup>
       <fieldset>
         <legend>"What happened?"</legend>
         for choice in Choice.all {

@@ -2,7 +2,7 @@
 import locale
 import ../../src/questions { ShownRuling }
 import ../../src/rows { Outcome }
-import ./figures { answer_text }
+import ./figures { Isolated, answer_text }
 
 // Shows the ruling that's in force, and under it those that it corrects.
 pub view Rulings(rulings: List<ShownRuling>) {
@@ -16,7 +16,7 @@ pub view Rulings(rulings: List<ShownRuling>) {
           <strong>{describe(ruling.outcome)}</strong>
           if not ruling.note.is_blank() { <p class="prose">{ruling.note}</p> }
           <small class="muted">
-            "Recorded by {ruling.moderator} on {locale.date(ruling.made_on)}"
+            "Recorded by " <Isolated text={ruling.moderator}/> " on {locale.date(ruling.made_on)}"
           </small>
         </li>
       }

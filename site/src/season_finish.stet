@@ -6,7 +6,7 @@ import widgets/dialog
 import ../../src/leaderboard { Standing }
 import ../../src/season_results { SeasonPage }
 import ../../src/seasons { FinishBasis }
-import ./figures { Points }
+import ./figures { Isolated, Points }
 
 pub view FinishSeason(season: SeasonPage) {
   var is_open = false
@@ -32,12 +32,14 @@ view FinishDialog(season: SeasonPage, on.close) {
         await on.close()
       }
     >
-      <h2>"Finish {season.name}?"</h2>
+      <h2>"Finish " <Isolated text={season.name}/>"?"</h2>
       if not @open.is_empty() {
         <p>"It can't be finished while a question is open. Resolve or cancel these first:"</p>
         <ul class="still-open">
           for question in @open key question.counted.id {
-            <li><a href="/questions/{question.counted.id}">{question.title}</a></li>
+            <li>
+              <a href="/questions/{question.counted.id}"><Isolated text={question.title}/></a>
+            </li>
           }
         </ul>
       } else {
@@ -75,7 +77,7 @@ pub view Celebration(season: SeasonPage) {
       </h2>
       <WinnerList winners={winners}/>
     }
-    <small class="muted">"Finished by {admin}"</small>
+    <small class="muted">"Finished by " <Isolated text={admin}/></small>
   </div>
 }
 
@@ -83,7 +85,7 @@ view WinnerList(winners: List<Standing>) {
   <ul class="winners">
     for winner in winners {
       <li>
-        <Avatar name={winner.name}/><strong>{winner.name}</strong>
+        <Avatar name={winner.name}/><strong><Isolated text={winner.name}/></strong>
         <Points hundredths={winner.weighted.points()}/>
       </li>
     }

@@ -3,7 +3,7 @@ import fields
 import icons { Icon }
 import extra/data_table
 import ../../src/season_results { SeasonPlace }
-import ./figures { Points, Rank }
+import ./figures { Isolated, Points, Rank }
 
 data Row { id: Text, name: Text, status: Text, has_won: Bool, rank: Int?, points: Int }
 
@@ -29,7 +29,9 @@ pub view SeasonPlaces(places: List<SeasonPlace>, person_id: Text) {
     <data_table.Table table={@table} label="Seasons">
       view cell(row, field) {
         match field {
-          "name" => <a href="/leaderboard/seasons/{row.id}?person={person_id}">{row.name}</a>
+          "name" => <a href="/leaderboard/seasons/{row.id}?person={person_id}">
+            <Isolated text={row.name}/>
+          </a>
           "status" if row.has_won => <span class="badge rank-1">
             <Icon name={icons.trophy}/>{row.status}
           </span>

@@ -2,11 +2,12 @@
 import fields
 import locale
 import extra/data_table
+import ../../share/direction { isolated, without_controls }
 import ../../src/account { Me }
 import ../../src/leaderboard { Standing }
 import ../../src/season_results { SeasonPage, SeasonQuestion }
 import ../../src/seasons
-import ./figures { Points, answer_text, no_figure, percent_text }
+import ./figures { Isolated, Points, answer_text, no_figure, percent_text }
 import ./layout { Shell }
 import ./leaderboard_screen { Board, SeasonMenu }
 import ./season_finish { Celebration, FinishSeason }
@@ -19,10 +20,10 @@ view SeasonScreen(id: Text, edit person: Text? = none) at "/leaderboard/seasons/
   live listed = await Server.seasons.list()
   live is_running = @season.finished_by is none
 
-  <title>"{@season.name} · Leaderboard"</title>
+  <title>"{isolated(@season.name)} · Leaderboard"</title>
   <header>
     <hgroup>
-      <h1>{@season.name}</h1>
+      <h1><Isolated text={@season.name}/></h1>
       <p>
         if @is_running {
           <span class="badge success">"Running"</span>
@@ -60,14 +61,20 @@ view Breakdown(season: SeasonPage, me: Me, edit person: Text?) {
       <label class="end">
         "Whose points"
         <select value={@chosen_id} on.change={@person = value}>
-          <option value={me.id}>{me.name}</option>
-          for other in @others { <option value={other.person_id}>{other.name}</option> }
+          <option value={me.id}>{without_controls(me.name)}</option>
+          for other in @others {
+            <option value={other.person_id}>{without_controls(other.name)}</option>
+          }
         </select>
       </label>
     </header>
     <QuestionTable questions={season.questions} is_loading={@chosen_id != season.person_id}/>
     <p class="season-total" role="status">
-      if @shown is some(other) { "{other.name}'s season total " } else { "Your season total " }
+      if @shown is some(other) {
+        <Isolated text={other.name}/>"'s season total "
+      } else {
+        "Your season total "
+      }
       <SeasonPoints hundredths={season.total}/>
     </p>
     if season.questions.any(it => it.showing is :hidden) {
@@ -150,7 +157,7 @@ view QuestionTable(questions: List<SeasonQuestion>, is_loading: Bool) {
   >
     view cell(row, field) {
       match field {
-        "title" => <a href="/questions/{row.id}">{row.title}</a>
+        "title" => <a href="/questions/{row.id}"><Isolated text={row.title}/></a>
         "status" => if row.is_ruled_on_since {
           <span>
             <span class="badge warning">"Ruled on since"</span>" Counted as: {row.status}"
