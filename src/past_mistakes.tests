@@ -7,13 +7,17 @@ import server/saved_state
 import server/scenarios
 import server/store
 import ../share/points { Answer, Percent, Score }
-import ./account { signed_in }
+import ./account { rename_to, signed_in }
 import ./calibration { Band, Calibration }
-import ./main { play_with, rows_of }
+import ./forecasts { forecast }
+import ./main { play_with, rows_of, skip_days }
+import ./moderation { resolve, reword_to }
+import ./questions
+import ./results
 import ./rows {
-  Counted, FinalStanding, Finish, Forecast, ForecastKey, Outcome, Question, Ruling, Season,
+  Counted, FinalStanding, Finish, Forecast, ForecastKey, Outcome, Question, Ruling, Season, Wording,
 }
-import ./state { UserName, march, worded_in }
+import ./state { UserName, march, worded, worded_in }
 
 // This has no rules.
 type LaxState {
@@ -61,8 +65,8 @@ fn save_justified_spring(edit db: LaxState, ann_id: Str) {
     }
 
     db.questions.insert(id, question)
-    forecast = Forecast { percent, reason: "", day: march(-1) }
-    db.forecasts.insert((id, ann_id, 0), Private(ann_id, forecast))
+    said = Forecast { percent, reason: "", day: march(-1) }
+    db.forecasts.insert((id, ann_id, 0), Private(ann_id, said))
     questions.push(Counted(id, question, 1))
   }
 
@@ -99,5 +103,41 @@ test "a season that finished before anyone could be uneven keeps its verdicts"
     expect rows_of(tab, ".standings tbody tr") == ["{figures} | Justified"]
     tab.visit("/leaderboard/all-time")
     expect rows_of(tab, ".standings tbody tr") == ["{figures} | Uneven"]
+  })
+}
+
+fn save_blank_questions(edit db: LaxState, ann_id: Str) {
+  open = Question { wording: worded("\u{2800}"), zone: "UTC", opened_on: march(0) }
+  canceling = Ruling { outcome: none, note: "\u{200e}", moderator_id: ann_id, made_on: march(0) }
+  db.questions.insert("open", open)
+  db.questions.insert("canceled", Question { ..open, rulings: [canceling] })
+}
+
+fn main_on_blank_text() -> u8 {
+  save_with_ann("\u{200e}", (db, id) => save_blank_questions(edit db, id)) catch e { panic("{e}") }
+  main.main()
+}
+
+test "a saved name, title or reason that's blank still works, but can't become another blank"
+    with scenarios, test_tabs {
+  play_with(main_on_blank_text, () => {
+    (admin, ann) = (signed_in("admin"), signed_in("ann"))
+    expect rename_to(ann, "\u{3164}") fails e and e.field == "name"
+    expect reword_to(admin, "open", worded("\u{3164}")) fails e and e.field == "title"
+    reword_to(admin, "open", Wording { ..worded("\u{2800}"), expected_on: march(30) })
+
+    tab = ann.open_tab("/questions/open")
+    tab.type("Chance of yes", "80")
+    tab.click("Save forecast")
+    tab.click("Your account")
+    tab.type("Name", "Ann")
+    tab.click("Change name")
+    tab.close()
+
+    skip_days(1)
+    resolve(admin, "open", :yes, 2)
+    resolve(admin, "canceled", :no, 0, "It was clear after all.")
+    expect admin.send(Server.results.of_question("open")).map(it => "{it.name} {it.score.points()}")
+      == ["Ann 2100"]
   })
 }
