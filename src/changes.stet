@@ -1,5 +1,6 @@
 // How saved rows may change. `State.rules` holds every mutation to these.
 import time { Date }
+import ./namesakes { is_visible }
 import ./rows { Question, Ruling }
 
 pub fn opens_today(before: Question?, after: Question?, now: Moment) -> Bool {
@@ -28,4 +29,13 @@ fn is_well_dated(ruling: Ruling, question: Question, today: Date) -> Bool {
   if ruling.made_on != today { return false }
   outcome = ruling.outcome else return true
   question.opened_on <= outcome.known_on <= question.last_day(today)
+}
+
+// Only a first ruling that resolves its question may go without a reason.
+pub fn gives_reason(before: Question?, after: Question?) -> Bool {
+  question = after else return true
+  if question.rulings.size == before?.rulings.size { return true }
+
+  added = question.rulings.last() else return true
+  is_visible(added.note) or (question.rulings.size == 1 and added.outcome is not none)
 }

@@ -6,7 +6,7 @@ import server/private_rows { Private }
 import server/saved_state
 import server/store
 import ./changes
-import ./namesakes { name_key }
+import ./namesakes { is_visible, name_key }
 import ./roles { Role }
 import ./rows { Clarification, Finish, Forecast, ForecastKey, Question, Season }
 
@@ -101,6 +101,18 @@ pub State is saved_state.Stored {
       tx.keeps_rule("nobody is given a name that another account has", are_names_unshared)
     proved require kept_names
 
+    kept_visible = tx.keeps_rule(
+      "a new name, title or clarification isn't blank to the eye",
+      names.all_new_values(before.names, it => it, it => is_visible(it))
+        and questions.all_new_values(before.questions, it => it.wording.title, it => is_visible(it))
+        and clarifications.all_new_values(
+          before.clarifications,
+          it => it.text,
+          it => is_visible(it),
+        ),
+    )
+    proved require kept_visible
+
     kept_moderation = tx.keeps_rule(
       "only a moderator can post or change a question",
       questions.all_changes(before.questions, (_, _, _) => is_moderator),
@@ -130,6 +142,12 @@ pub State is saved_state.Stored {
       ),
     )
     proved require kept_rulings
+
+    kept_reasons = tx.keeps_rule(
+      "a ruling that cancels or corrects has a reason that can be seen",
+      questions.all_changes(before.questions, (_, was, now) => changes.gives_reason(was, now)),
+    )
+    proved require kept_reasons
 
     is_worded_in_time = questions.all_changes(before.questions, (id, was, now) => {
       was is none or was?.wording == now?.wording or forecasts.count_under(id) == 0

@@ -20,7 +20,7 @@ fn opened(day: Int) -> Question {
 
 fn ruling(known: Int, made: Int) -> Ruling {
   outcome = Outcome { answer: :yes, known_on: march(known) }
-  Ruling { outcome, note: "", moderator_id: "mo", made_on: march(made) }
+  Ruling { outcome, note: "I checked.", moderator_id: "mo", made_on: march(made) }
 }
 
 fn forecast_by(owner: Str, day: Int) -> Private<Forecast> {
@@ -89,6 +89,17 @@ test "nobody is given a name that another account has" {
   expect is_allowed_in(before, "sam", db => db.names.put("sam", each("SAM", "Samuel")))
 }
 
+test "a new name, title or clarification isn't blank to the eye" {
+  (text, is_seen) = each(("\u{200e} \u{3164}", false), ("\u{200e}?", true))
+  expect is_allowed("ann", db => db.names.put("ann", text)) == is_seen
+  titled = Question { ..opened(10), wording: worded(text) }
+  expect is_allowed("mo", db => db.questions.put("another", titled)) == is_seen
+  retitled = Question { ..opened(2), wording: worded(text) }
+  expect is_allowed("mo", db => db.questions.put("new", retitled)) == is_seen
+  clarification = clarification_by("mo", text)
+  expect is_allowed("mo", db => db.clarifications.put(("busy", "2"), clarification)) == is_seen
+}
+
 test "only a moderator can post or change a question" {
   reworded = Question { ..opened(2), wording: worded("Won't it?") }
   expect is_allowed("mo", db => db.questions.put("another", opened(10)))
@@ -131,6 +142,14 @@ test "a ruling is made today, in its maker's name" {
   expect not may_set_rulings("another", [ruling(5, 10)])
   already_ruled = Question { ..opened(10), rulings: [ruling(10, 10)] }
   expect not is_allowed("mo", db => db.questions.put("another", already_ruled))
+}
+
+test "a ruling that cancels or corrects has a reason that can be seen" {
+  (note, is_seen) = each(("", false), ("\u{2800}", false), ("Oops.", true))
+  resolving = Ruling { ..ruling(5, 10), note }
+  expect may_set_rulings("new", [resolving])
+  expect may_set_rulings("new", [Ruling { ..resolving, outcome: none }]) == is_seen
+  expect may_set_rulings("closed", [ruling(5, 7), resolving]) == is_seen
 }
 
 test "an outcome became known while its question was open" {
