@@ -14,6 +14,7 @@ Who may see and do what:
 - An admin is a moderator who also gives out roles.
 - Only an admin can disable or enable an account, or finish a season.
 - No change gives someone a name that another account has, even an invited or a disabled one, and even when two people ask at once.
+- No new name, title, clarification, or reason for canceling or correcting is blank to the eye.
 - No name, season's name or title changes how the words and figures around it read.
 
 Forecasts:
@@ -56,6 +57,7 @@ Seasons:
 - A renaming or an invitation whose name is taken is refused beside the field, and the typing stays. Such an invitation adds no account and sends no mail. A name is free again once its owner is renamed, or their invitation is withdrawn.
 - People may respell their own name, and an invitation may be resent under the same name. Namesakes in older data may keep or respell theirs, but can't take it back once they've left it to the other.
 - An admin who's added from the settings gets the first free name of "Admin", "Admin 2" and so on.
+- Text is blank if it has only spaces, invisible characters and accents with no letter. Where it's required, it's refused beside its field. A blank name or title in older data still works, and may be left as it is when a question is edited or an invitation is resent.
 - A name or a title runs in its own direction, so an Arabic or Hebrew one reads from right to left. It's saved as it was typed, but shown without any characters that override, embed or isolate a direction.
 - A probability is a whole percentage from 0 to 100. It may have a reason, which is revealed with it.
 - Everyone can see how many people have forecast on an open question, but not who.
@@ -72,7 +74,7 @@ Seasons:
 - A gap above 10 that fails the second test is "Could be luck", which a sentence explains wherever it's shown. The charts don't name their regions for verdicts, since someone can be in one by luck.
 - Someone whose account is disabled keeps their forecasts and their place on the leaderboard. Their forecasts go on standing and being scored. The admin is told so before they confirm, in words that don't show where the person has forecast.
 - Only an admin can withdraw the invitation of someone who is disabled, since inviting them again would enable them.
-- A season's name is blank if it has only spaces and invisible characters. A running season's name may be respelled, and its old name is free once it's renamed.
+- A running season's name may be respelled, and its old name is free once it's renamed.
 - A new question has no season unless the moderator picks one, and its weight there starts at 1.
 - The leaderboard opens on the most recently started season that has anyone ranked, or else on "All time". It then takes that one's address, so it doesn't switch while someone is reading it. Seasons are listed by when they were started, newest first.
 - A finished season shows people under their current names, and those who share a rank come in the order of those names. It marks a question after any later ruling, even one that puts back the outcome that it counted.

@@ -20,6 +20,7 @@ For every change that the server saves (`State.rules`):
 - Rulings and clarifications are only added, in their maker's name. An outcome's day is between the day its question was posted and the day it closed.
 - A question, forecast, clarification or ruling is dated by the server, in the question's time zone. That zone and the question's first day never change.
 - Nobody is given a name that another account has, though namesakes in older data may keep theirs.
+- No new name, title, clarification, or reason for canceling or correcting is blank. Which characters count as invisible is only tested.
 - Only moderators start or rename seasons, and none is removed. No season is given another's name, or "All time".
 - A question's season and weight don't change once it has a forecast or has closed.
 - A question only joins or leaves a season that's running, but the check of whether a season is running is only tested.

@@ -4,7 +4,7 @@ import error
 import server/backend { Password, Session, User }
 import ../share/joining { anyone_may_join }
 import ./account_mail
-import ./namesakes { name_key }
+import ./namesakes { is_visible, name_key }
 import ./roles { Role }
 import ./state { database, State }
 
@@ -17,8 +17,12 @@ pub fn is_taken(db: State, name: Str) -> Bool {
   db.names.count_by(it => it.name_key, name_key(name)) > 0
 }
 
-// Refuses a name that's taken, unless it only respells the person's own.
+// Refuses a new name that's blank, or that's taken unless it only respells the person's own.
 pub fn set_name(edit db: State, user_id: Str, name: UserName) {
+  if db.names.get(user_id) != name and not is_visible(name) {
+    fail error.with_field(error.bad_request("Enter a name that can be seen."), "name")
+  }
+
   is_own = db.names.get(user_id) is some(current) and name_key(current) == name_key(name)
   if is_taken(db, name) and not is_own {
     fail error.with_field(error.bad_request("That name is taken."), "name")

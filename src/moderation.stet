@@ -4,6 +4,7 @@ import time { Date }
 import tzdata
 import server/backend { Staff, Tx }
 import ./access
+import ./namesakes { is_visible }
 import ./rows { Clarification, Note, Outcome, Question, Remark, Ruling, Wording }
 import ./state { State }
 
@@ -17,6 +18,7 @@ export query zones(_: Staff, db: State) -> Zones {
 export mutation post(_: Staff, edit db: State, edit tx: Tx, wording: Wording, zone: Text) -> Text {
   today = rows.day_in(zone, tx.now)
     else fail calls.invalid("Choose a time zone from the list.", field: "zone")
+  check_title(wording.title)
   check_not_past(wording.expected_on, today)
   check_season_is_running(db, wording)
 
@@ -40,6 +42,7 @@ export mutation reword(
   }
 
   wording = change.over(question.wording)
+  if wording.title != question.wording.title { check_title(wording.title) }
   check_not_past(wording.expected_on, question.day_at(tx.now))
   check_season_is_running(db, question.wording)
   check_season_is_running(db, wording)
@@ -49,6 +52,7 @@ export mutation reword(
 
 export mutation clarify(_: Staff, edit db: State, edit tx: Tx, id: Text, text: Remark) {
   made_on = open_question(db, id).day_at(tx.now)
+  if not is_visible(text) { fail calls.invalid("Enter text that can be seen.", field: "text") }
   db.clarifications.insert((id, tx.new_id()), Clarification {
     text,
     moderator_id: tx.user_id,
@@ -60,6 +64,12 @@ fn open_question(db: State, id: Str) -> Question {
   question = access.question(db, id)
   if not question.is_open() { fail calls.invalid("This question has closed.") }
   question
+}
+
+fn check_title(title: Str) {
+  if not is_visible(title) {
+    fail calls.invalid("Enter a question that can be seen.", field: "title")
+  }
 }
 
 fn check_not_past(expected_on: Date, today: Date) {
@@ -109,7 +119,7 @@ export mutation rule(
 
   today = question.day_at(tx.now)
   if outcome is some(known) { check_known_day(question, known.known_on, today) }
-  if note.is_blank() and (outcome is none or not question.is_open()) {
+  if not is_visible(note) and (outcome is none or not question.is_open()) {
     fail calls.invalid("Say why, since everyone's scores depend on it.", field: "note")
   }
 

@@ -21,8 +21,9 @@ fn without(text: Str, is_dropped: fn(Char) -> Bool) -> Text {
   kept
 }
 
-// Unicode calls these symbols, but they draw nothing: a blank braille cell and a null notehead.
-const blank_symbols: [Char] = ['\u{2800}', '\u{1d159}']
+// Unicode calls these symbols or letters, but they draw nothing: a blank braille cell, the stand-in
+// for an embedded object, two blank hieroglyphs and a null notehead.
+const blank_symbols: [Char] = ['\u{2800}', '\u{fffc}', '\u{13441}', '\u{13442}', '\u{1d159}']
 
 fn is_unseen(char: Char) -> Bool {
   char.is_space()

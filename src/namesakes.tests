@@ -16,6 +16,7 @@ test are_same {
   "Ann Lee", "\tAnn\u{a0}\u{3000}Lee\n"             => true
   "Ann Lee", "\u{feff}A\u{ad}nn\u{3164}Lee\u{fe0f}" => true
   "Ann Lee", "Ann\u{2800}Lee\u{1}\u{fff9}"          => true
+  "Ann Lee", "Ann\u{fffc}Lee\u{13441}\u{13442}"     => true
   "Weiß", "WEISS"                                   => true
   "Işık İpek", "IŞIK ipek"                          => true
   "Søren Łukasz", "Soren Lukasz"                    => true

@@ -17,6 +17,7 @@ import ./results
 import ./rows {
   Counted, FinalStanding, Finish, Forecast, ForecastKey, Outcome, Question, Ruling, Season, Wording,
 }
+import ./seasons { rename_season }
 import ./state { UserName, march, worded, worded_in }
 
 // This has no rules.
@@ -106,15 +107,16 @@ test "a season that finished before anyone could be uneven keeps its verdicts"
   })
 }
 
-fn save_blank_questions(edit db: LaxState, ann_id: Str) {
+fn save_blank_text(edit db: LaxState, ann_id: Str) {
   open = Question { wording: worded("\u{2800}"), zone: "UTC", opened_on: march(0) }
   canceling = Ruling { outcome: none, note: "\u{200e}", moderator_id: ann_id, made_on: march(0) }
   db.questions.insert("open", open)
   db.questions.insert("canceled", Question { ..open, rulings: [canceling] })
+  db.seasons.insert("spring", Season { name: "\u{fffc}" })
 }
 
 fn main_on_blank_text() -> u8 {
-  save_with_ann("\u{200e}", (db, id) => save_blank_questions(edit db, id)) catch e { panic("{e}") }
+  save_with_ann("\u{200e}", (db, id) => save_blank_text(edit db, id)) catch e { panic("{e}") }
   main.main()
 }
 
@@ -124,6 +126,7 @@ test "a saved name, title or reason that's blank still works, but can't become a
     (admin, ann) = (signed_in("admin"), signed_in("ann"))
     expect rename_to(ann, "\u{3164}") fails e and e.field == "name"
     expect reword_to(admin, "open", worded("\u{3164}")) fails e and e.field == "title"
+    expect rename_season(admin, "spring", "\u{3164}") fails e and e.field == "name"
     reword_to(admin, "open", Wording { ..worded("\u{2800}"), expected_on: march(30) })
 
     tab = ann.open_tab("/questions/open")

@@ -24,7 +24,7 @@ pub fn add_first_admin() {
     database,
     Role.admin.rank(),
     (draft, admin) => {
-      draft.state.names.insert(admin.id, free_admin_name(draft.state))
+      account.set_name(edit draft.state, admin.id, free_admin_name(draft.state))
     },
   )
 }

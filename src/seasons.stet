@@ -5,7 +5,7 @@ import ../share/direction { isolated }
 import ./access
 import ./leaderboard
 import ./ledger
-import ./namesakes { name_key }
+import ./namesakes { is_visible, name_key }
 import ./roles { Role }
 import ./rows { Finish, Season, SeasonName }
 import ./state { State }
@@ -32,7 +32,8 @@ pub data Naming { name: SeasonName }
 export mutation rename(_: Staff, edit db: State, id: Text, change: Edit<Naming>) -> Naming {
   season = running_season(db, id)
   renamed = change.over(Naming { name: season.name })
-  if name_key(renamed.name) != name_key(season.name) { check_name_is_free(db, renamed.name) }
+  is_respelled = is_visible(renamed.name) and name_key(renamed.name) == name_key(season.name)
+  if not is_respelled { check_name_is_free(db, renamed.name) }
   db.seasons.put(id, Season { name: renamed.name })
   renamed
 }
