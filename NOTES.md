@@ -60,6 +60,8 @@ Seasons:
 - Text is blank if it has only spaces, invisible characters and accents with no letter. Where it's required, it's refused beside its field. A blank name or title in older data still works, and may be left as it is when a question is edited or an invitation is resent.
 - A name or a title runs in its own direction, so an Arabic or Hebrew one reads from right to left. It's saved as it was typed, but shown without any characters that override, embed or isolate a direction.
 - A probability is a whole percentage from 0 to 100. It may have a reason, which is revealed with it.
+- On an open question, "Standing" marks someone's last forecast that's dated today or earlier in its zone. A later one, from a fast clock, says "Not standing yet", unless it was replaced that day. "You say" and the form have their latest, whatever its date.
+- A history's chart ends today, or on the day that its question closed. A forecast that's dated later is only in the list.
 - Everyone can see how many people have forecast on an open question, but not who.
 - A day before someone's first forecast earns them nothing, just as a forecast of 50% would, and isn't in their average error.
 - People with equal points share a rank, and come in order of name, ignoring case and accents. Someone with no scored day has no rank: they come last on a question, and aren't on the leaderboard.

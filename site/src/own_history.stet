@@ -6,6 +6,9 @@ import ./figures { zone_text }
 import ./history_chart { HistoryChart }
 
 pub view OwnHistory(question: Summary, entries: List<Entry>) {
+  // While the question is open, its last day is today. A fast clock may have dated some later.
+  live standing = entries.find_last_where(it => it.day <= question.last_day)
+
   <section class="card stack own-history">
     <h2>"Your history"</h2>
     if entries.is_empty() {
@@ -17,11 +20,12 @@ pub view OwnHistory(question: Summary, entries: List<Entry>) {
       for i in reverse 0..entries.size {
         entry = entries.get(i) else continue
         <EntryRow entry={entry}>
-          match entries.get(i + 1) {
-            some(next) => if next.day == entry.day {
-              <span class="badge">"Replaced that day"</span>
-            }
-            none => if question.status is :open { <span class="badge primary">"Standing"</span> }
+          if entries.get(i + 1)?.day == entry.day {
+            <span class="badge">"Replaced that day"</span>
+          } else if question.status is :open and @standing == i {
+            <span class="badge primary">"Standing"</span>
+          } else if question.status is :open and entry.day > question.last_day {
+            <span class="badge">"Not standing yet"</span>
           }
         </EntryRow>
       }
