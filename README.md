@@ -9,7 +9,7 @@ Open http://127.0.0.1:8080, sign in, and invite your colleagues under People. Wi
 
 ## What's proved
 
-The proofs are about what the server saves and sends. How the page shows it is only tested.
+The proofs are about what the server saves and sends. How the page shows it is only tested, apart from one claim that keeps the steps of a history's chart within its days.
 
 For every change that the server saves (`State.rules`):
 
@@ -77,8 +77,9 @@ Only a moderator can set someone else's name. The proved rules in `State.rules` 
 - **That a moderator's valid request is accepted,** and that a wording, a season, a weight or a clarification is saved as it was sent.
 - **Accounts:** signing in, roles, invitations, that a free name is accepted, that data with namesakes starts, and that disabling someone leaves their results alone.
 - **That questions from before seasons** keep their figures, and have no season.
+- **That older data still works** if it has a blank name or title, or a season that finished before anyone could be "Uneven".
 - **Races, stale screens, lost replies and crashes.** Forecasts race a ruling, a rewording and a new weight, rulings race each other, finishing a season races a new question and a correction, and two people or seasons race for a name, in a sample of the possible orders.
-- **Everything on the page.** Scenes use the forms, and read back the tables and charts. Chromium checks that the longest names and titles fit a laptop and a phone, that a phone's leaderboard has two lines to a person, and that no mark covers the labels of a chart's regions. Colors were only checked by eye.
+- **Everything on the page.** Scenes use the forms, and read back the tables and charts. Every zone's label is compared with its real offset, "Standing" with the forecast that's scored, and each screen that shows a name or a title is searched for one that isn't set apart. Chromium checks that the longest names and titles fit a laptop and a phone, that a history's chart stays inside its card, that a season's total comes after the name, that a phone's leaderboard has two lines to a person, and that no mark covers the labels of a chart's regions. Colors, and the order in which a tooltip is drawn, were only checked by eye.
 
 ## Limits
 
@@ -92,7 +93,7 @@ A finished season keeps its figures even if one of its questions is later cancel
 
 The test for luck is approximate, and takes the questions to be independent. It's weakest near 100% on a few questions: someone whose 97% is exactly right has a one in six chance of being "Overconfident" after six.
 
-"Uneven" only catches opposite mistakes that are in different bands, and that each pass the tests by themselves. So someone is still "Justified" if their mistakes cancel within one band, as between 90% and 100% or between yes and no, or if just one band is clearly wrong, because the others have under three questions or could be luck. Wrong twice at 100% and right five times at 51% is "Justified". A season that finished before there was such a verdict keeps those that it had.
+"Uneven" only catches opposite mistakes that are in different bands, and that each pass the tests by themselves. So someone can still be "Justified" if their mistakes cancel within one band, as between yes and no, or if those on either side are on under three questions, could be luck, or are spread thinly over several bands. Wrong twice at 100% and right five times at 51% is "Justified". A season that finished before there was such a verdict keeps those that it had.
 
 Once a season has been started, a release from before seasons won't start on the data. Nor can one from before "Uneven" read a finished season that has that verdict.
 
