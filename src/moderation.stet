@@ -52,7 +52,10 @@ export mutation reword(
 
 export mutation clarify(_: Staff, edit db: State, edit tx: Tx, id: Text, text: Remark) {
   made_on = open_question(db, id).day_at(tx.now)
-  if not is_visible(text) { fail calls.invalid("Enter text that can be seen.", field: "text") }
+  if not is_visible(text) {
+    fail calls.invalid("Enter text that can be seen.", field: "text")
+  }
+
   db.clarifications.insert((id, tx.new_id()), Clarification {
     text,
     moderator_id: tx.user_id,

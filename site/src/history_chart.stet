@@ -16,7 +16,8 @@ pub view HistoryChart(
 ) {
   live days = max(1, time.days_between(question.opened_on, question.last_day) + 1)
   live steps = timeline.steps_of(history, question.opened_on, question.last_day)
-  live lines = everyone.map(other => timeline.steps_of(other, question.opened_on, question.last_day))
+  live lines =
+    everyone.map(other => timeline.steps_of(other, question.opened_on, question.last_day))
 
   <figure>
     <Plot label="The chance of yes on each day" ticks={ticks(question, @days)}>

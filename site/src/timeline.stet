@@ -8,7 +8,9 @@ pub data Step { key day: Int, percent: Int }
 // Keeps only the last forecast of each day. A wrong clock may have dated one outside the chart:
 // after `last_day`, or in older data before `opened_on`, from when it then stands.
 pub fn steps_of(history: [Entry], opened_on: Date, last_day: Date) -> List<Step> {
-  claim every step in result { 0 <= step.day <= max(0, time.days_between(opened_on, last_day)) }
+  claim every step in result {
+    0 <= step.day <= max(0, time.days_between(opened_on, last_day))
+  }
 
   var steps = List<Step>()
   for entry in history {
