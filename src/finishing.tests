@@ -223,6 +223,27 @@ test "an admin is shown what's open, then who would win, and then the celebratio
   })
 }
 
+test "a canceled question isn't open, so a season of just those can be finished"
+    with scenarios, test_tabs {
+  play(() => {
+    admin = signed_in("admin")
+    id = started(admin, "Spring")
+    [a, b, c] = ["A", "B", "C"].map(it => posted_in(admin, id, 1, it)) else panic("it has three")
+    cancel(admin, b)
+    tab = admin.open_tab("/leaderboard/seasons/{id}")
+    tab.click("Finish season")
+    expect tab.texts(css(".still-open li")) == ["C", "A"]
+    expect finish_season(admin, id) fails e
+      and e.message == "First resolve or cancel what's still open: “C”, “A”."
+
+    for question in [a, c] { cancel(admin, question) }
+    wait(5s)
+    expect tab.is_visible("Nobody is ranked, so nobody would win.")
+    tab.click("Finish for good")
+    expect season_page(admin, id).finished_by == "Admin"
+  })
+}
+
 test "an admin who was looking at one winner doesn't crown another" with scenarios, test_tabs {
   play(() => {
     Spring { id, b, mo, .. } = resolved_spring()

@@ -2,9 +2,10 @@ import calls { Edit }
 import tasks
 import test_tabs { css }
 import server/scenarios { TestClient, anonymous, becomes_true, kill, set_disk_fault, start, wait }
-import ./account { joined, signed_in }
+import ./account { joined, sign_in_by_form, signed_in }
 import ./main { play, rows_of, skip_days }
 import ./moderation { cancel, posted, resolve, resolving }
+import ./people { invited }
 import ./questions
 import ./state { march, worded }
 import ./results
@@ -352,5 +353,44 @@ test "a canceled question shows each person just their own history" with scenari
     forecast(admin, id, 20)
     cancel(admin, id)
     expect rows_of(ann.open_tab("/questions/{id}"), ".history > li") == ["70% | Mar 1, 2027"]
+  })
+}
+
+test "the form puts each chance in words" with scenarios, test_tabs {
+  play(() => {
+    tab = joined("ann").open_tab("/questions/{posted(signed_in("admin"))}")
+    for (lowest, highest, words) in [
+      (0, 0, "Impossible"), (1, 19, "Very unlikely"), (20, 44, "Unlikely"), (45, 55, "A toss-up"),
+      (56, 80, "Likely"), (81, 99, "Very likely"), (100, 100, "Certain"),
+    ] {
+      for percent in [lowest, highest] {
+        tab.type("Chance of yes", "{percent}")
+        expect tab.texts(css(".chance .badge")) == [words]
+      }
+    }
+
+    tab.type("Chance of yes", "101")
+    expect tab.count(css(".chance .badge")) == 0
+  })
+}
+
+test "someone whose session ends over a half-typed forecast signs in again, and saves it"
+    with scenarios, test_tabs {
+  play(() => {
+    (admin, (ann, ann_id)) = (signed_in("admin"), invited("ann"))
+    id = posted(admin)
+    tab = ann.open_tab("/questions/{id}")
+    tab.type("Chance of yes", "70")
+    tab.type("Why? (optional)", "A hunch.")
+    for is_disabled in [true, false] { admin.send(Server.people.set_disabled(ann_id, is_disabled)) }
+    expect becomes_true(1m, () => tab.title() == "Sign in again")
+    expect tab.has_text(css("dialog"), "Your session has ended.")
+    expect tab.has_text(css("dialog"), "New here? Ask a moderator to invite you.")
+
+    sign_in_by_form(tab, "ann", "a-password")
+    expect tab.value("Chance of yes") == "70" and tab.value("Why? (optional)") == "A hunch."
+    tab.click("Save forecast")
+    expect signed_in("ann").send(Server.forecasts.mine(id))
+      == [Entry { percent: 70, reason: "A hunch.", day: march(1) }]
   })
 }

@@ -9,10 +9,8 @@ import server/store
 import ../share/points { Answer, Percent, Score }
 import ./account { rename_to, signed_in }
 import ./calibration { Band, Calibration }
-import ./forecasts { forecast }
 import ./main { play_with, rows_of, skip_days }
 import ./moderation { resolve, reword_to }
-import ./questions
 import ./results
 import ./rows {
   Counted, FinalStanding, Finish, Forecast, ForecastKey, Outcome, Question, Ruling, Season, Wording,

@@ -96,3 +96,21 @@ test "a question isn't overdue until its expected day has ended in its own time 
     expect tab.is_visible("Answer overdue since Feb 28, 2027 · 0 forecasters")
   })
 }
+
+test "a search ignores case and accents, and lasts through a reload along with the tab"
+    with scenarios, test_tabs {
+  play(() => {
+    admin = signed_in("admin")
+    _ = (posted(admin, "Will the Café open?"), posted(admin, "Will it snow?"))
+    resolve(admin, posted(admin, "Will the cafe close?"), :yes, 1)
+    tab = joined("ann").open_tab("/")
+    tab.type("Search", "CAFE")
+    expect tab.texts(css("[role=tab]")) == ["Open (1)", "Closed (1)"]
+    expect tab.texts(css(".questions h2")) == ["Will the Café open?"]
+
+    tab.click("Closed (1)")
+    tab.reload()
+    expect tab.value("Search") == "CAFE"
+    expect tab.texts(css(".questions h2")) == ["Will the cafe close?"]
+  })
+}

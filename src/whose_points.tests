@@ -250,3 +250,37 @@ test "the choice, the rows and the total fit a phone, with the longest name and 
     expect too_wide == []
   })
 }
+
+// Sorts the season's questions by a column, and returns their titles.
+fn sorted_by(tab: BrowserTab, column: Str) -> Text {
+  tab.click(css(".season-questions th button", text: column))
+  tab.texts(css(".season-questions tbody a")).join(" ")
+}
+
+test "the list sorts by forecast and by points, and a row that has none comes last"
+    with scenarios, test_tabs {
+  play(() => {
+    (admin, ann, bo) = (signed_in("admin"), joined("ann"), joined("bo"))
+    id = started(admin, "Spring")
+    ids = [("A", 1, 90), ("B", 5, 70), ("C", 2, 20), ("D", 1, 80)].map(
+      ((title, weight, percent)) => {
+        question = posted_in(admin, id, weight, title)
+        forecast(bo, question, percent)
+        question
+      }
+    )
+
+    skip_days(1)
+    for question in ids[..3] { resolve(admin, question, :yes, 2) }
+
+    for (viewer, rising, falling) in [(bo, "C B D A", "A D B C"), (ann, "C B A D", "A B C D")] {
+      tab = viewer.open_tab(naming(id, bo))
+      expect sorted_by(tab, "Forecast") == rising
+      expect sorted_by(tab, "Forecast") == falling
+      expect sorted_by(tab, "Points") == "C A B D"
+      expect tab.texts(css(".season-questions td .points")) == ["−78.00", "+24.00", "+80.00"]
+      expect sorted_by(tab, "Points") == "B A C D"
+      expect tab.texts(css(".season-total .points")) == ["+26.00"]
+    }
+  })
+}
