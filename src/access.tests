@@ -9,8 +9,8 @@ import ./moderation { cancel, posted, posted_in, resolve }
 import ./people { id_of, invited }
 import ./seasons { rename_season, started }
 
-// This fails if a user can see or change what's another's, or use what's only for staff. It finds
-// each export by itself. What the app is meant to share is listed here.
+// This fails if someone can see or change what's another's, or use what's only for moderators. It
+// finds each export by itself, and lets through just those that are listed as shared.
 test "each route keeps users apart" with scenarios {
   set_time_limit(5m)
   access_test.run(play, set_up_users, [
@@ -26,8 +26,7 @@ test "each route keeps users apart" with scenarios {
 }
 
 // The test above lets a `:shared` route send anything. This one plays a scene twice, changing only
-// a secret, and fails if any route then sends an outsider something different. Copy it for each
-// thing that your app hides, such as a private title or a bid.
+// a secret, and fails if any route then sends an outsider something different.
 test "only moderators can tell what a forecaster's email address is" with scenarios {
   set_time_limit(5m)
   two_worlds.run(play, worlds => {
@@ -137,13 +136,12 @@ test "nobody can tell what Ann forecast on a question that was canceled after it
   })
 }
 
-// List what a lower role may use after `except`, so that a route that's added later is refused too.
+// What a moderator may use comes after `except`, so a route that's added later has to be refused.
 const only_for_admins = """
   /_calls/people/* except /_calls/people/list /_calls/people/invite /_calls/people/withdraw
   """
 
-// This is called for each of two users, on one server. If the test can't make an export work, it
-// prints a line to add here, and a release waits for that.
+// This is called for each of two forecasters, on one server.
 fn set_up_users(name: Str) -> Customer {
   (user, signed_out, admin) = (joined(name), joined("old-{name}"), signed_in("admin"))
   expect signed_out.post("/_calls/sign_out", "").status() == 204

@@ -13,7 +13,6 @@ import ./state { worded_in }
 // Starts the server and runs a scene.
 pub fn play(scene: fn()) { play_with(main, scene) }
 
-// Put any settings that the server needs here, as in "LIMIT=5".
 pub fn play_with(program: concurrent fn() -> u8, scene: fn()) {
   settings: [Str] = [
     "ADMIN_EMAIL=admin@example.com",

@@ -46,7 +46,7 @@ pub SeasonIndexes is store.Indexes<Text, Season> {
 }
 
 pub type State {
-  // By user id. Show these to others, and not email addresses.
+  // By user id. Forecasters see these, and never each other's email addresses.
   pub names: store.Table<Text, UserName, store.InMemory, NameIndexes> = store.Table(),
   // By id.
   pub questions: store.Table<Text, Question, store.InMemory, QuestionIndexes> = store.Table(),

@@ -15,7 +15,7 @@ import ./scoring_screen
 import ./season_screen
 import ./sign_in { Welcome }
 
-// The page's settings, which an ordinary app leaves as they are.
+// Stet reads the page's settings from this.
 const config = site.Config {}
 
 // This takes a screen's place if there's no such address, or if a query that the screen awaits is
