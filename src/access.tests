@@ -1,13 +1,11 @@
 import server/access_test { Customer }
 import server/scenarios { anonymous }
 import server/two_worlds
-import ./account { joined, signed_in }
-import ./finishing { finish_season }
-import ./forecasts { entering, forecast }
-import ./main { play, skip_days }
-import ./moderation { cancel, posted, posted_in, resolve }
-import ./people { id_of, invited }
-import ./seasons { rename_season, started }
+import ./helpers {
+  cancel, entering, finish_season, forecast, id_of, invited, joined, play, posted, posted_in,
+  rename_season, resolve, signed_in, skip_days, started,
+}
+import ./people
 
 // This fails if someone can see or change what's another's, or use what's only for moderators. It
 // finds each export by itself, and lets through just those that are listed as shared.

@@ -1,11 +1,8 @@
 // Text that has only spaces and invisible characters.
 import test_tabs { BrowserTab, css }
 import server/scenarios { checkpoint, consistently }
-import ./account { joined, rename_to, signed_in }
-import ./forecasts { forecast }
-import ./main { play }
-import ./moderation { posted, resolve }
-import ./people { invited }
+import ./helpers { forecast, invited, own_name, play, posted, rename_to, resolve, signed_in }
+import ./people
 import ./questions
 
 const blanks: List<Text> = ["\u{200e}", "\u{3164}", "\u{2800}", "\u{200e} \u{3164}", "\u{fffc}"]
@@ -33,7 +30,7 @@ test "a blank name is refused beside its field, and saves nothing" with scenario
     expect consistently(20s, () => since.outgoing_calls("MAIL").is_empty())
 
     rename_to(mo, "علی\u{200c}رضا")
-    expect mo.send(Server.account.me()).name == "علی\u{200c}رضا"
+    expect own_name(mo) == "علی\u{200c}رضا"
   })
 }
 

@@ -1,13 +1,11 @@
 // Names and titles that run from right to left, or that try to turn the text around them.
 import test_tabs { BrowserTab, css }
 import server/scenarios
-import ./account { joined, rename_to, signed_in }
-import ./finishing { finish_season, finishing }
-import ./forecasts { forecast }
-import ./leaderboard { has_mark }
-import ./main { play, skip_days }
-import ./moderation { posted_in, resolve }
-import ./seasons { started }
+import ./helpers {
+  finish_season, finishing, forecast, has_mark, joined, own_id, play, posted_in, rename_to, resolve,
+  signed_in, skip_days, started,
+}
+import ./moderation
 
 test "the figures beside a name read from left to right, whatever the name"
     with scenarios, test_tabs {
@@ -30,7 +28,7 @@ test "the figures beside a name read from left to right, whatever the name"
       ("דנה", "דנה", "\u{2068}דנה\u{2069}"),
     )
     rename_to(bo, name)
-    tab = ann.open_tab("/leaderboard/seasons/{id}?person={bo.send(Server.account.me()).id}")
+    tab = ann.open_tab("/leaderboard/seasons/{id}?person={own_id(bo)}")
     line = tab.bounding_box(css(".season-total"))
     total = tab.bounding_box(css(".season-total .points"))
     expect (total.x + total.width - line.x - line.width).abs() < 1.0
@@ -93,7 +91,7 @@ test "every name and title is set apart from what's around it, on every screen"
     finish_season(admin, done)
 
     // Each is an address, and what to click there.
-    bo_id = bo.send(Server.account.me()).id
+    bo_id = own_id(bo)
     screens: List<(Text, List<Text>)> = [
       ("/", []),
       ("/", ["Closed (2)"]),

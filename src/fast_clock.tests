@@ -2,10 +2,7 @@
 import test_tabs { BrowserTab, css }
 import server/scenarios { move_clock }
 import ../share/points { Percent }
-import ./account { joined, signed_in }
-import ./forecasts { forecast }
-import ./main { play, rows_of }
-import ./moderation { cancel, posted, resolve }
+import ./helpers { cancel, forecast, joined, play, posted, resolve, rows_of, signed_in }
 import ./results
 
 // Whether all of the chart is drawn inside its card, on a laptop and on a phone.

@@ -1,28 +1,18 @@
 // Finishing a season, and what later rulings leave alone.
-import calls { Seen }
 import tasks
 import test_tabs { css }
 import server/scenarios { TestClient, kill, set_disk_fault, start, wait }
-import ./account { joined, rename_to, signed_in }
-import ./forecasts { forecast }
-import ./main { play, rows_of, skip_days }
-import ./moderation { cancel, posted, posted_in, resolve, resolving, reword_to }
-import ./people { id_of }
+import ./helpers {
+  all_time, cancel, finish_season, finishing, forecast, id_of, joined, own_id, places, play, posted,
+  posted_in, questions_in, rename_season, rename_to, resolve, resolving, reword_to, rows_of,
+  season_page, signed_in, skip_days, started, worded_in,
+}
+import ./moderation
+import ./people
 import ./results
-import ./season_results {
-  Spring, all_time, places, questions_in, resolved_spring, season_page, spring_with_a_open,
-}
-import ./seasons { FinishBasis, rename_season, started }
-import ./state { worded_in }
+import ./sample_season { Spring, resolved_spring, spring_with_a_open }
+import ./season_results
 import ./questions
-
-// The call that the season's page would make, if it were opened now.
-pub fn finishing(viewer: TestClient, id: Str) -> calls.ExportCall<()> {
-  ruling_count = season_page(viewer, id).questions.sum(it => it.counted.ruling_count)
-  Server.seasons.finish(Seen.of(FinishBasis { id, ruling_count }))
-}
-
-pub fn finish_season(admin: TestClient, id: Str) { admin.send(finishing(admin, id)) }
 
 test "only an admin finishes a season, once no question is open, and that's final" with scenarios {
   play(() => {
@@ -357,6 +347,6 @@ test "a record lists the seasons in which someone is ranked, and marks their win
 }
 
 fn seasons_on_record(person: TestClient) -> List<Text> {
-  tab = signed_in("admin").open_tab("/forecasters/{person.send(Server.account.me()).id}")
+  tab = signed_in("admin").open_tab("/forecasters/{own_id(person)}")
   rows_of(tab, ".season-places tbody tr")
 }

@@ -2,27 +2,14 @@ import calls { Edit }
 import tasks
 import test_tabs { css }
 import server/scenarios { TestClient, anonymous, becomes_true, kill, set_disk_fault, start, wait }
-import ./account { joined, sign_in_by_form, signed_in }
-import ./main { play, rows_of, skip_days }
-import ./moderation { cancel, posted, resolve, resolving }
-import ./people { invited }
+import ./helpers {
+  cancel, entering, forecast, invited, joined, march, play, posted, resolve, resolving, rows_of,
+  sign_in_by_form, signed_in, skip_days, worded,
+}
+import ./moderation
+import ./people
 import ./questions
-import ./state { march, worded }
 import ./results
-
-pub fn entering(
-  person: TestClient,
-  id: Str,
-  percent: Percent,
-  reason: Note = "",
-) -> calls.ExportCall<()> {
-  wording = person.send(Server.questions.one(id)).summary.wording
-  Server.forecasts.enter(id, Seen.of(wording), percent, reason)
-}
-
-pub fn forecast(person: TestClient, id: Str, percent: Percent, reason: Note = "") {
-  person.send(entering(person, id, percent, reason))
-}
 
 fn percents(person: TestClient, id: Str) -> List<Int> {
   person.send(Server.forecasts.mine(id)).map(entry => Int(entry.percent))

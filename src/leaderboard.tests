@@ -1,10 +1,11 @@
-import test_tabs { BrowserTab, css }
+import test_tabs { css }
 import server/scenarios { TestClient, anonymous, kill, start }
-import ./account { joined, signed_in }
-import ./forecasts { forecast }
-import ./main { play, rows_of, skip_days }
-import ./moderation { cancel, posted, resolve }
-import ./people { invited }
+import ./account
+import ./helpers {
+  cancel, forecast, has_mark, invited, joined, own_id, play, posted, rename_to, resolve, rows_of,
+  signed_in, skip_days, standings_in,
+}
+import ./people
 import ./questions
 import ./results { PersonResult }
 
@@ -15,7 +16,7 @@ import ./results { PersonResult }
 //   Bo    90%: 4 × 24   90%: 2 × -56  100%: 1 × -75 -91
 //   Cy    80%: 3 × 21   too late                    63
 //   Di    too late
-fn play_season() {
+fn play_weather_questions() {
   (admin, ann, bo, cy, di) =
     (signed_in("admin"), joined("ann"), joined("bo"), joined("cy"), joined("di"))
   (rain, snow, hail) = (posted(admin, "Rain?"), posted(admin, "Snow?"), posted(admin, "Hail?"))
@@ -38,7 +39,7 @@ fn play_season() {
 
 test "the standings add up resolved questions, and last through a restart" with scenarios {
   play(() => {
-    play_season()
+    play_weather_questions()
     kill()
     start([])
     standings = signed_in("di").send(Server.leaderboard.current()).standings
@@ -91,9 +92,9 @@ test "revisions count alike on the question, its card, the leaderboard and the r
 
 test "someone who is disabled keeps their forecasts, their record and their place" with scenarios {
   play(() => {
-    play_season()
+    play_weather_questions()
     (admin, ann, bo) = (signed_in("admin"), signed_in("ann"), signed_in("bo"))
-    ann_id = ann.send(Server.account.me()).id
+    ann_id = own_id(ann)
     before = all_results(bo, ann_id)
     expect before.0.standings[0].name == "ann" and before.1.questions.size == 3
 
@@ -129,18 +130,12 @@ fn all_results(
 
 // ## Through the page
 
-// Returns whether the mark with this tip is drawn there, in percentages of the chart's size.
-pub fn has_mark(tab: BrowserTab, tip: Str, left: Int, bottom: Int) -> Bool {
-  style = tab.attribute(css(".mark[data-tip='{tip}']"), "style") else return false
-  style.contains("left: {left}%") and style.contains("bottom: {bottom}%")
-}
-
 test "the leaderboard shows each figure, and draws confidence against results"
     with scenarios, test_tabs {
   play(() => {
-    play_season()
+    play_weather_questions()
     tab = signed_in("cy").open_tab("/leaderboard")
-    expect rows_of(tab, "tbody tr") == [
+    expect standings_in(tab) == [
       "1 a ann | +105.00 | 0.100 | 3 | 7 | 74% | 86% | Could be luck",
       "2 c cy | +63.00 | 0.040 | 1 | 3 | 80% | 100% | Too early to say",
       "3 b bo | −91.00 | 0.380 | 3 | 7 | 91% | 57% | Could be luck",
@@ -194,7 +189,7 @@ test "each verdict reaches the page, which explains luck and labels nobody else"
 
 test "each band's figures can be read without a mouse" with scenarios, test_tabs {
   play(() => {
-    play_season()
+    play_weather_questions()
     expect signed_in("cy").open_tab("/leaderboard").texts(css(".bands li")) == [
       "60% sure, and right on 0% of 1 day",
       "70% sure, and right on 100% of 2 days",
@@ -206,7 +201,7 @@ test "each band's figures can be read without a mouse" with scenarios, test_tabs
 
 test "each tooltip has a row of a table or a list too" with scenarios, test_tabs {
   play(() => {
-    play_season()
+    play_weather_questions()
     tab = signed_in("ann").open_tab("/")
     screens = [
       ("Leaderboard", "tbody tr, .bands li"),
@@ -223,8 +218,8 @@ test "each tooltip has a row of a table or a list too" with scenarios, test_tabs
 test "one person's long name doesn't push the scores off everyone's leaderboard"
     with scenarios, test_tabs {
   play(() => {
-    play_season()
-    _ = signed_in("bo").send(Server.account.rename(calls.Edit.of("bo", "W".repeat(100))))
+    play_weather_questions()
+    rename_to(signed_in("bo"), "W".repeat(100))
     tab = signed_in("cy").open_tab("/leaderboard")
     tab.resize(1280, 800)
     table = tab.bounding_box(css("table"))
@@ -235,8 +230,8 @@ test "one person's long name doesn't push the scores off everyone's leaderboard"
 test "on a phone, each person takes two lines, which have their rank, points and verdict"
     with scenarios, test_tabs {
   play(() => {
-    play_season()
-    _ = signed_in("bo").send(Server.account.rename(calls.Edit.of("bo", "WWW ".repeat(25))))
+    play_weather_questions()
+    rename_to(signed_in("bo"), "WWW ".repeat(25))
     tab = signed_in("cy").open_tab("/leaderboard")
     for width in [320, 390, 768] {
       tab.resize(width, 800)
@@ -284,7 +279,7 @@ test "an empty leaderboard says so, and leads to how scoring works" with scenari
 
 test "a person's record has their totals, questions and confidence" with scenarios, test_tabs {
   play(() => {
-    play_season()
+    play_weather_questions()
     tab = signed_in("di").open_tab("/leaderboard")
     tab.click(css("tbody tr:first-child a"))
     expect rows_of(tab, ".stats > div") == [

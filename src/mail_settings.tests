@@ -1,5 +1,5 @@
 import server/scenarios { anonymous }
-import ./account { signed_in }
+import ./helpers { signed_in }
 import ./main
 import ./people
 import ./reset

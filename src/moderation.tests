@@ -2,57 +2,12 @@ import tasks
 import test_tabs { css }
 import server/scenarios { TestClient, anonymous, becomes_true, set_disk_fault }
 import ../share/points { Answer }
-import ./account { joined, signed_in }
-import ./forecasts { entering, forecast }
-import ./main { play, rows_of, skip_days }
-import ./people { invited }
+import ./helpers {
+  basis, cancel, entering, forecast, invited, joined, march, play, posted, resolve, resolving,
+  reword_to, rows_of, signed_in, skip_days, worded,
+}
 import ./questions
 import ./results
-import ./rows { Title, Weight }
-import ./state { march, worded, worded_in }
-
-// Posts a question whose days are UTC's, and returns its id.
-pub fn posted(moderator: TestClient, title: Title = "Will the office open?") -> Text {
-  moderator.send(Server.moderation.post(worded(title), "UTC"))
-}
-
-pub fn posted_in(moderator: TestClient, season_id: Str, weight: Weight, title: Title) -> Text {
-  moderator.send(Server.moderation.post(worded_in(season_id, weight, title), "UTC"))
-}
-
-pub fn reword_to(moderator: TestClient, id: Str, wording: Wording) {
-  was = moderator.send(Server.questions.one(id)).summary.wording
-  _ = moderator.send(Server.moderation.reword(id, Edit.of(was, wording)))
-}
-
-fn basis(viewer: TestClient, id: Str) -> Seen<Basis> {
-  page = viewer.send(Server.questions.one(id))
-  Seen.of(Basis {
-    id,
-    wording: page.summary.wording,
-    clarification_count: page.clarifications.size,
-    ruling_count: page.rulings.size,
-  })
-}
-
-// `known` is a day of March.
-pub fn resolving(
-  moderator: TestClient,
-  id: Str,
-  answer: Answer,
-  known: Int,
-  note: Note = "",
-) -> calls.ExportCall<()> {
-  Server.moderation.rule(basis(moderator, id), Outcome { answer, known_on: march(known) }, note)
-}
-
-pub fn resolve(moderator: TestClient, id: Str, answer: Answer, known: Int, note: Note = "") {
-  moderator.send(resolving(moderator, id, answer, known, note))
-}
-
-pub fn cancel(moderator: TestClient, id: Str, note: Note = "It was unclear.") {
-  moderator.send(Server.moderation.rule(basis(moderator, id), none, note))
-}
 
 test "a moderator posts questions, and everyone who is signed in sees them" with scenarios {
   play(() => {
@@ -194,9 +149,7 @@ test "a question is edited until it has a forecast, and then only clarified"
     forecast(ann, id, 10)
     tab.reload()
     expect not tab.is_visible("Edit")
-    undoing =
-      Server.moderation.reword(id, Edit.of(worded("Will the office close?"), worded("Will it?")))
-    expect admin.send(undoing) fails e and e.message.contains("so it's fixed")
+    expect reword_to(admin, id, worded("Will it?")) fails e and e.message.contains("so it's fixed")
 
     tab.click("Clarify")
     tab.type("Clarification", "Holidays don't count.")
@@ -336,7 +289,7 @@ test "a ruling on a wording that has since changed is refused" with scenarios {
     admin = signed_in("admin")
     id = posted(admin, "Will it?")
     on_old_wording = resolving(admin, id, :yes, 1)
-    _ = admin.send(Server.moderation.reword(id, Edit.of(worded("Will it?"), worded("Won't it?"))))
+    reword_to(admin, id, worded("Won't it?"))
     expect admin.send(on_old_wording) fails e and e.message.contains("has just changed")
     expect admin.send(Server.questions.one(id)).summary.status is :open
   })
@@ -351,10 +304,7 @@ test "a ruling is refused just if the question no longer says what its maker saw
     (ruling, seen) = (resolving(admin, id, :yes, 1, "I saw it."), moderators_words(admin, id))
     changed = each(id, other)
     match Meanwhile.all[each(0..Meanwhile.all.size)] {
-      :reworded => {
-        change = Edit.of(worded("Will it?"), worded("Won't it?"))
-        _ = admin.send(Server.moderation.reword(changed, change))
-      }
+      :reworded => reword_to(admin, changed, worded("Won't it?"))
       :clarified => admin.send(Server.moderation.clarify(changed, "By noon."))
       :resolved => resolve(admin, changed, :no, 1)
       :canceled => cancel(admin, changed)

@@ -1,11 +1,11 @@
 import calls { CallError, Edit }
 import tasks
-import test_tabs { BrowserTab, css }
+import test_tabs { css }
 import unicode
-import server/scenarios { TestClient, anonymous, checkpoint, consistently, set_disk_fault, start }
-import ./account { joined, mailed_code, rename_to, signed_in }
-import ./main { play }
-import ./people { id_of, invited }
+import server/scenarios { anonymous, checkpoint, consistently, set_disk_fault, start }
+import ./account
+import ./helpers { id_of, invited, joined, mailed_code, own_name, play, rename_to, signed_in }
+import ./people
 import ./reset
 
 fn are_same(first: Str, second: Str) -> Bool { name_key(first) == name_key(second) }
@@ -79,8 +79,6 @@ test "nobody can take a colleague's name, or be invited under it" with scenarios
     rename_to(mo, "Ann Lee 2")
   })
 }
-
-fn own_name(person: TestClient) -> Text { person.send(Server.account.me()).name }
 
 test "someone may respell their own name, or take a free one" with scenarios {
   play(() => {

@@ -7,15 +7,16 @@ import server/rules
 import server/saved_state
 import server/scenarios
 import server/store
-import ./account { joined, rename_to, signed_in }
-import ./forecasts { forecast }
-import ./main { play_with, rows_of }
-import ./moderation { posted, reword_to }
+import ./helpers {
+  forecast, joined, march, own_name, play_with, posted, rename_to, reword_to, signed_in,
+  standings_in, started, worded_in,
+}
+import ./main
 import ./people
 import ./questions
 import ./rows { Forecast, ForecastKey, Outcome, Ruling }
-import ./seasons { started }
-import ./state { UserName, march, worded_in }
+import ./seasons
+import ./state { UserName }
 
 data OlderWording { title: Text, details: Text, expected_on: Date }
 
@@ -90,10 +91,10 @@ fn main_on_older_data() -> u8 {
 test "saved namesakes go on playing, and nobody else gets their name" with scenarios {
   play_with(main_on_older_data, () => {
     (admin, first, second) = (signed_in("admin"), signed_in("sam1"), signed_in("sam2"))
-    expect admin.send(Server.account.me()).name == "Admin 2"
+    expect own_name(admin) == "Admin 2"
     id = posted(admin)
     for sam in [first, second] {
-      expect sam.send(Server.account.me()).name == "Sam"
+      expect own_name(sam) == "Sam"
       forecast(sam, id, 70)
     }
 
@@ -113,7 +114,7 @@ test "older questions have no season and keep their figures, and one with no for
     expect admin.send(Server.seasons.list()).is_empty()
     tab = admin.open_tab("/leaderboard")
     expect tab.texts(css("h1")) == ["All time"]
-    expect rows_of(tab, "tbody tr")
+    expect standings_in(tab)
       == ["1 A Admin | +84.00 | 0.040 | 1 | 4 | 80% | 100% | Too early to say"]
 
     placed = worded_in(started(admin, "Spring"), 3, "Will it?")

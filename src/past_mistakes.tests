@@ -1,22 +1,23 @@
 // Starts the server on data that an earlier release could save, and that this one wouldn't.
-import test_tabs { css }
+import test_tabs
 import server/members
 import server/private_rows { Private }
 import server/rules
 import server/saved_state
 import server/scenarios
 import server/store
-import ../share/points { Answer, Percent, Score }
-import ./account { rename_to, signed_in }
-import ./calibration { Band, Calibration }
-import ./main { play_with, rows_of, skip_days }
-import ./moderation { resolve, reword_to }
+import ../share/points { Percent, Score }
+import ./calibration { Calibration }
+import ./helpers {
+  march, play_with, rename_season, rename_to, resolve, reword_to, signed_in, skip_days,
+  standings_in, worded, worded_in,
+}
+import ./main
 import ./results
 import ./rows {
   Counted, FinalStanding, Finish, Forecast, ForecastKey, Outcome, Question, Ruling, Season, Wording,
 }
-import ./seasons { rename_season }
-import ./state { UserName, march, worded, worded_in }
+import ./state { UserName }
 
 // This has no rules.
 type LaxState {
@@ -99,9 +100,9 @@ test "a season that finished before anyone could be uneven keeps its verdicts"
   play_with(main_on_justified_spring, () => {
     figures = "1 a ann | −240.10 | 0.370 | 20 | 20 | 76% | 75%"
     tab = signed_in("ann").open_tab("/leaderboard/seasons/spring")
-    expect rows_of(tab, ".standings tbody tr") == ["{figures} | Justified"]
+    expect standings_in(tab) == ["{figures} | Justified"]
     tab.visit("/leaderboard/all-time")
-    expect rows_of(tab, ".standings tbody tr") == ["{figures} | Uneven"]
+    expect standings_in(tab) == ["{figures} | Uneven"]
   })
 }
 

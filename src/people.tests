@@ -1,26 +1,13 @@
 import test_tabs { css, open_tab }
-import server/scenarios { TestClient, anonymous, checkpoint }
-import ./account { mailed_code, signed_in }
-import ./forecasts { forecast }
-import ./main { play, rows_of }
-import ./moderation { posted }
+import server/scenarios { anonymous, checkpoint }
+import ./account
+import ./helpers {
+  forecast, id_of, invited, mailed_code, own_name, play, posted, rows_of, signed_in,
+}
 import ./people
 import ./reset
 import ./roles { Role }
 import ./leaderboard
-
-// Returns someone whom the admin has invited, and their account's id.
-pub fn invited(name: Str, role: Role = :forecaster) -> (TestClient, Text) {
-  (admin, since) = (signed_in("admin"), checkpoint())
-  admin.send(Server.people.invite(name, "{name}@example.com", role))
-  anonymous().send(Server.reset.set_password(mailed_code(name, since), "a-password"))
-  (signed_in(name), id_of(admin, name))
-}
-
-pub fn id_of(staff: TestClient, name: Str) -> Text {
-  everyone = staff.send(Server.people.list())
-  copy (everyone.first_where(it => it.email == "{name}@example.com") else panic("not listed")).id
-}
 
 test "an admin invites a moderator, demotes them, and disables them" with scenarios, test_tabs {
   play(() => {
@@ -97,7 +84,7 @@ test "an admin is warned before disabling someone, in the same words whatever th
       "They'll be signed out, and won't be able to revise. Any forecasts that they've made will go on standing, and will still be scored.",
     ]
     office.click("Cancel")
-    expect ann.send(Server.account.me()).name == "ann"
+    expect own_name(ann) == "ann"
 
     office.click("Change ann@example.com")
     office.click("Disable")
@@ -105,7 +92,7 @@ test "an admin is warned before disabling someone, in the same words whatever th
     expect ann.send(Server.account.me()) fails e and e.kind is :signed_out
     office.click("Change ann@example.com")
     office.click("Enable")
-    expect signed_in("ann").send(Server.account.me()).name == "ann"
+    expect own_name(signed_in("ann")) == "ann"
   })
 }
 

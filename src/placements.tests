@@ -3,13 +3,13 @@ import calls
 import tasks
 import test_tabs { BrowserTab, css }
 import server/scenarios { wait }
-import ./account { joined, signed_in }
-import ./forecasts { entering, forecast }
-import ./main { play, rows_of }
-import ./moderation { cancel, posted, posted_in, resolving, reword_to }
+import ./forecasts
+import ./helpers {
+  cancel, entering, forecast, joined, play, posted, posted_in, rename_season, resolving, reword_to,
+  rows_of, signed_in, started, worded, worded_in,
+}
+import ./moderation
 import ./questions
-import ./seasons { rename_season, started }
-import ./state { worded, worded_in }
 
 test "the server takes only whole weights from 1 to 20, in a season that there is" with scenarios {
   play(() => {

@@ -1,11 +1,10 @@
-import calls { Edit }
 import test_tabs { css }
 import server/scenarios { wait }
-import ./account { joined, signed_in }
-import ./forecasts { forecast }
-import ./main { play, rows_of, skip_days }
-import ./moderation { cancel, posted, resolve }
-import ./state { march, worded }
+import ./helpers {
+  cancel, forecast, joined, march, play, posted, resolve, reword_to, rows_of, signed_in, skip_days,
+  worded,
+}
+import ./moderation
 
 test "the list has open and closed questions apart, and where one stands on each"
     with scenarios, test_tabs {
@@ -56,9 +55,8 @@ test "every date on a question goes by its own time zone" with scenarios {
     expect admin.send(Server.moderation.post(overdue, zone)) fails e
       and e.message == "That date has already passed."
     id = admin.send(Server.moderation.post(worded("Will it?"), zone))
-    _ = admin.send(Server.moderation.reword(id, Edit.of(worded("Will it?"), due_today)))
-    expect admin.send(Server.moderation.reword(id, Edit.of(due_today, overdue))) fails e
-      and e.message == "That date has already passed."
+    reword_to(admin, id, due_today)
+    expect reword_to(admin, id, overdue) fails e and e.message == "That date has already passed."
 
     summary = ann.send(Server.questions.one(id)).summary
     expect summary.zone == zone

@@ -1,13 +1,10 @@
-import calls { Edit }
 import test_tabs { css }
 import server/scenarios
-import ./account { joined, signed_in }
-import ./forecasts { forecast }
+import ./helpers {
+  forecast, joined, play, posted, rename_to, resolve, rows_of, signed_in, skip_days, standings_in,
+}
 import ./leaderboard
-import ./main { play, rows_of, skip_days }
-import ./moderation { posted, resolve }
 import ./results
-import ./season_results { standings_in }
 
 // They join in both orders, so the order of their ids can't pass for that of their names.
 test "people who share a rank come in order of name, whatever its case or accents" with scenarios {
@@ -17,7 +14,7 @@ test "people who share a rank come in order of name, whatever its case or accent
     entrants = [("Zoe", 80), ("Abe", 60), ("Émile", 80), ("Yan", 90), ("di", 80), ("Fay", 80)]
     for i, (name, percent) in each(entrants.map(it => it), entrants.reversed()) {
       person = joined("person{i}")
-      _ = person.send(Server.account.rename(Edit.of("person{i}", name)))
+      rename_to(person, name)
       forecast(person, id, percent)
     }
 

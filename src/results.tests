@@ -1,9 +1,6 @@
 import test_tabs { css }
 import server/scenarios { anonymous, becomes_true }
-import ./account { joined, signed_in }
-import ./forecasts { forecast }
-import ./main { play, rows_of, skip_days }
-import ./moderation { cancel, posted, resolve }
+import ./helpers { cancel, forecast, joined, play, posted, resolve, rows_of, signed_in, skip_days }
 
 test "forecasts are revealed only while their question is resolved" with scenarios {
   play(() => {

@@ -1,4 +1,4 @@
-import ./state { march }
+import ./helpers { march }
 
 // There are few days, so that generated forecasts often share one.
 type Day = Int where 1 <= it <= 9

@@ -1,60 +1,11 @@
-import test_tabs { BrowserTab, css, open_tab }
-import server/scenarios { TestClient, anonymous }
-import ./account { joined, signed_in }
-import ./forecasts { forecast }
-import ./leaderboard { has_mark }
-import ./main { play, rows_of, skip_days }
-import ./moderation { cancel, posted, posted_in, resolve }
-import ./people { invited }
+import test_tabs { css, open_tab }
+import server/scenarios { anonymous }
+import ./helpers {
+  all_time, cancel, forecast, has_mark, places, play, posted_in, questions_in, resolve, season_page,
+  signed_in, skip_days, standings_in, started,
+}
 import ./results
-import ./seasons { started }
-
-pub data Spring {
-  id: Text,
-  a: Text,
-  b: Text,
-  c: Text,
-  mo: TestClient,
-  ann: TestClient,
-  bo: TestClient,
-}
-
-// Plays up to March 11, and leaves A open.
-//
-//       Season   Weight   Outcome             Ann           Bo
-//   A   Spring   1        yes, in ten days    80%: 10 × 21  60%: 10 × 9
-//   B   Spring   5        no, in two days     60%: 2 × -11  20%: 2 × 21
-//   C   none              yes, in four days   90%: 4 × 24
-pub fn spring_with_a_open() -> Spring {
-  ((mo, _), ann, bo) = (invited("mo", :moderator), joined("ann"), joined("bo"))
-  id = started(mo, "Spring")
-  (a, b, c) = (posted_in(mo, id, 1, "A"), posted_in(mo, id, 5, "B"), posted(mo, "C"))
-  for (question, percent) in [(a, 80), (b, 60), (c, 90)] { forecast(ann, question, percent) }
-  for (question, percent) in [(a, 60), (b, 20)] { forecast(bo, question, percent) }
-  skip_days(10)
-  resolve(mo, b, :no, 3)
-  resolve(mo, c, :yes, 5)
-  Spring { id, a, b, c, mo, ann, bo }
-}
-
-pub fn resolved_spring() -> Spring {
-  spring = spring_with_a_open()
-  resolve(spring.mo, spring.a, :yes, 11)
-  spring
-}
-
-pub fn season_page(viewer: TestClient, id: Str, picked_id: Text? = none) -> SeasonPage {
-  viewer.send(Server.season_results.one(id, picked_id))
-}
-
-// Each person's rank, name, and points in hundredths.
-pub fn places(board: Leaderboard) -> List<Text> {
-  board.standings.map(it => "{it.rank else 0} {it.name} {it.weighted.points()}")
-}
-
-pub fn all_time(viewer: TestClient) -> List<Text> {
-  places(viewer.send(Server.leaderboard.current()))
-}
+import ./sample_season { Spring, resolved_spring, spring_with_a_open }
 
 test "a season weights its own resolved questions, and nothing else is weighted" with scenarios {
   play(() => {
@@ -98,10 +49,6 @@ test "the leaderboard opens on the most recently started season that has anyone 
 }
 
 // ## Through the page
-
-pub fn standings_in(tab: BrowserTab) -> List<Text> { rows_of(tab, "tbody:has(.rank) tr") }
-
-pub fn questions_in(tab: BrowserTab) -> List<Text> { rows_of(tab, ".season-questions tbody tr") }
 
 test "a season's page has its standings, its charts, and one's own points from each question"
     with scenarios, test_tabs {

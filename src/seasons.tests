@@ -1,20 +1,7 @@
 import tasks
 import test_tabs { css }
 import server/scenarios { TestClient, anonymous, set_disk_fault }
-import ./account { joined, signed_in }
-import ./main { play }
-import ./people { invited }
-
-// Starts a season, and returns its id.
-pub fn started(moderator: TestClient, name: SeasonName) -> Text {
-  moderator.send(Server.seasons.start(name))
-}
-
-pub fn rename_season(moderator: TestClient, id: Str, name: SeasonName) {
-  listed = moderator.send(Server.seasons.list())
-  was = listed.first_where(it => it.id == id) else panic("it isn't listed")
-  _ = moderator.send(Server.seasons.rename(id, Edit.of(Naming { name: was.name }, Naming { name })))
-}
+import ./helpers { invited, joined, play, rename_season, signed_in, started }
 
 fn season_names(viewer: TestClient) -> List<Text> {
   viewer.send(Server.seasons.list()).map(it => Text(it.name))

@@ -1,18 +1,7 @@
 // These tests break each rule in `State.rules` on purpose. The mutations never do, so nothing else
 // would notice if a rule were weakened or removed.
-import time { Date }
-import ./rows { Outcome, Placement, Ruling, Title, Weight, Wording }
-
-// Scenes start on March 1, 2027. The count goes on past the month's ends, so day 32 is April 1.
-pub fn march(day: Int) -> Date {
-  Date { year: 2027, month: 3, day: 1 }.plus_days(day - 1) else panic("that's too far off")
-}
-
-pub fn worded(title: Title) -> Wording { Wording { title, details: "", expected_on: march(20) } }
-
-pub fn worded_in(season_id: Str, weight: Weight, title: Title) -> Wording {
-  Wording { ..worded(title), placement: Placement { season_id, weight } }
-}
+import ./helpers { march, worded }
+import ./rows { Outcome, Placement, Ruling }
 
 fn opened(day: Int) -> Question {
   Question { wording: worded("Will it?"), zone: "UTC", opened_on: march(day) }

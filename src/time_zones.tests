@@ -1,14 +1,10 @@
 // Picking a time zone that's just so many hours from UTC.
 import test_tabs { BrowserTab, css }
 import server/scenarios { TestClient, move_clock }
-import ./account { joined, signed_in }
-import ./forecasts { forecast }
-import ./main { play }
-import ./moderation { resolve }
-import ./people { invited }
+import ./helpers { forecast, invited, joined, play, resolve, signed_in, worded }
+import ./moderation
 import ./questions
 import ./results
-import ./state { worded }
 
 fn offered_for(tab: BrowserTab, typed: Str) -> List<Text> {
   tab.type("Time zone", typed)

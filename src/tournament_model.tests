@@ -3,21 +3,18 @@
 import random
 import server/scenarios { TestClient, kill, move_clock, start }
 import ../share/points { Answer, Percent, Score }
-import ./account { signed_in }
 import ./calibration { Band, Calibration, Judgment }
-import ./finishing { finish_season }
-import ./forecasts { forecast }
+import ./helpers {
+  cancel, finish_season, forecast, invited, march, play, resolve, season_page, signed_in, started,
+  worded, worded_in,
+}
 import ./leaderboard { Leaderboard, Standing }
-import ./main { play }
-import ./moderation { cancel, resolve }
-import ./people { invited }
+import ./moderation
 import ./questions
 import ./results
 import ./rows { Weight }
 import ./scoring { Scored }
-import ./season_results { SeasonPage, Showing, season_page }
-import ./seasons { started }
-import ./state { march, worded, worded_in }
+import ./season_results { SeasonPage, Showing }
 
 // People are numbered in order of name, and days are those of March.
 const names = ["ann", "bo", "cy"]

@@ -1,12 +1,10 @@
 // Someone whose opposite mistakes cancel out. Every question here has one scored day.
-import test_tabs { BrowserTab, css }
-import server/scenarios { TestClient, kill, start }
-import ./account { joined, signed_in }
-import ./finishing { finish_season }
-import ./forecasts { forecast }
-import ./main { play, rows_of, skip_days }
-import ./moderation { posted_in, resolve }
-import ./seasons { started }
+import test_tabs
+import server/scenarios { kill, start }
+import ./helpers {
+  finish_season, forecast, joined, play, posted_in, resolve, rows_of, signed_in, skip_days,
+  standings_in, started,
+}
 
 const explanation = "“Uneven” means that someone was overconfident at one level of confidence and too modest at another, so their mistakes only cancel out on average."
 
@@ -41,8 +39,7 @@ test "opposite mistakes are uneven, and that's explained wherever it's shown"
 
     tab = signed_in("ann").open_tab("/leaderboard/seasons/{id}")
     for _ in ["Spring", "All time"] {
-      expect rows_of(tab, ".standings tbody tr")
-        == ["1 a ann | −240.10 | 0.370 | 20 | 20 | 76% | 75% | Uneven"]
+      expect standings_in(tab) == ["1 a ann | −240.10 | 0.370 | 20 | 20 | 76% | 75% | Uneven"]
       expect tab.is_visible(explanation)
       tab.visit("/leaderboard/all-time")
     }
@@ -61,7 +58,7 @@ test "a band only counts on three or more questions, and if luck doesn't explain
   play(() => {
     id = played_spring([("bo", 2, 2, 4), ("cy", 2, 2, 5), ("di", 0, 2, 5)])
     tab = signed_in("bo").open_tab("/leaderboard/seasons/{id}")
-    expect rows_of(tab, ".standings tbody tr") == [
+    expect standings_in(tab) == [
       "1 c cy | −95.05 | 0.356 | 9 | 9 | 73% | 78% | Uneven",
       "2 b bo | −96.04 | 0.370 | 8 | 8 | 76% | 75% | Justified",
       "3 d di | −145.05 | 0.457 | 7 | 7 | 65% | 71% | Justified",

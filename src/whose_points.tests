@@ -1,16 +1,12 @@
 // Picking whose points a season's list of questions shows.
 import test_tabs { BrowserTab, css, open_tab }
 import server/scenarios { TestClient, wait }
-import ./account { joined, rename_to, sign_in_by_form, signed_in }
-import ./finishing { finish_season }
-import ./forecasts { forecast }
-import ./main { play, skip_days }
-import ./moderation { cancel, posted_in, resolve }
+import ./helpers {
+  cancel, finish_season, forecast, joined, own_id, play, posted_in, questions_in, rename_to,
+  resolve, sign_in_by_form, signed_in, skip_days, started,
+}
 import ./people
-import ./season_results { Spring, questions_in, resolved_spring }
-import ./seasons { started }
-
-fn own_id(person: TestClient) -> Text { person.send(Server.account.me()).id }
+import ./sample_season { Spring, resolved_spring }
 
 fn naming(season_id: Str, person: TestClient) -> Text {
   "/leaderboard/seasons/{season_id}?person={own_id(person)}"
