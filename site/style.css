@@ -39,14 +39,14 @@ tr:has(.person[aria-pressed=true], .person.picked) { --row-background: color-mix
 
 /* A data table's rows are cards at this width. Those of the standings take just two lines. */
 @media (max-width: 48rem) {
-  .standings tbody tr { display: grid; grid-template: "who who who points" "sure right judgment judgment" / auto auto minmax(0, 1fr) auto; gap: 0 0.6rem; padding-block: 0.5rem }
+  .standings tbody tr { display: grid; grid-template: "who who who points" "sure right verdict verdict" / auto auto minmax(0, 1fr) auto; gap: 0 0.6rem; padding-block: 0.5rem }
   .standings td:not(.wide-only) { display: flex; align-self: center; gap: 0.25em; width: auto; min-width: 0; margin: 0; padding: 0; white-space: nowrap }
   .standings tbody td::before { content: none }
   .standings td:first-child { grid-area: who }
   .standings td.card-top { grid-area: points; justify-content: end }
   .standings td.sure { grid-area: sure }
   .standings td.right { grid-area: right }
-  .standings td.judgment { grid-area: judgment; justify-content: end }
+  .standings td.verdict { grid-area: verdict; justify-content: end }
   .standings td:is(.sure, .right) { color: var(--muted-foreground) }
   .standings td.sure::after { content: "sure" }
   .standings td.right::after { content: "right" }

@@ -9,7 +9,7 @@ pub data Calibration { days: Int, confidence: Int, right: Int }
 // The forecasts whose confidence was from `low` to `high`.
 pub data Band { key low: Int, high: Int, calibration: Calibration }
 
-pub type Judgment = justified | too_modest | overconfident | could_be_luck | too_early | uneven
+pub type Verdict = justified | too_modest | overconfident | could_be_luck | too_early | uneven
 
 const band_limits = [(51, 59), (60, 69), (70, 79), (80, 89), (90, 100)]
 const questions_to_judge = 3
@@ -47,7 +47,7 @@ fn within(forecasts: [Scored], low: Int, high: Int) -> List<Scored> {
 }
 
 // This goes by the rounded figures, so that it agrees with those that are shown.
-pub fn judge(by_question: [List<Scored>]) -> Judgment {
+pub fn judge(by_question: [List<Scored>]) -> Verdict {
   claim (result is :overconfident | :too_modest) == has_telling_gap(by_question)
   claim if overall(by_question.flat_map(it => it)) is some(shown) {
     if shown.confidence > shown.right {
@@ -68,14 +68,14 @@ pub fn judge(by_question: [List<Scored>]) -> Judgment {
   if by_band.has(:overconfident) and by_band.has(:too_modest) { :uneven } else { :justified }
 }
 
-fn judge_band(by_question: [List<Scored>], low: Int, high: Int) -> Judgment {
+fn judge_band(by_question: [List<Scored>], low: Int, high: Int) -> Verdict {
   claim (result is :overconfident) == (telling_gap_within(by_question, low, high) > 0)
   claim (result is :too_modest) == (telling_gap_within(by_question, low, high) < 0)
 
   judge_average(by_question.map(it => within(it, low, high)))
 }
 
-fn judge_average(by_question: [List<Scored>]) -> Judgment {
+fn judge_average(by_question: [List<Scored>]) -> Verdict {
   claim (result is :overconfident) == (telling_gap(by_question) > 0)
   claim (result is :too_modest) == (telling_gap(by_question) < 0)
 

@@ -15,7 +15,7 @@ test "each forecast that takes a side is in exactly one band" {
 }
 
 // Judges someone who was right on seven days of ten.
-fn judged_at(percent: Percent) -> Judgment {
+fn judged_at(percent: Percent) -> Verdict {
   judge([[stood(percent, 4, :yes)], [stood(percent, 3, :yes)], [stood(percent, 3, :no)]])
 }
 
@@ -28,7 +28,7 @@ test "nobody is judged until they've taken a side on three scored questions" {
 }
 
 // Judges someone who said the same on several questions, each of which was scored for one day.
-fn judged_on(percent: Percent, yeses: Size, noes: Size) -> Judgment {
+fn judged_on(percent: Percent, yeses: Size, noes: Size) -> Verdict {
   judge(List.filled_by(yeses + noes, i => [stood(percent, 1, if i < yeses { :yes } else { :no })]))
 }
 
@@ -50,9 +50,9 @@ test judged_on {
 
 test "one long question says less than equal ones, and days at 50% say nothing" {
   (lengths, verdict) = each(
-    ([4, 4, 4], Judgment.overconfident),
-    ([10, 1, 1], Judgment.could_be_luck),
-    ([1 << 30, 1 << 30, 1 << 30], Judgment.overconfident),
+    ([4, 4, 4], Verdict.overconfident),
+    ([10, 1, 1], Verdict.could_be_luck),
+    ([1 << 30, 1 << 30, 1 << 30], Verdict.overconfident),
   )
   idle_days = each(0, 30)
   expect judge(lengths.map(days => [stood(60, days, :no), stood(50, idle_days, :no)])) == verdict

@@ -5,7 +5,7 @@ import server/backend { User }
 import ../share/points { Score }
 import ./access
 import ./account
-import ./calibration { Band, Calibration, Judgment }
+import ./calibration { Band, Calibration, Verdict }
 import ./ledger
 import ./ranking
 import ./rows { Counted, FinalStanding, Finish, Outcome }
@@ -20,19 +20,19 @@ pub data Standing {
   weighted: Score,  // Points and ranks go by this, and every other figure by `score`.
   question_count: Int,
   calibration: Calibration?,
-  judgment: Judgment,
+  verdict: Verdict,
 }
 
 pub fn Standing.unnamed(self) -> FinalStanding {
-  Standing { person_id, name: _, rank, score, weighted, question_count, calibration, judgment } =
+  Standing { person_id, name: _, rank, score, weighted, question_count, calibration, verdict } =
     self
-  FinalStanding { person_id, rank, score, weighted, question_count, calibration, judgment }
+  FinalStanding { person_id, rank, score, weighted, question_count, calibration, verdict }
 }
 
 fn named(standing: FinalStanding, name: Text) -> Standing {
-  FinalStanding { person_id, rank, score, weighted, question_count, calibration, judgment } =
+  FinalStanding { person_id, rank, score, weighted, question_count, calibration, verdict } =
     standing
-  Standing { person_id, name, rank, score, weighted, question_count, calibration, judgment }
+  Standing { person_id, name, rank, score, weighted, question_count, calibration, verdict }
 }
 
 // `standings` has those who have a scored day, best first. `bands` are everyone's together.
@@ -107,7 +107,7 @@ pub fn over(db: State, questions: [Counted]) -> Leaderboard {
       weighted: tally.weighted,
       question_count: by_question.size,
       calibration: calibration.overall(forecasts),
-      judgment: calibration.judge(by_question),
+      verdict: calibration.judge(by_question),
     })
   }
 

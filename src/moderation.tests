@@ -117,7 +117,7 @@ test "a moderator rules by the form, and everyone sees each correction" with sce
     expect tab.is_visible("That day hasn't come yet.")
     tab.type("Day it became known", "2027-03-02")
     tab.click("Save ruling")
-    expect becomes_true(5s, () => watching.texts(css(".verdict")) == ["No"])
+    expect becomes_true(5s, () => watching.texts(css(".outcome")) == ["No"])
     expect not watching.is_visible("Save forecast")
 
     tab.click("Correct ruling")
@@ -126,7 +126,7 @@ test "a moderator rules by the form, and everyone sees each correction" with sce
     expect tab.is_visible("Say why, since everyone's scores depend on it.")
     tab.type("Note", "It was unclear.")
     tab.click("Save ruling")
-    expect becomes_true(5s, () => watching.texts(css(".verdict")) == ["Canceled"])
+    expect becomes_true(5s, () => watching.texts(css(".outcome")) == ["Canceled"])
     expect rows_of(watching, ".rulings li") == [
       "Nobody is scored on this question | It was unclear. | Recorded by Admin on Mar 3, 2027",
       "Known to be no on Mar 2, 2027 | Recorded by Admin on Mar 3, 2027",

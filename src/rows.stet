@@ -1,8 +1,9 @@
 // The rows that the server saves. A form shows the message that follows each `where`.
 import time { Date }
 import tzdata
+import server/store
 import ../share/points { Answer, Percent, Score }
-import ./calibration { Band, Calibration, Judgment }
+import ./calibration { Band, Calibration, Verdict }
 
 pub type SeasonName = Text
   where not it.is_blank() and it.char_count() <= 60, "Enter a name of up to 60 characters."
@@ -94,8 +95,10 @@ pub data FinalStanding {
   weighted: Score,
   question_count: Int,
   calibration: Calibration?,
-  judgment: Judgment,
+  verdict: Verdict,
 }
+
+pub FinalStanding is store.Row { verdict as "judgment" }
 
 // Returns none if there's no such time zone.
 pub fn day_in(zone: Str, moment: Moment) -> Date? { tzdata.load(zone)?.to_local(moment).date }

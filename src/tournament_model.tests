@@ -3,7 +3,7 @@
 import random
 import server/scenarios { TestClient, kill, move_clock, start }
 import ../share/points { Answer, Percent, Score }
-import ./calibration { Band, Calibration, Judgment }
+import ./calibration { Band, Calibration, Verdict }
 import ./helpers {
   cancel, finish_season, forecast, invited, march, play, resolve, season_page, signed_in, started,
   worded, worded_in,
@@ -106,19 +106,19 @@ fn bands_of(days: [ScoredDay]) -> List<Band> {
   })
 }
 
-fn judgment_of(by_question: [List<ScoredDay>]) -> Judgment {
+fn verdict_of(by_question: [List<ScoredDay>]) -> Verdict {
   by_band = [5, 6, 7, 8, 9].map(tens => {
-    judgment_of_average(
+    verdict_of_average(
       by_question.map(days => days.filter(it => min(sureness(it) / 10, 9) == tens))
     )
   })
 
-  on_average = judgment_of_average(by_question)
+  on_average = verdict_of_average(by_question)
   is_uneven = on_average is :justified and by_band.has(:overconfident) and by_band.has(:too_modest)
   if is_uneven { :uneven } else { on_average }
 }
 
-fn judgment_of_average(by_question: [List<ScoredDay>]) -> Judgment {
+fn verdict_of_average(by_question: [List<ScoredDay>]) -> Verdict {
   if by_question.count(days => days.any(it => it.percent != 50)) < 3 { return :too_early }
   overall = calibration_of(by_question.flat_map(it => it)) else panic("they've taken a side")
   (sure, gap) = (overall.confidence, (overall.confidence - overall.right).abs())
@@ -133,7 +133,7 @@ fn judgment_of_average(by_question: [List<ScoredDay>]) -> Judgment {
 
 // The tournaments below are too short for anyone to be uneven.
 test "longer records get the verdicts that the model gives" {
-  var rng = random.new(1), reached = Set<Judgment>()
+  var rng = random.new(1), reached = Set<Verdict>()
   for _ in 0..1_000 {
     // Each habit is how sure someone says they are, and how often they're then right.
     habits = List.filled_by(2 + rng.below(2), _ => (50 + rng.below(51), 25 * (1 + rng.below(4))))
@@ -159,11 +159,11 @@ test "longer records get the verdicts that the model gives" {
       scored.push(history)
     }
 
-    expect calibration.judge(scored) == judgment_of(modeled)
-    reached.add(judgment_of(modeled))
+    expect calibration.judge(scored) == verdict_of(modeled)
+    reached.add(verdict_of(modeled))
   }
 
-  expect reached.size == Judgment.all.size
+  expect reached.size == Verdict.all.size
 }
 
 // ## Playing it on the server
@@ -330,7 +330,7 @@ fn Tournament.board(self, counted: [ModelQuestion]) -> Leaderboard {
     weighted: score_of(repeated[person]),
     question_count: counted.count(it => not it.scored_days(person).is_empty()),
     calibration: calibration_of(days[person]),
-    judgment: judgment_of(counted.map(it => it.scored_days(person))),
+    verdict: verdict_of(counted.map(it => it.scored_days(person))),
   })
 
   Leaderboard { standings, bands: bands_of(days.flat_map(it => it)) }

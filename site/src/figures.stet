@@ -1,7 +1,7 @@
 // How names, numbers, answers and time zones are written.
 import ../../share/direction { without_controls }
 import ../../share/points { Answer }
-import ../../src/calibration { Judgment }
+import ../../src/calibration { Verdict }
 
 // A name or a title, which runs in its own direction and leaves what's around it alone.
 pub view Isolated(text: Str) { <bdi>{without_controls(text)}</bdi> }
@@ -54,8 +54,8 @@ pub view Rank(rank: Int?) {
   }
 }
 
-pub view JudgmentBadge(judgment: Judgment) {
-  match judgment {
+pub view VerdictBadge(verdict: Verdict) {
+  match verdict {
     :justified => <span class="badge success">"Justified"</span>
     :too_modest => <span class="badge primary">"Too modest"</span>
     :overconfident => <span class="badge warning">"Overconfident"</span>

@@ -10,18 +10,18 @@ import ./figures { Points }
 import ./layout { Hinted }
 
 pub view ForecastForm(question: Summary) {
-  live standing = Int(question.my_percent else 50)
-  var began_at = @standing
-  var typed: Int? = @standing
+  live latest = Int(question.my_percent else 50)
+  var began_at = @latest
+  var typed: Int? = @latest
   live percent = if @typed is some(number) { Percent.of(number) } else { none }
   live decision = calls.deciding_on(question.wording)
 
   // A revision from another device shows here too, unless they've begun one of their own.
-  task follow_standing {
-    restart on @standing
+  task follow_latest {
+    restart on @latest
 
-    if @typed == @began_at { @typed = @standing }
-    @began_at = @standing
+    if @typed == @began_at { @typed = @latest }
+    @began_at = @latest
   }
 
   fn save(reason: Note) {
@@ -30,7 +30,7 @@ pub view ForecastForm(question: Summary) {
     toasts.show("Your forecast of {chosen}% is saved.", kind: :success)
   }
 
-  // allow(unchecked-edit): saving only adds a forecast, and `follow_standing` keeps the form fresh.
+  // allow(unchecked-edit): saving only adds a forecast, and `follow_latest` keeps the form fresh.
   <form
     class="card"
     on.submit={

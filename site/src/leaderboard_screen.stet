@@ -6,13 +6,13 @@ import router
 import extra/data_table
 import widgets/menus { Menu, MenuLink }
 import ../../src/account
-import ../../src/calibration { Judgment }
+import ../../src/calibration { Verdict }
 import ../../src/leaderboard { Leaderboard, Standing }
 import ../../src/season_results
 import ../../src/seasons { ListedSeason }
 import ./confidence_charts { BandChart, PeopleChart }
 import ./figures {
-  Isolated, JudgmentBadge, Points, Rank, error_text, luck_explanation, percent_text,
+  Isolated, VerdictBadge, Points, Rank, error_text, luck_explanation, percent_text,
   uneven_explanation,
 }
 import ./layout { Shell }
@@ -78,7 +78,7 @@ pub view Board(board: Leaderboard, my_id: Text) {
   } else {
     <StandingsTable standings={board.standings} my_id={my_id}/>
     <p class="muted">{luck_explanation}</p>
-    if board.standings.any(it => it.judgment is :uneven) {
+    if board.standings.any(it => it.verdict is :uneven) {
       <p class="muted">{uneven_explanation}</p>
     }
     <div class="columns">
@@ -110,7 +110,7 @@ data Row {
   days: Int,
   sure: Int?,
   right: Int?,
-  judgment: Judgment,
+  verdict: Verdict,
 }
 
 Row is fields.Fields
@@ -126,7 +126,7 @@ fn row_for(standing: Standing) -> Row {
     days: standing.score.days,
     sure: standing.calibration?.confidence,
     right: standing.calibration?.right,
-    judgment: standing.judgment,
+    verdict: standing.verdict,
   }
 }
 
@@ -139,7 +139,7 @@ view StandingsTable(standings: List<Standing>, my_id: Text) {
     data_table.column("days", "Days", cell_class: "wide-only"),
     data_table.column("sure", "How sure", cell_class: "sure"),
     data_table.column("right", "How often right", cell_class: "right"),
-    data_table.column("judgment", "Confidence", cell_class: "judgment"),
+    data_table.column("verdict", "Confidence", cell_class: "verdict"),
   ]
   live table = data_table.table(standings.map(row_for), row => row.id, @columns)
 
@@ -155,7 +155,7 @@ view StandingsTable(standings: List<Standing>, my_id: Text) {
         "error" => "{error_text(row.error)}"
         "sure" => "{percent_text(row.sure)}"
         "right" => "{percent_text(row.right)}"
-        "judgment" => <JudgmentBadge judgment={row.judgment}/>
+        "verdict" => <VerdictBadge verdict={row.verdict}/>
         else => "{@table.cell_text(row, field)}"
       }
     }

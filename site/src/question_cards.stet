@@ -3,7 +3,7 @@ import icons { Icon }
 import locale
 import ../../src/questions { Summary }
 import ./figures { Isolated, Points }
-import ./rulings { Verdict }
+import ./rulings { OutcomeBadge }
 
 pub view QuestionCards(listed: List<Summary>) {
   <ul class="questions">
@@ -21,9 +21,9 @@ view QuestionCard(question: Summary) {
     <div class="row standing">
       match question.status {
         :open => <MyForecast question={question}/>
-        :canceled => <Verdict outcome={none}/>
+        :canceled => <OutcomeBadge outcome={none}/>
         :resolved(outcome) => {
-          <Verdict outcome={outcome}/>
+          <OutcomeBadge outcome={outcome}/>
           <MyPoints question={question}/>
         }
       }

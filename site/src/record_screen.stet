@@ -7,7 +7,7 @@ import ../../src/leaderboard { ScoredQuestion, Standing }
 import ../../src/season_results
 import ./confidence_charts { BandChart }
 import ./figures {
-  Isolated, JudgmentBadge, Points, answer_text, days_text, error_text, luck_explanation,
+  Isolated, VerdictBadge, Points, answer_text, days_text, error_text, luck_explanation,
   uneven_explanation,
 }
 import ./layout { Shell }
@@ -26,8 +26,8 @@ view RecordScreen(id: Text) at "/forecasters/{id}" in Shell {
   }
   if @board.standings.first_where(it => it.person_id == id) is some(standing) {
     <Totals standing={standing} ranked_count={@board.standings.size}/>
-    if standing.judgment is :could_be_luck { <p class="muted">{luck_explanation}</p> }
-    if standing.judgment is :uneven { <p class="muted">{uneven_explanation}</p> }
+    if standing.verdict is :could_be_luck { <p class="muted">{luck_explanation}</p> }
+    if standing.verdict is :uneven { <p class="muted">{uneven_explanation}</p> }
     <div class="columns">
       <section class="card stack">
         <h2>"Scored questions"</h2>
@@ -67,7 +67,7 @@ view Totals(standing: Standing, ranked_count: Int) {
       <div>
         <dt>"Sure / right"</dt>
         <dd>"{calibration.confidence}% / {calibration.right}%"</dd>
-        <dd><JudgmentBadge judgment={standing.judgment}/></dd>
+        <dd><VerdictBadge verdict={standing.verdict}/></dd>
       </div>
     }
   </dl>

@@ -5,7 +5,7 @@
 .corrected { color: var(--muted-foreground) }
 .corrected strong { font-weight: 400; text-decoration: line-through }
 
-.verdict { padding: 0.1em 0.6em; border-radius: 0.4em; background: var(--border); font-weight: 650 }
-.verdict-yes { background: var(--primary); color: var(--primary-foreground) }
-.verdict-no { background: var(--foreground); color: var(--background) }
-.rulings .verdict { font-size: 1.5rem }
+.outcome { padding: 0.1em 0.6em; border-radius: 0.4em; background: var(--border); font-weight: 650 }
+.outcome-yes { background: var(--primary); color: var(--primary-foreground) }
+.outcome-no { background: var(--foreground); color: var(--background) }
+.rulings .outcome { font-size: 1.5rem }

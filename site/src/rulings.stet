@@ -9,7 +9,7 @@ pub view Rulings(rulings: List<ShownRuling>) {
   latest = rulings.last() else return
 
   <div class="rulings">
-    <Verdict outcome={latest.outcome}/>
+    <OutcomeBadge outcome={latest.outcome}/>
     <ol>
       for i, ruling in rulings.reversed() key i {
         <li class.corrected={i > 0}>
@@ -24,11 +24,11 @@ pub view Rulings(rulings: List<ShownRuling>) {
   </div>
 }
 
-pub view Verdict(outcome: Outcome?) {
+pub view OutcomeBadge(outcome: Outcome?) {
   if outcome is some(known) {
-    <span class="verdict verdict-{known.answer.name}">{answer_text(known.answer)}</span>
+    <span class="outcome outcome-{known.answer.name}">{answer_text(known.answer)}</span>
   } else {
-    <span class="verdict">"Canceled"</span>
+    <span class="outcome">"Canceled"</span>
   }
 }
 
