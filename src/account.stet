@@ -2,7 +2,8 @@
 import calls { Edit }
 import error
 import server/backend { Password, Session, User }
-import ./namesakes { is_visible, name_key }
+import ./blank_text { is_visible }
+import ./namesakes { name_key }
 import ./roles { Role }
 import ./state { database, State }
 

@@ -1,6 +1,6 @@
 // How saved rows may change. `State.rules` holds every mutation to these.
 import time { Date }
-import ./namesakes { is_visible }
+import ./blank_text { is_visible }
 import ./rows { Question, Ruling }
 
 pub fn opens_today(before: Question?, after: Question?, now: Moment) -> Bool {

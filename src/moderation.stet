@@ -4,7 +4,7 @@ import time { Date }
 import tzdata
 import server/backend { Staff, Tx }
 import ./access
-import ./namesakes { is_visible }
+import ./blank_text { is_visible }
 import ./rows { Clarification, Note, Outcome, Question, Remark, Ruling, Wording }
 import ./state { State }
 

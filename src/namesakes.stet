@@ -1,4 +1,4 @@
-// Says when two names count as the same, and when a text counts as blank.
+// Says when two names count as the same.
 import text_search
 import unicode
 
@@ -8,9 +8,6 @@ pub fn name_key(name: Str) -> Text {
   letters = without(unicode.nfc(visible), is_loose_accent)
   text_search.fold(unicode.fold_full(letters))
 }
-
-// Whether it has more than spaces and invisible characters.
-pub fn is_visible(text: Str) -> Bool { name_key(text) != "" }
 
 fn without(text: Str, is_dropped: fn(Char) -> Bool) -> Text {
   var kept = ""

@@ -3,9 +3,10 @@ import calls { Edit, Seen }
 import server/backend { Staff, Tx, User }
 import ../share/direction { isolated }
 import ./access
+import ./blank_text { is_visible }
 import ./leaderboard
 import ./ledger
-import ./namesakes { is_visible, name_key }
+import ./namesakes { name_key }
 import ./roles { Role }
 import ./rows { Finish, Season, SeasonName }
 import ./state { State }
@@ -20,6 +21,7 @@ export query list(_: User, db: State) -> List<ListedSeason> {
 
 // Returns the new season's id.
 export mutation start(_: Staff, edit db: State, edit tx: Tx, name: SeasonName) -> Text {
+  check_name_is_visible(name)
   check_name_is_free(db, name)
   id = tx.new_id()
   db.seasons.insert(id, Season { name })
@@ -32,7 +34,8 @@ pub data Naming { name: SeasonName }
 export mutation rename(_: Staff, edit db: State, id: Text, change: Edit<Naming>) -> Naming {
   season = running_season(db, id)
   renamed = change.over(Naming { name: season.name })
-  is_respelled = is_visible(renamed.name) and name_key(renamed.name) == name_key(season.name)
+  check_name_is_visible(renamed.name)
+  is_respelled = name_key(renamed.name) == name_key(season.name)
   if not is_respelled { check_name_is_free(db, renamed.name) }
   db.seasons.put(id, Season { name: renamed.name })
   renamed
@@ -43,12 +46,14 @@ fn running_season(db: State, id: Str) -> Season {
   access.season(db, id)
 }
 
-fn check_name_is_free(db: State, name: Str) {
-  key = name_key(name)
-  if key == "" {
+fn check_name_is_visible(name: Str) {
+  if not is_visible(name) {
     fail calls.invalid("Enter a name that can be seen.", field: "name")
   }
+}
 
+fn check_name_is_free(db: State, name: Str) {
+  key = name_key(name)
   if key == name_key("All time") or db.seasons.count_by(it => it.name_key, key) > 0 {
     fail calls.invalid("That name is taken.", field: "name")
   }

@@ -5,8 +5,9 @@ import server/members
 import server/private_rows { Private }
 import server/saved_state
 import server/store
+import ./blank_text { is_visible }
 import ./changes
-import ./namesakes { is_visible, name_key }
+import ./namesakes { name_key }
 import ./roles { Role }
 import ./rows { Clarification, Finish, Forecast, ForecastKey, Question, Season }
 
@@ -239,9 +240,10 @@ pub State is saved_state.Stored {
     proved require kept_seasons
 
     are_seasons_distinct = seasons.all_changes(before.seasons, (_, was, now) => {
-      key = name_key(now?.name else return true)
+      name = now?.name else return true
+      key = name_key(name)
       (was is some(old_season) and name_key(old_season.name) == key)
-        or (key != ""
+        or (is_visible(name)
           and key != name_key("All time")
           and seasons.count_by(it => it.name_key, key) == 1)
     })
