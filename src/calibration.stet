@@ -46,20 +46,18 @@ fn within(forecasts: [Scored], low: Int, high: Int) -> List<Scored> {
   forecasts.filter(it => low <= confidence(it) <= high)
 }
 
-// This goes by the rounded figures, so that it agrees with those that are shown.
+// Someone gets the verdict on their averages, unless their bands show that they're uneven.
 pub fn judge(by_question: [List<Scored>]) -> Verdict {
-  claim (result is :overconfident | :too_modest) == has_telling_gap(by_question)
-  claim if overall(by_question.flat_map(it => it)) is some(shown) {
-    if shown.confidence > shown.right {
-      result is not :too_modest
+  spec on_average = judge_average(by_question)
+  claim result
+    == if on_average is :justified and has_opposite_bands(by_question) {
+      :uneven
     } else {
-      result is not :overconfident
+      on_average
     }
-  }
 
+  // Nobody is called justified because their opposite mistakes cancel out.
   claim if result is :justified { not has_opposite_bands(by_question) }
-  claim (result is :uneven)
-    == (judge_average(by_question) is :justified and has_opposite_bands(by_question))
 
   verdict = judge_average(by_question)
   if verdict is not :justified { return verdict }
@@ -75,6 +73,7 @@ fn judge_band(by_question: [List<Scored>], low: Int, high: Int) -> Verdict {
   judge_average(by_question.map(it => within(it, low, high)))
 }
 
+// This goes by the rounded figures, so that it agrees with those that are shown.
 fn judge_average(by_question: [List<Scored>]) -> Verdict {
   claim (result is :overconfident) == (telling_gap(by_question) > 0)
   claim (result is :too_modest) == (telling_gap(by_question) < 0)
@@ -109,15 +108,19 @@ spec fn counted_days(forecasts: [Scored]) -> Int {
   forecasts.filter(it => it.percent != 50).sum(it => it.days)
 }
 
-// Whether three questions count, and the gap is both above 10 and above two standard errors.
-spec fn has_telling_gap(by_question: [List<Scored>]) -> Bool {
-  shown = overall(by_question.flat_map(it => it)) else return false
+// How much surer than right these forecasts were. It's 0 unless three questions count, and the gap
+// is both above 10 and above two standard errors.
+spec fn telling_gap(by_question: [List<Scored>]) -> Int {
+  forecasts = by_question.flat_map(it => it)
+  if forecasts.size > Size.max_items() { return 0 }  // No list in memory is that long.
+  shown = overall(forecasts) else return 0
   gap = shown.confidence - shown.right
   squares = by_question.sum(it => counted_days(it) * counted_days(it))
-  by_question.count(it => counted_days(it) != 0) >= 3
+  is_telling = by_question.count(it => counted_days(it) != 0) >= 3
     and (gap > 10 or gap < -10)
     and gap * gap * shown.days * shown.days
       > 4 * shown.confidence * (100 - shown.confidence) * squares
+  if is_telling { gap } else { 0 }
 }
 
 // Whether one band of confidence is overconfident, and another is too modest.
@@ -136,12 +139,4 @@ spec fn telling_gap_within(by_question: [List<Scored>], low: Int, high: Int) -> 
   telling_gap(
     by_question.map(all => all.filter(it => low <= max(it.percent, 100 - it.percent) <= high))
   )
-}
-
-// How much surer than right these forecasts were, or 0 if that doesn't pass the tests.
-spec fn telling_gap(by_question: [List<Scored>]) -> Int {
-  forecasts = by_question.flat_map(it => it)
-  if forecasts.size > Size.max_items() { return 0 }  // No list in memory is that long.
-  shown = overall(forecasts) else return 0
-  if has_telling_gap(by_question) { shown.confidence - shown.right } else { 0 }
 }
