@@ -1,5 +1,5 @@
-// These tests break each rule in `State.rules` on purpose. The mutations never do, so nothing else
-// would notice if a rule were weakened or removed.
+// These tests break each rule in rules/ on purpose. The mutations never do, so nothing else would
+// notice if a rule were weakened or removed.
 import ./helpers { march, worded }
 import ./rows { Outcome, Placement, Ruling }
 
@@ -56,6 +56,8 @@ fn is_allowed_in(before: State, user_id: Str, make_edit: fn(edit State)) -> Bool
   tx.broken_rule is none
 }
 
+// ## Names
+
 test "only a moderator can set someone else's name" {
   expect is_allowed(each("ann", "mo"), db => db.names.put("ann", "Ann"))
   expect not is_allowed("bo", db => db.names.put("ann", "Ann"))
@@ -89,6 +91,8 @@ test "a new name, title or clarification isn't blank to the eye" {
   expect is_allowed("mo", db => db.clarifications.put(("busy", "2"), clarification)) == is_seen
 }
 
+// ## Questions
+
 test "only a moderator can post or change a question" {
   reworded = Question { ..opened(2), wording: worded("Won't it?") }
   expect is_allowed("mo", db => db.questions.put("another", opened(10)))
@@ -112,6 +116,38 @@ test "a question is never removed, and keeps its time zone and its first day" {
   expect not is_allowed("mo", db => db.questions.remove("new"))
   expect not is_allowed("mo", db => db.questions.put("new", opened(1)))
   expect not is_allowed("mo", db => db.questions.put("new", in_tokyo))
+}
+
+test "a question isn't reworded once it has a forecast" {
+  reworded = Question { ..opened(2), wording: worded("Won't it?") }
+  expect not is_allowed("mo", db => db.questions.put("busy", reworded))
+}
+
+fn place(edit db: State, id: Str, placement: Placement?) {
+  var question = db.questions.get(id) else opened(10)
+  question.wording.placement = placement
+  db.questions.put(id, question)
+}
+
+fn may_move(id: Str, from: Placement?, to: Placement?) -> Bool {
+  var before = sample_state()
+  if from is not none { place(edit before, id, from) }
+  is_allowed_in(before, "mo", db => place(edit db, id, to))
+}
+
+test "a question's season and weight don't change once it has a forecast or has closed" {
+  (light, heavy) = (Placement { season_id: "spring" }, Placement { season_id: "spring", weight: 2 })
+  (id, is_in_time) = each(("new", true), ("busy", false), ("closed", false))
+  expect may_move(id, none, light) == is_in_time
+  expect may_move(id, light, heavy) == is_in_time
+  expect may_move(id, light, none) == is_in_time
+}
+
+test "a question only joins or leaves a season that's running" {
+  id = each("new", "another")
+  expect may_move(id, none, Placement { season_id: "spring" })
+  expect not may_move(id, none, Placement { season_id: each("missing", "winter") })
+  expect not may_move("new", Placement { season_id: "winter" }, none)
 }
 
 fn may_set_rulings(id: Str, rulings: List<Ruling>) -> Bool {
@@ -148,10 +184,7 @@ test "an outcome became known while its question was open" {
   expect not may_set_rulings("closed", [ruling(5, 7), ruling(8, 10)])
 }
 
-test "a question isn't reworded once it has a forecast" {
-  reworded = Question { ..opened(2), wording: worded("Won't it?") }
-  expect not is_allowed("mo", db => db.questions.put("busy", reworded))
-}
+// ## Clarifications
 
 test "a clarification is only added, by a moderator in their own name" {
   expect is_allowed("mo", db => db.clarifications.put(("busy", "2"), clarification_by("mo")))
@@ -172,6 +205,8 @@ test "a clarification is dated today, and its question is open" {
   id = each("closed", "missing")
   expect not is_allowed("mo", db => db.clarifications.put((id, "1"), clarification_by("mo")))
 }
+
+// ## Forecasts
 
 fn may_ann_put(key: ForecastKey, owner: Str = "ann", day: Int = 10) -> Bool {
   is_allowed("ann", db => db.forecasts.put(key, forecast_by(owner, day)))
@@ -215,6 +250,8 @@ test "a history has at most 100 forecasts, and 10 more for each day since its qu
   expect is_allowed_in(before, "ann", db => db.forecasts.put(("new", "ann", count), next)) == fits
 }
 
+// ## Seasons
+
 fn may_name_season(user_id: Str, id: Str, name: rows.SeasonName) -> Bool {
   is_allowed(user_id, db => db.seasons.put(id, Season { name }))
 }
@@ -228,33 +265,6 @@ test "only a moderator can start or rename a season, and none is removed" {
 test "a season's name isn't blank, and differs from All time and every other season's" {
   expect not may_name_season("mo", each("another", "spring"), each("WINTER", "alltime", "\u{3164}"))
   expect may_name_season("mo", "spring", "SPRING")
-}
-
-fn place(edit db: State, id: Str, placement: Placement?) {
-  var question = db.questions.get(id) else opened(10)
-  question.wording.placement = placement
-  db.questions.put(id, question)
-}
-
-fn may_move(id: Str, from: Placement?, to: Placement?) -> Bool {
-  var before = sample_state()
-  if from is not none { place(edit before, id, from) }
-  is_allowed_in(before, "mo", db => place(edit db, id, to))
-}
-
-test "a question's season and weight don't change once it has a forecast or has closed" {
-  (light, heavy) = (Placement { season_id: "spring" }, Placement { season_id: "spring", weight: 2 })
-  (id, is_in_time) = each(("new", true), ("busy", false), ("closed", false))
-  expect may_move(id, none, light) == is_in_time
-  expect may_move(id, light, heavy) == is_in_time
-  expect may_move(id, light, none) == is_in_time
-}
-
-test "a question only joins or leaves a season that's running" {
-  id = each("new", "another")
-  expect may_move(id, none, Placement { season_id: "spring" })
-  expect not may_move(id, none, Placement { season_id: each("missing", "winter") })
-  expect not may_move("new", Placement { season_id: "winter" }, none)
 }
 
 test "only an admin finishes a season, in their own name" {
