@@ -7,7 +7,7 @@ import ./access
 import ./account
 import ./calibration { Band, Calibration, Verdict }
 import ./ledger
-import ./ranking
+import ./ranking { Entrant, are_ranked, ranked }
 import ./rows { Counted, FinalStanding, Finish, Outcome }
 import ./scoring { Scored }
 import ./state { State }
@@ -21,6 +21,25 @@ pub data Standing {
   question_count: Int,
   calibration: Calibration?,
   verdict: Verdict,
+}
+
+pub Standing is Entrant {
+  fn id(self) -> Str { @person_id }
+  fn place(self) -> Int? { @rank }
+  fn set_place(edit self, place: Int?) { @rank = place }
+
+  // `are_ranked` goes by these two as well, so only claims of their own would notice a slip.
+  fn shown_name(self) -> Str {
+    claim result == @name
+
+    @name
+  }
+
+  fn earned(self) -> Int? {
+    claim if @score.days == 0 { result is none } else { result == ranking.worth(@weighted) }
+
+    if @score.days == 0 { none } else { @weighted.points() }
+  }
 }
 
 pub fn Standing.unnamed(self) -> FinalStanding {
@@ -120,7 +139,7 @@ pub fn as_finished(db: State, finish: Finish) -> Leaderboard {
 
   var standings = finish.standings.map(it => named(it, account.name_of(db, it.person_id)))
   prove identical(standings.map(it => it.unnamed()), finish.standings)
-  standings.sort_by(it => ranking.order(it.rank, it.name))
+  ranking.sort(edit standings)
   Leaderboard { standings, bands: finish.bands }
 }
 
@@ -158,44 +177,6 @@ spec fn has_sums(db: State, questions: [Counted], standing: Standing) -> Bool {
 spec fn is_weighted(db: State, questions: [Counted], person_id: Str, score: Score) -> Bool {
   score.days == questions.sum(it => it.weight * ledger.days(db, it.id, person_id))
     and score.error == questions.sum(it => it.weight * ledger.error(db, it.id, person_id))
-}
-
-// Gives each of them a rank, and puts the best first.
-fn ranked(take standings: List<Standing>) -> List<Standing> {
-  claim is_permutation(result.map(unranked), (old standings).map(unranked))
-  claim every id: Text {
-    result.count(it => it.person_id == id) == (old standings).count(it => it.person_id == id)
-  }
-
-  claim are_ranked(result)
-
-  scores = standings.map(it => it.weighted)
-  for edit it in standings { it.rank = ranking.rank(it.weighted, scores) }
-  prove identical(standings.map(unranked), (old standings).map(unranked))
-  prove identical(standings.map(it => it.weighted), scores)
-  prove every it in standings { it.rank != Int.max_value() }
-  standings.sort_by(it => ranking.order(it.rank, it.name))
-  prove every i in 1..standings.size {
-    ranking.order(standings[i - 1].rank, standings[i - 1].name)
-      <= ranking.order(standings[i].rank, standings[i].name)
-  }
-
-  standings
-}
-
-spec fn unranked(it: Standing) -> Standing { Standing { ..it, rank: none } }
-
-spec fn are_ranked(standings: [Standing]) -> Bool {
-  scores = standings.map(it => it.weighted)
-  every it in standings { it.rank == ranking.due_rank(it.weighted, scores) }
-    and every i in 1..standings.size {
-      ranking.may_precede(
-        standings[i - 1].rank,
-        standings[i - 1].name,
-        standings[i].rank,
-        standings[i].name,
-      )
-    }
 }
 
 // What one person has scored. It has a list for each question on which they have a scored day.

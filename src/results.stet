@@ -6,7 +6,7 @@ import ./account
 import ./daily
 import ./forecasts { Entry }
 import ./ledger
-import ./ranking
+import ./ranking { Entrant, are_ranked, ranked }
 import ./rows { Forecast, Outcome }
 import ./scoring
 import ./state { State }
@@ -19,6 +19,25 @@ pub data PersonResult {
   rank: Int? = none,
   score: Score,
   history: List<ScoredEntry>,
+}
+
+pub PersonResult is Entrant {
+  fn id(self) -> Str { @person_id }
+  fn place(self) -> Int? { @rank }
+  fn set_place(edit self, place: Int?) { @rank = place }
+
+  // `are_ranked` goes by these two as well, so only claims of their own would notice a slip.
+  fn shown_name(self) -> Str {
+    claim result == @name
+
+    @name
+  }
+
+  fn earned(self) -> Int? {
+    claim if @score.days == 0 { result is none } else { result == ranking.worth(@score) }
+
+    if @score.days == 0 { none } else { @score.points() }
+  }
 }
 
 // The best comes first. This is empty unless the question is resolved.
@@ -61,44 +80,6 @@ spec fn is_as_saved(db: State, id: Str, person: PersonResult) -> Bool {
       person.history.map(it => it.entry),
       ledger.revealed(db, id, person.person_id),
     )
-}
-
-// Gives each of them a rank, and puts the best first.
-fn ranked(take results: List<PersonResult>) -> List<PersonResult> {
-  claim is_permutation(result.map(unranked), (old results).map(unranked))
-  claim every id: Text {
-    result.count(it => it.person_id == id) == (old results).count(it => it.person_id == id)
-  }
-
-  claim are_ranked(result)
-
-  scores = results.map(it => it.score)
-  for edit it in results { it.rank = ranking.rank(it.score, scores) }
-  prove identical(results.map(unranked), (old results).map(unranked))
-  prove identical(results.map(it => it.score), scores)
-  prove every it in results { it.rank != Int.max_value() }
-  results.sort_by(it => ranking.order(it.rank, it.name))
-  prove every i in 1..results.size {
-    ranking.order(results[i - 1].rank, results[i - 1].name)
-      <= ranking.order(results[i].rank, results[i].name)
-  }
-
-  results
-}
-
-spec fn unranked(it: PersonResult) -> PersonResult { PersonResult { ..it, rank: none } }
-
-spec fn are_ranked(results: [PersonResult]) -> Bool {
-  scores = results.map(it => it.score)
-  every it in results { it.rank == ranking.due_rank(it.score, scores) }
-    and every i in 1..results.size {
-      ranking.may_precede(
-        results[i - 1].rank,
-        results[i - 1].name,
-        results[i].rank,
-        results[i].name,
-      )
-    }
 }
 
 fn scored_entries(history: [Forecast], outcome: Outcome) -> List<ScoredEntry> {
