@@ -17,6 +17,7 @@ test "each route keeps users apart" with scenarios {
     :shared("/_calls/questions/*"),
     :shared("/_calls/results/*"),
     :shared("/_calls/leaderboard/*"),
+    :shared("/_calls/track_record/*"),
     :shared("/_calls/seasons/list"),
     :shared("/_calls/season_results/*"),
     :shared_input("/_calls/forecasts/*", "question_id"),

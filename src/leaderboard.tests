@@ -8,6 +8,7 @@ import ./helpers {
 import ./people
 import ./questions
 import ./results { PersonResult }
+import ./track_record { TrackRecord }
 
 // Rain is yes after four days, Snow is no after two, and Hail is no after one. Nothing else counts.
 //
@@ -46,7 +47,7 @@ test "the standings add up resolved questions, and last through a restart" with 
     expect standings.map(it => "{it.name} {it.score.points()}")
       == ["ann 10500", "cy 6300", "bo -9100"]
     expect anonymous().send(Server.leaderboard.current()) fails e and e.kind is :signed_out
-    expect anonymous().send(Server.leaderboard.track_record(standings[0].person_id)) fails e
+    expect anonymous().send(Server.track_record.of_person(standings[0].person_id)) fails e
       and e.kind is :signed_out
   })
 }
@@ -78,7 +79,7 @@ test "revisions count alike on the question, its card, the leaderboard and the r
     scores = [snow, rain].map(id => ann.send(Server.results.of_question(id))[0].score)
     expect scores.map(it => (it.days, it.points())) == [(3, 1_800), (4, 6_600)]
     expect ann.send(Server.questions.list()).map(it => it.my_score) == scores
-    record = admin.send(Server.leaderboard.track_record(ann_id))
+    record = admin.send(Server.track_record.of_person(ann_id))
     expect record.questions.map(it => it.score) == scores
 
     board = admin.send(Server.leaderboard.current())
@@ -123,7 +124,7 @@ fn all_results(
 ) -> (Leaderboard, TrackRecord, List<List<PersonResult>>) {
   (
     viewer.send(Server.leaderboard.current()),
-    viewer.send(Server.leaderboard.track_record(person_id)),
+    viewer.send(Server.track_record.of_person(person_id)),
     viewer.send(Server.questions.list()).map(it => viewer.send(Server.results.of_question(it.id))),
   )
 }

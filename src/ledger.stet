@@ -57,6 +57,27 @@ pub spec fn scored_question_count(db: State, person_id: Str) -> Int {
   db.questions.entries().count(it => days(db, it.0, person_id) > 0)
 }
 
+// Adding up a list of all the questions, newest first, gives those totals.
+pub proof fn all_questions_give_totals(db: State, questions: [Counted], person_id: Str) {
+  require identical(questions.map(it => it.id), db.questions.entries().reversed().map(it => it.0))
+  claim questions.sum(it => days(db, it.id, person_id))
+    == db.questions.entries().sum(it => days(db, it.0, person_id))
+  claim questions.sum(it => error(db, it.id, person_id))
+    == db.questions.entries().sum(it => error(db, it.0, person_id))
+  claim questions.count(it => days(db, it.id, person_id) > 0)
+    == scored_question_count(db, person_id)
+
+  (ids, posted) = (questions.map(it => it.id), db.questions.entries().reversed())
+  prove questions.sum(it => days(db, it.id, person_id)) == ids.sum(id => days(db, id, person_id))
+  prove questions.sum(it => error(db, it.id, person_id)) == ids.sum(id => error(db, id, person_id))
+  prove questions.count(it => days(db, it.id, person_id) > 0)
+    == ids.count(id => days(db, id, person_id) > 0)
+  prove ids.sum(id => days(db, id, person_id)) == posted.sum(it => days(db, it.0, person_id))
+  prove ids.sum(id => error(db, id, person_id)) == posted.sum(it => error(db, it.0, person_id))
+  prove ids.count(id => days(db, id, person_id) > 0)
+    == posted.count(it => days(db, it.0, person_id) > 0)
+}
+
 // The newest comes first.
 pub spec fn in_season(db: State, season_id: Str) -> List<(Text, Question)> {
   db.questions.entries().reversed().filter(it => it.1.wording.placement?.season_id == season_id)

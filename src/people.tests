@@ -7,7 +7,7 @@ import ./helpers {
 import ./people
 import ./reset
 import ./roles { Role }
-import ./leaderboard
+import ./track_record
 
 test "an admin invites a moderator, demotes them, and disables them" with scenarios, test_tabs {
   play(() => {
@@ -104,7 +104,7 @@ test "a withdrawn invitation lets nobody in, and leaves no name behind" with sce
     mo.send(Server.people.withdraw(id))
     expect anonymous().send(Server.reset.set_password(code, "a-password")) fails e
       and e.kind is :invalid
-    expect mo.send(Server.leaderboard.track_record(id)) fails e and e.kind is :not_found
+    expect mo.send(Server.track_record.of_person(id)) fails e and e.kind is :not_found
   })
 }
 

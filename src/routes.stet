@@ -13,6 +13,7 @@ import ./results
 import ./season_results
 import ./seasons
 import ./state { database }
+import ./track_record
 
 pub fn config() -> http.Config {
   http.Config {
@@ -32,6 +33,7 @@ pub fn add(edit router: backend.Router) {
   results.add_routes(edit router)
   season_results.add_routes(edit router)
   seasons.add_routes(edit router)
+  track_record.add_routes(edit router)
   backend.add_sign_out(edit router, database)
   router.background(() => account_mail.send_links(database))
 }

@@ -15,6 +15,7 @@ import ./results
 import ./rows { Weight }
 import ./scoring { Scored }
 import ./season_results { SeasonPage, Showing }
+import ./track_record
 
 // People are numbered in order of name, and days are those of March.
 const names = ["ann", "bo", "cy"]
@@ -304,7 +305,7 @@ fn Tournament.compare_cards(self, person: Int) {
 }
 
 fn Tournament.compare_record(self, person: Int) {
-  record = @admin.send(Server.leaderboard.track_record(@players[person].1))
+  record = @admin.send(Server.track_record.of_person(@players[person].1))
   expect record.questions.map(it => (it.id, it.score))
     == @questions.map(it => (it.id, score_of(it.scored_days(person)))).filter(it => it.1.days > 0)
   expect record.name == names[person] and record.bands == bands_of(@all_days(person))

@@ -3,8 +3,9 @@ import fields
 import extra/data_table
 import ../../share/direction { isolated }
 import ../../share/points { Answer }
-import ../../src/leaderboard { ScoredQuestion, Standing }
+import ../../src/leaderboard { Standing }
 import ../../src/season_results
+import ../../src/track_record { ScoredQuestion }
 import ./confidence_charts { BandChart }
 import ./figures {
   Isolated, VerdictBadge, Points, answer_text, days_text, error_text, luck_explanation,
@@ -14,7 +15,7 @@ import ./layout { Shell }
 import ./season_places { SeasonPlaces }
 
 view RecordScreen(id: Text) at "/forecasters/{id}" in Shell {
-  live record = await Server.leaderboard.track_record(id)
+  live record = await Server.track_record.of_person(id)
   live board = await Server.leaderboard.current()
   live places = await Server.season_results.of_person(id)
 
