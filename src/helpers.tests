@@ -185,7 +185,7 @@ pub fn finish_season(admin: TestClient, id: Str) { admin.send(finishing(admin, i
 
 // Each person's rank, name, and points in hundredths.
 pub fn places(board: Leaderboard) -> List<Text> {
-  board.standings.map(it => "{it.rank else 0} {it.name} {it.weighted.points()}")
+  board.standings.map(it => "{it.rank else 0} {it.name} {it.points}")
 }
 
 pub fn all_time(viewer: TestClient) -> List<Text> {

@@ -60,6 +60,10 @@ pub spec fn scored_question_count(db: State, person_id: Str) -> Int {
 // Adding up a list of all the questions, newest first, gives those totals.
 pub proof fn all_questions_give_totals(db: State, questions: [Counted], person_id: Str) {
   require identical(questions.map(it => it.id), db.questions.entries().reversed().map(it => it.0))
+  require every it in questions { it.weight == 1 }
+  claim weighted_points(db, questions, person_id)
+    == 2_500 * questions.sum(it => days(db, it.id, person_id))
+      - questions.sum(it => error(db, it.id, person_id))
   claim questions.sum(it => days(db, it.id, person_id))
     == db.questions.entries().sum(it => days(db, it.0, person_id))
   claim questions.sum(it => error(db, it.id, person_id))
@@ -67,6 +71,7 @@ pub proof fn all_questions_give_totals(db: State, questions: [Counted], person_i
   claim questions.count(it => days(db, it.id, person_id) > 0)
     == scored_question_count(db, person_id)
 
+  weighs_points(db, questions, person_id)
   (ids, posted) = (questions.map(it => it.id), db.questions.entries().reversed())
   prove questions.sum(it => days(db, it.id, person_id)) == ids.sum(id => days(db, id, person_id))
   prove questions.sum(it => error(db, it.id, person_id)) == ids.sum(id => error(db, id, person_id))
@@ -98,6 +103,17 @@ pub spec fn weighted_points(db: State, questions: [Counted], person_id: Str) -> 
   questions.sum(
     it => it.weight * (2_500 * days(db, it.id, person_id) - error(db, it.id, person_id))
   )
+}
+
+// Weighting the days and the errors comes to the same as weighting the points.
+pub proof fn weighs_points(db: State, questions: [Counted], person_id: Str) {
+  claim weighted_points(db, questions, person_id)
+    == 2_500 * questions.sum(it => it.weight * days(db, it.id, person_id))
+      - questions.sum(it => it.weight * error(db, it.id, person_id))
+
+  if questions.size > 0 {
+    weighs_points(db, questions[..questions.size - 1], person_id)
+  }
 }
 
 pub proof fn unscored_earn_nothing(db: State, questions: [Counted], person_id: Str) {

@@ -87,7 +87,8 @@ pub data Finish {
   bands: List<Band>,
 }
 
-// This has no name, since people appear under their current ones.
+// This has no name, since people appear under their current ones. `weighted` is the form in which
+// their points are saved, and counts each day as many times as its question's weight.
 pub data FinalStanding {
   person_id: Text,
   rank: Int?,
@@ -97,6 +98,8 @@ pub data FinalStanding {
   calibration: Calibration?,
   verdict: Verdict,
 }
+
+pub fn FinalStanding.points(self) -> Int { @weighted.points() }
 
 pub FinalStanding is store.Row { verdict as "judgment" }
 

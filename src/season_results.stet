@@ -76,7 +76,7 @@ export query one(user: User, db: State, id: Text, picked_id: Text?) -> SeasonPag
     board,
     person_id,
     questions,
-    total: board.standings.first_where(it => it.person_id == person_id)?.weighted.points(),
+    total: board.standings.first_where(it => it.person_id == person_id)?.points,
   }
 }
 
@@ -155,9 +155,7 @@ spec fn sums_up(showing: Showing, history: [Forecast], counted: Counted) -> Bool
 
 spec fn is_total(total: Int?, person_id: Str, standings: [Standing]) -> Bool {
   earned = total else return every it in standings { it.person_id != person_id }
-  any it in standings {
-    it.person_id == person_id and ranking.worth(it.weighted) == earned
-  }
+  any it in standings { it.person_id == person_id and it.points == earned }
 }
 
 // The id of the most recently started season that has anyone ranked.
@@ -192,7 +190,7 @@ fn place_in(db: State, id: Str, name: Str, person_id: Str) -> SeasonPlace? {
     name,
     is_finished: db.finishes.has(id),
     rank: standing.rank,
-    points: standing.weighted.points(),
+    points: standing.points,
   }
 }
 

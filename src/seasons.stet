@@ -8,7 +8,7 @@ import ./leaderboard
 import ./ledger
 import ./namesakes { name_key }
 import ./roles { Role }
-import ./rows { Finish, Season, SeasonName }
+import ./rows { Season, SeasonName }
 import ./state { State }
 
 pub data ListedSeason { key id: Text, name: SeasonName, is_finished: Bool }
@@ -75,7 +75,7 @@ export mutation finish(_: Staff, edit db: State, edit tx: Tx, seen: Seen<FinishB
   claim if succeeds {
     db.finishes.row(seen.value.id) is some(saved)
       and identical(saved.questions, counted)
-      and leaderboard.has_figures_of(saved, leaderboard.over(old db, saved.questions))
+      and leaderboard.is_up_to_date(old db, saved)
   }
 
   if tx.role < Role.admin.rank() { fail calls.forbidden("Only an admin can finish a season.") }
@@ -94,11 +94,5 @@ export mutation finish(_: Staff, edit db: State, edit tx: Tx, seen: Seen<FinishB
     message: "A ruling has changed since you looked. Check who would win first.",
   )
 
-  board = leaderboard.over(db, questions)
-  db.finishes.insert(id, Finish {
-    admin_id: tx.user_id,
-    questions,
-    standings: board.standings.map(it => it.unnamed()),
-    bands: board.bands,
-  })
+  db.finishes.insert(id, leaderboard.finish(db, questions, tx.user_id))
 }

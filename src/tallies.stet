@@ -6,8 +6,11 @@ import ./rows { Counted }
 import ./scoring { Scored }
 import ./state { State }
 
-// What one person has scored. It has a list for each question on which they have a scored day.
-pub data Tally { by_question: List<List<Scored>> = [], weighted: Score = Score {} }
+// What one person has scored.
+pub data Tally {
+  by_question: List<List<Scored>> = [],  // one for each question on which they have a scored day
+  weighted: Score = Score {},  // This counts each day as many times as its question's weight.
+}
 
 pub fn by_person(db: State, questions: [Counted]) -> Map<Text, Tally> {
   proved require every it in questions { it.outcome == ledger.outcome(db, it.id) }
@@ -104,15 +107,4 @@ pub spec fn adds_up(db: State, questions: [Counted], person_id: Str, tally: Tall
 pub spec fn is_weighted(db: State, questions: [Counted], person_id: Str, score: Score) -> Bool {
   score.days == questions.sum(it => it.weight * ledger.days(db, it.id, person_id))
     and score.error == questions.sum(it => it.weight * ledger.error(db, it.id, person_id))
-}
-
-// Weighting the days and the errors comes to the same as weighting the points.
-pub proof fn weighs_points(db: State, questions: [Counted], person_id: Str) {
-  claim ledger.weighted_points(db, questions, person_id)
-    == 2_500 * questions.sum(it => it.weight * ledger.days(db, it.id, person_id))
-      - questions.sum(it => it.weight * ledger.error(db, it.id, person_id))
-
-  if questions.size > 0 {
-    weighs_points(db, questions[..questions.size - 1], person_id)
-  }
 }

@@ -327,8 +327,8 @@ fn Tournament.board(self, counted: [ModelQuestion]) -> Leaderboard {
     person_id: @players[person].1,
     name: names[person],
     rank,
+    points: points_of(repeated[person]),
     score: score_of(days[person]),
-    weighted: score_of(repeated[person]),
     question_count: counted.count(it => not it.scored_days(person).is_empty()),
     calibration: calibration_of(days[person]),
     verdict: verdict_of(counted.map(it => it.scored_days(person))),

@@ -120,7 +120,7 @@ fn row_for(standing: Standing) -> Row {
     id: standing.person_id,
     rank: standing.rank,
     name: standing.name,
-    points: standing.weighted.points(),
+    points: standing.points,
     error: standing.score.average_error(),
     questions: standing.question_count,
     days: standing.score.days,

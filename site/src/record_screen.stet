@@ -56,7 +56,7 @@ view Totals(standing: Standing, ranked_count: Int) {
     }
     <div>
       <dt>"Points"</dt>
-      <dd><Points hundredths={standing.score.points()}/></dd>
+      <dd><Points hundredths={standing.points}/></dd>
       <dd>"in {days_text(standing.score.days)}"</dd>
     </div>
     <div>

@@ -86,7 +86,7 @@ view WinnerList(winners: List<Standing>) {
     for winner in winners {
       <li>
         <Avatar name={winner.name}/><strong><Isolated text={winner.name}/></strong>
-        <Points hundredths={winner.weighted.points()}/>
+        <Points hundredths={winner.points}/>
       </li>
     }
   </ul>
