@@ -19,7 +19,7 @@ import ./reset
 import ./roles { Role }
 import ./rows { Note, Outcome, Placement, SeasonName, Title, Weight, Wording }
 import ./season_results { SeasonPage }
-import ./seasons { FinishBasis, Naming }
+import ./seasons { Naming }
 
 // ## Scenes and their days
 
@@ -177,8 +177,7 @@ pub fn season_page(viewer: TestClient, id: Str, picked_id: Text? = none) -> Seas
 
 // The call that the season's page would make, if it were opened now.
 pub fn finishing(viewer: TestClient, id: Str) -> calls.ExportCall<()> {
-  ruling_count = season_page(viewer, id).questions.sum(it => it.counted.ruling_count)
-  Server.seasons.finish(Seen.of(FinishBasis { id, ruling_count }))
+  Server.seasons.finish(Seen.of(season_page(viewer, id).basis))
 }
 
 pub fn finish_season(admin: TestClient, id: Str) { admin.send(finishing(admin, id)) }

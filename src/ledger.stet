@@ -98,6 +98,22 @@ pub spec fn counted(db: State, season_id: Str) -> List<Counted> {
   })
 }
 
+// If that list has no open question, then nor has the season.
+pub proof fn all_are_closed(db: State, season_id: Str) {
+  require every it in counted(db, season_id) { it.ruling_count > 0 }
+  claim every id: Text {
+    if db.questions.row(id) is some(question) and question.season_id() == season_id {
+      not question.is_open()
+    }
+  } by {
+    prove every it in in_season(db, season_id) { it.1.rulings.size > 0 }
+    if db.questions.row(id) is some(question) and question.season_id() == season_id {
+      prove db.questions.entries().has((id, question))
+      prove in_season(db, season_id).has((id, question))
+    }
+  }
+}
+
 // The sum of the person's points on each of these questions, times its weight.
 pub spec fn weighted_points(db: State, questions: [Counted], person_id: Str) -> Int {
   questions.sum(

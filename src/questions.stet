@@ -5,11 +5,9 @@ import ../share/points { Percent, Score }
 import ./access
 import ./account
 import ./ledger
-import ./rows { Outcome, Question, Wording }
+import ./rows { Outcome, Question, Status, Wording }
 import ./scoring
 import ./state { State }
-
-pub type Status = open | resolved(Outcome) | canceled
 
 pub data Summary {
   key id: Text,
@@ -71,7 +69,7 @@ fn summarize(db: State, user: User, id: Str, question: Question, now: Moment) ->
     id,
     wording: question.wording,
     season_name: season_name(db, question),
-    status: status_of(question),
+    status: question.status(),
     zone: question.zone,
     opened_on: question.opened_on,
     last_day: question.last_day(question.day_at(now)),
@@ -91,9 +89,4 @@ spec fn is_own(db: State, person_id: Str, summary: Summary) -> Bool {
 
 fn season_name(db: State, question: Question) -> Text? {
   db.seasons.get(try question.season_id())?.name
-}
-
-fn status_of(question: Question) -> Status {
-  if question.outcome() is some(outcome) { return :resolved(outcome) }
-  if question.is_open() { :open } else { :canceled }
 }

@@ -56,6 +56,15 @@ pub fn Question.outcome(self) -> Outcome? {
   (try @rulings.last()).outcome
 }
 
+pub type Status = open | resolved(Outcome) | canceled
+
+fn status_of(is_open: Bool, outcome: Outcome?) -> Status {
+  if is_open { return :open }
+  :resolved(outcome else return :canceled)
+}
+
+pub fn Question.status(self) -> Status { status_of(@is_open(), @outcome()) }
+
 pub fn Question.season_id(self) -> Text? { @wording.placement?.season_id }
 
 // The last day on which anyone could have forecast.
@@ -77,6 +86,10 @@ pub data Counted { id: Text, weight: Weight, outcome: Outcome?, ruling_count: In
 pub fn Counted.new(id: Str, question: Question, weight: Weight) -> Counted {
   Counted { id, weight, outcome: question.outcome(), ruling_count: question.rulings.size }
 }
+
+pub fn Counted.is_open(self) -> Bool { @ruling_count == 0 }
+
+pub fn Counted.status(self) -> Status { status_of(@is_open(), @outcome) }
 
 // A season's figures as it finished. They're saved because a later ruling may hide the forecasts
 // behind them.

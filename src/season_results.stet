@@ -7,8 +7,9 @@ import ./daily
 import ./leaderboard { Leaderboard, Standing }
 import ./ledger
 import ./ranking
-import ./rows { Counted, Forecast, SeasonName }
+import ./rows { Counted, Forecast, SeasonName, Status }
 import ./scoring
+import ./seasons { FinishBasis }
 import ./state { State }
 
 // How one person did on one of a season's questions.
@@ -22,7 +23,13 @@ pub fn Showing.points(self) -> Int? {
   if self is :scored(_, _, season_points) { season_points } else { none }
 }
 
-pub data SeasonQuestion { counted: Counted, title: Text, is_ruled_on_since: Bool, showing: Showing }
+pub data SeasonQuestion {
+  counted: Counted,
+  title: Text,
+  status: Status,  // as the season counts it
+  is_ruled_on_since: Bool,
+  showing: Showing,
+}
 
 pub data SeasonPage {
   id: Text,
@@ -31,7 +38,8 @@ pub data SeasonPage {
   board: Leaderboard,
   person_id: Text,  // whose figures `questions` and `total` have
   questions: List<SeasonQuestion>,
-  total: Int?,  // their season points, if they're ranked
+  total: Int?,         // their season points, if they're ranked
+  basis: FinishBasis,  // what to send back to finish it
 }
 
 // It has the figures of `picked_id` if they're ranked in the season, and otherwise the user's own.
@@ -77,6 +85,7 @@ export query one(user: User, db: State, id: Text, picked_id: Text?) -> SeasonPag
     person_id,
     questions,
     total: board.standings.first_where(it => it.person_id == person_id)?.points,
+    basis: FinishBasis(id, counted),
   }
 }
 
@@ -115,6 +124,7 @@ fn show_question(db: State, user: User, person_id: Str, counted: Counted) -> Sea
   SeasonQuestion {
     counted,
     title: question.wording.title,
+    status: counted.status(),
     is_ruled_on_since: question.rulings.size > counted.ruling_count,
     showing: if visible is some(history) { showing_of(history, counted) } else { :hidden },
   }

@@ -8,7 +8,7 @@ import ./leaderboard
 import ./ledger
 import ./namesakes { name_key }
 import ./roles { Role }
-import ./rows { Season, SeasonName }
+import ./rows { Counted, Season, SeasonName }
 import ./state { State }
 
 pub data ListedSeason { key id: Text, name: SeasonName, is_finished: Bool }
@@ -63,6 +63,10 @@ fn check_name_is_free(db: State, name: Str) {
 // questions. Any ruling raises it, and nothing lowers it, since a closed question can't be moved.
 pub data FinishBasis { id: Text, ruling_count: Int }
 
+pub fn FinishBasis.new(id: Str, questions: [Counted]) -> FinishBasis {
+  FinishBasis { id, ruling_count: questions.sum(it => it.ruling_count) }
+}
+
 export mutation finish(_: Staff, edit db: State, edit tx: Tx, seen: Seen<FinishBasis>) {
   // `State.rules` would also be kept by refusing every call, or by saving other figures.
   spec counted = ledger.counted(old db, seen.value.id)
@@ -83,14 +87,17 @@ export mutation finish(_: Staff, edit db: State, edit tx: Tx, seen: Seen<FinishB
   id = seen.value.id
   _ = running_season(db, id)
   questions = access.season_questions(db, id)
-  open = questions.filter(it => it.ruling_count == 0)
+  open = questions.filter(it => it.is_open())
   if not open.is_empty() {
     titles = open.map(it => "“{isolated(access.question(db, it.id).wording.title)}”").join(", ")
     fail calls.invalid("First resolve or cancel what's still open: {titles}.")
   }
 
+  proof ledger.all_are_closed(db, id)
+  prove every it in db.questions.all_with_key(by => by.season, id).values() { it.season_id() == id }
+  prove every it in db.questions.all_with_key(by => by.season, id).values() { not it.is_open() }
   seen.check_unchanged(
-    FinishBasis { id, ruling_count: questions.sum(it => it.ruling_count) },
+    FinishBasis(id, questions),
     message: "A ruling has changed since you looked. Check who would win first.",
   )
 

@@ -5,7 +5,7 @@ import icons { Icon }
 import widgets/dialog
 import ../../src/leaderboard { Standing }
 import ../../src/season_results { SeasonPage }
-import ../../src/seasons { FinishBasis }
+import ../../src/seasons
 import ./figures { Isolated, Points }
 
 pub view FinishSeason(season: SeasonPage) {
@@ -18,12 +18,9 @@ pub view FinishSeason(season: SeasonPage) {
 }
 
 view FinishDialog(season: SeasonPage, on.close) {
-  live open = season.questions.filter(it => it.counted.ruling_count == 0)
+  live open = season.questions.filter(it => it.status is :open)
   live winners = ranked_first(season)
-  live decision = calls.deciding_on(FinishBasis {
-    id: season.id,
-    ruling_count: season.questions.sum(it => it.counted.ruling_count),
-  })
+  live decision = calls.deciding_on(season.basis)
 
   <dialog.AlertDialog aria-label="Finish the season" on.close={on.close()}>
     <form

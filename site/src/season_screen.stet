@@ -5,7 +5,8 @@ import extra/data_table
 import ../../share/direction { isolated, without_controls }
 import ../../src/account { Me }
 import ../../src/leaderboard { Standing }
-import ../../src/season_results { SeasonPage, SeasonQuestion }
+import ../../src/rows { Status }
+import ../../src/season_results { SeasonPage, SeasonQuestion, Showing }
 import ../../src/seasons
 import ./figures { Isolated, Points, answer_text, no_figure, percent_text }
 import ./layout { Shell }
@@ -92,21 +93,19 @@ view Breakdown(season: SeasonPage, me: Me, edit person: Text?) {
 }
 
 fn has_hidden_score(question: SeasonQuestion) -> Bool {
-  question.showing is :hidden and question.counted.outcome is not none
+  question.showing is :hidden and question.status is :resolved(_)
 }
 
 view SeasonPoints(hundredths: Int?) {
   if hundredths is some(earned) { <Points hundredths={earned}/> } else { {no_figure} }
 }
 
+// What each column sorts by. A cell that says more than that is drawn from the question itself.
 data Row {
   id: Text,
   title: Text,
-  weight: Int,
   status: Text,
-  is_ruled_on_since: Bool,
-  is_forecast_hidden: Bool,
-  is_score_hidden: Bool,
+  weight: Int,
   percent: Int? = none,
   days: Int? = none,
   points: Int? = none,
@@ -118,11 +117,8 @@ fn row_for(question: SeasonQuestion) -> Row {
   row = Row {
     id: question.counted.id,
     title: question.title,
+    status: status_text(question.status),
     weight: question.counted.weight,
-    status: status_text(question),
-    is_ruled_on_since: question.is_ruled_on_since,
-    is_forecast_hidden: question.showing is :hidden,
-    is_score_hidden: has_hidden_score(question),
   }
 
   match question.showing {
@@ -132,10 +128,12 @@ fn row_for(question: SeasonQuestion) -> Row {
   }
 }
 
-fn status_text(question: SeasonQuestion) -> Text {
-  if question.counted.ruling_count == 0 { return "Open" }
-  outcome = question.counted.outcome else return "Canceled"
-  "{answer_text(outcome.answer)}, known on {locale.date(outcome.known_on)}"
+fn status_text(status: Status) -> Text {
+  match status {
+    :open => "Open"
+    :canceled => "Canceled"
+    :resolved(outcome) => "{answer_text(outcome.answer)}, known on {locale.date(outcome.known_on)}"
+  }
 }
 
 view QuestionTable(questions: List<SeasonQuestion>, is_loading: Bool) {
@@ -149,6 +147,7 @@ view QuestionTable(questions: List<SeasonQuestion>, is_loading: Bool) {
   ]
   live table =
     data_table.table(questions.map(row_for), row => row.id, @columns, is_loading: is_loading)
+  live by_id = Map.of(questions, it => (it.counted.id, it))
 
   <data_table.Table
     table={@table}
@@ -156,21 +155,18 @@ view QuestionTable(questions: List<SeasonQuestion>, is_loading: Bool) {
     empty="This season has no questions."
   >
     view cell(row, field) {
+      question = @by_id.get(row.id) else return
       match field {
         "title" => <a href="/questions/{row.id}"><Isolated text={row.title}/></a>
-        "status" => if row.is_ruled_on_since {
+        "status" => if question.is_ruled_on_since {
           <span>
             <span class="badge warning">"Ruled on since"</span>" Counted as: {row.status}"
           </span>
         } else {
           {row.status}
         }
-        "percent" if row.is_forecast_hidden => <Hidden/>
-        "days" | "points" if row.is_score_hidden => <Hidden/>
-        "percent" if row.percent is not none and row.days is none => <span>
-          "{percent_text(row.percent)} " <span class="badge">"Not scored"</span>
-        </span>
-        "percent" => "{percent_text(row.percent)}"
+        "percent" => <ShownForecast showing={question.showing}/>
+        "days" | "points" if has_hidden_score(question) => <Hidden/>
         "days" if row.days is none => "{no_figure}"
         "points" => <SeasonPoints hundredths={row.points}/>
         else => "{@table.cell_text(row, field)}"
@@ -178,6 +174,17 @@ view QuestionTable(questions: List<SeasonQuestion>, is_loading: Bool) {
     }
   </data_table.Table>
   if @table.page_count > 1 { <data_table.Footer table={@table}/> }
+}
+
+view ShownForecast(showing: Showing) {
+  match showing {
+    :hidden => <Hidden/>
+    :no_forecast => "{no_figure}"
+    :not_scored(latest) => <span>
+      "{percent_text(latest)} " <span class="badge">"Not scored"</span>
+    </span>
+    :scored(last_counted, _, _) => "{percent_text(last_counted)}"
+  }
 }
 
 view Hidden() { <span class="muted">"Hidden"</span> }
