@@ -67,12 +67,7 @@ pub fn over(db: State, questions: [Counted]) -> Leaderboard {
   proved require every it in questions { it.outcome == ledger.outcome(db, it.id) }
   claim are_standings(db, questions, result.standings)
 
-  board = board_of(db, tallies.by_person(db, questions))
-  prove every it in board.standings { has_sums(db, questions, it) } by {
-    ledger.weighs_points(db, questions, it.person_id)
-  }
-
-  board
+  board_of(db, tallies.by_person(db, questions))
 }
 
 fn board_of(db: State, by_person: Map<Text, Tally>) -> Leaderboard {

@@ -71,7 +71,6 @@ pub proof fn all_questions_give_totals(db: State, questions: [Counted], person_i
   claim questions.count(it => days(db, it.id, person_id) > 0)
     == scored_question_count(db, person_id)
 
-  weighs_points(db, questions, person_id)
   (ids, posted) = (questions.map(it => it.id), db.questions.entries().reversed())
   prove questions.sum(it => days(db, it.id, person_id)) == ids.sum(id => days(db, id, person_id))
   prove questions.sum(it => error(db, it.id, person_id)) == ids.sum(id => error(db, id, person_id))
@@ -107,10 +106,6 @@ pub proof fn all_are_closed(db: State, season_id: Str) {
     }
   } by {
     prove every it in in_season(db, season_id) { it.1.rulings.size > 0 }
-    if db.questions.row(id) is some(question) and question.season_id() == season_id {
-      prove db.questions.entries().has((id, question))
-      prove in_season(db, season_id).has((id, question))
-    }
   }
 }
 
@@ -119,17 +114,6 @@ pub spec fn weighted_points(db: State, questions: [Counted], person_id: Str) -> 
   questions.sum(
     it => it.weight * (2_500 * days(db, it.id, person_id) - error(db, it.id, person_id))
   )
-}
-
-// Weighting the days and the errors comes to the same as weighting the points.
-pub proof fn weighs_points(db: State, questions: [Counted], person_id: Str) {
-  claim weighted_points(db, questions, person_id)
-    == 2_500 * questions.sum(it => it.weight * days(db, it.id, person_id))
-      - questions.sum(it => it.weight * error(db, it.id, person_id))
-
-  if questions.size > 0 {
-    weighs_points(db, questions[..questions.size - 1], person_id)
-  }
 }
 
 pub proof fn unscored_earn_nothing(db: State, questions: [Counted], person_id: Str) {

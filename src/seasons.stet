@@ -93,9 +93,11 @@ export mutation finish(_: Staff, edit db: State, edit tx: Tx, seen: Seen<FinishB
     fail calls.invalid("First resolve or cancel what's still open: {titles}.")
   }
 
+  // The rule against finishing with an open question goes by the index, and not by that list.
   proof ledger.all_are_closed(db, id)
   prove every it in db.questions.all_with_key(by => by.season, id).values() { it.season_id() == id }
   prove every it in db.questions.all_with_key(by => by.season, id).values() { not it.is_open() }
+
   seen.check_unchanged(
     FinishBasis(id, questions),
     message: "A ruling has changed since you looked. Check who would win first.",
