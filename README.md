@@ -1,91 +1,56 @@
 # Called It
 
-A forecasting tournament for one company. A moderator posts yes or no questions, and employees enter private probabilities and revise them as news arrives. Once the outcome is recorded, each day's standing forecast is scored by its squared error. Everyone then sees the histories, a leaderboard and charts of confidence against results. Questions can be given weights in seasons, each of which has its own leaderboard and, once an admin finishes it, its winners. A season's page shows how anyone who is ranked earned their points. NOTES.md has the rules.
+Called It is a forecasting tournament for one company. A moderator posts yes or no questions, and employees enter private probabilities and revise them as news arrives. Once the outcome is recorded, every day's forecast is scored, and everyone sees the histories, a leaderboard and whose confidence was justified. NOTES.md has the exact rules.
+
+## Scoring your first question
+
+Build the server and start it. This adds an admin, keeps its data in the folder data/, and prints each email instead of sending it.
 
     stet build
-    ADMIN_EMAIL=you@example.com ADMIN_PASSWORD=… SMTP=log tmp/main
+    ADMIN_EMAIL=you@example.com ADMIN_PASSWORD=lantern-otter-42 SMTP=log tmp/main
 
-Open http://127.0.0.1:8080, sign in, and invite your colleagues under People. With `SMTP=log`, each invitation is printed instead of mailed. The server starts with no settings too, but nobody can sign in until it has an admin. Moderators start seasons from the leaderboard. Only admins finish them, give out roles, and disable or enable people, including each other.
+1. Open http://127.0.0.1:8080, and sign in with that address and password.
+2. Press **Post a question**. Type "Will it rain tomorrow?", choose tomorrow under **Answer expected by**, and press **Post question**.
+3. Set the chance of yes to 80, and press **Save forecast**. You can revise it until the question closes, and nobody else can see it until it's resolved.
+4. Come back tomorrow, since the day that the answer becomes known isn't scored. You can stop the server meanwhile, and start it again with the same command.
+5. Open the question, and press **Record outcome**. Choose **Yes, it happened**, give that day's date under **Day it became known**, and press **Save ruling**.
+6. The question's page and the **Leaderboard** now show you with **+21.00** points.
+
+A day earns 25 points, less 100 times its squared error. Your 80% missed by 0.2, so it earned 25 − 100 × 0.04 = 21, and a no would have cost you 39. Saying 50% earns nothing either way. The days add up, so a long question weighs more than a short one.
+
+To add a colleague, invite them under **People**, and give them the link that the server prints. To hold a contest, press **New season** on the leaderboard, and give each question that season and a weight as you post it. A season has its own leaderboard, and has winners once an admin finishes it.
 
 ## What's proved
 
-The proofs are about what the server saves and sends. How the page shows it is only tested, apart from one claim that keeps the steps of a history's chart within its days.
+The proofs are about what the server saves and sends.
 
-For every change that the server saves (`State.rules`):
+- **Forecasts stay private.** The only functions that can open a forecast for a reply give it to its author, or to anyone while its question is resolved.
+- **The past can't be rewritten.** No forecast, ruling or clarification is changed or removed. Each is dated by the server, and saved in its maker's name. A closed question never reopens or takes a forecast, and a question's wording, season and weight are fixed once it has one.
+- **A forecast is saved as it was sent.** It's refused only if its question has closed or changed, its author has used up their allowance, or the server's clock has gone back. A ruling that's accepted is saved as it was sent too.
+- **The points are right.** On a question, on a record and in "All time", someone's score is what scoring one day at a time gives under the latest ruling. A running season's points are the weighted sum over its questions, and someone's rows there add up to their total.
+- **The ranks are right.** Everyone with a scored day is listed once. More points mean a better rank, and equal points share one.
+- **The scoring is fair.** A forecast that's entered on or after the known day, or replaced the same day, changes no score. For one day, saying what you believe has the best expected points.
+- **A finished season is final.** It's saved with the leaderboard that it then had, and never while a question is open. Its name and its figures never change.
+- **Verdicts follow their tests.** Given how sure someone was and how often right, they're "Overconfident" or "Too modest" just when the tests in NOTES.md say so. Nobody is newly called "Justified" while one of their bands is overconfident and another is too modest.
+- **Roles are kept.** Only moderators and admins change questions or seasons, and only admins finish a season, or disable or enable an account.
+- **Names are distinct and can be seen.** No person or season is given another's name, and no new name, title, clarification or required reason is blank.
 
-- A forecast is never changed or removed. A new one goes at the end of its author's own history, and is only saved while its question is open.
-- A forecast is never dated before its question, or before the forecast that it revises.
-- On one question, a person has an allowance of 100 forecasts, and 10 more for each day since it was posted. Nobody goes over it.
-- Only moderators post, edit, clarify or rule on questions. A question is never removed or reopened, isn't reworded once it has a forecast, and isn't clarified once it has closed.
-- Rulings and clarifications are only added, in their maker's name. An outcome's day is between the day its question was posted and the day it closed.
-- A question, forecast, clarification or ruling is dated by the server, in the question's time zone. That zone and the question's first day never change.
-- Nobody is given a name that another account has, though namesakes in older data may keep theirs.
-- No new name, title, clarification, or reason for canceling or correcting is blank. Which characters count as invisible is only tested.
-- Only moderators start or rename seasons, and none is removed. No season is given another's name, or "All time".
-- A question's season and weight don't change once it has a forecast or has closed.
-- A question only joins or leaves a season that's running, but the check of whether a season is running is only tested.
-- Only an admin finishes a season, in their own name, and not while it has an open question. It never reopens, and its name and its saved figures never change.
-
-For what the server answers, whatever is saved:
-
-- Only an admin's call can disable or enable an account. The compiler checks that just one function does this.
-- A forecast is accepted if its question is open and has the wording, season and weight that its author saw, unless they've used up their allowance, or the server's clock has gone back to before the question or their last forecast. The percentage and the reason are saved as they were sent.
-- A ruling that's accepted is the one in force, with the answer, the known day and the note that were sent.
-- A person's score on a question is what their whole history gives under the latest ruling: the squared error of the forecast that stood on each day before the outcome was known. The question's results, "You scored" and their record all have that score, and "All time" has its unweighted sum over all questions. Open and canceled questions add nothing.
-- "All time" has everyone with a scored day, once, and nobody else. A record has just the questions on which that person has one.
-- A resolved question's results have everyone who forecast on it, once, with their whole history in order. How their score is split among those forecasts is only tested. An open or canceled question's results are empty.
-- "Your history" and "You say" come from the caller's own forecasts, and none is left out of the history.
-- In "All time", in a running season and on a question, more points mean a better rank, equal points share one, and someone with no scored day has none. People come in order of rank and then of name.
-- A running season lists just its own questions, and ranks just those who have a scored day on one. Their points, there and on their records, are exactly the weighted sum over its resolved questions. Their days and errors aren't weighted.
-- A request to finish a season succeeds just if it's an admin's, the season is running, none of its questions is open, and they have the same number of rulings as when the admin looked. What's saved is its questions and its leaderboard as they then stood.
-- A finished season's questions, weights, outcomes, standings and chart figures are those that were saved, whatever has been ruled since. So are its rank and points on a record.
-- A season's list of questions has the figures of the person who was asked for if they're ranked in it, and otherwise the viewer's.
-- Unless it's hidden, each row there has their last forecast that counted, their scored days, and the weight times what their history scores, under the outcome that the season counts. With no scored day it has just their latest forecast, if there is one.
-- Their total is their points in that season's standings, and they have none just if they aren't ranked. In a running season, the points in their rows add up exactly to it. That a finished season's rows agree with its total is only tested.
-
-For the scoring rule itself:
-
-- A forecast that's entered on or after the known day, or replaced the same day, changes no score. A revision never changes an earlier day's score, and nobody is scored for more days than have passed since they began.
-- For one day, saying what you believe has the best expected points.
-- Someone is called "Overconfident" or "Too modest" just when they've taken a side on three or more scored questions, and the gap between how sure and how often right passes both tests in NOTES.md. They get the verdict that the gap points to.
-- Nobody is newly judged "Justified" while one of their bands is overconfident by those tests and another is too modest. They're "Uneven" just if that's so and their averages alone would be "Justified".
-- Working out the two percentages behind a verdict is only tested, and so is that each person is judged on their own forecasts.
-
-For secrecy:
-
-- The three functions in src/access.stet that open a saved forecast give it only to its owner, or while its question is resolved. The compiler checks that no other code that's built can open one, apart from the rules, and that no index is built from what one says.
-- A row in a season's list is hidden just if it's someone else's and its question is now open or canceled, even in a finished season. It then has no forecast, days or points, and doesn't say whether they forecast. But a finished season's totals can still give it away, as Limits explains.
-- The queries for questions, histories, results, records and leaderboards refuse a signed-in caller only if there's no such question, person or season. So their refusals can't give a forecast away.
-
-### Where the proofs stop
-
-- They begin once a call has been signed in and decoded, and end at what it returns. They say nothing of a call that panics or runs out of time or disk, and they trust Stet's store and the server's clock.
-- Code that can't open a forecast can still count it, see whose it is, or compare it with a guess. That no reply gives a forecast away like this is only tested.
-- They rely on code that's only tested to say what day it is in a time zone, which of two names sorts first, and which spellings count as the same name, for a person or a season.
-- No rule is checked again on data from a backup or another release. The proofs about one's own history and score suppose that each forecast there is marked as its author's, as is proved of those that this server saves.
-
-## What's checked at run time
-
-Only a moderator can set someone else's name. The proved rules in `State.rules` are checked on every change too.
+The proofs begin once a call has been signed in and decoded, and say nothing of one that panics or runs out of time or disk. They trust Stet's store and the server's clock, and no rule is checked again on data from a backup or another release. That only a moderator can set someone else's name isn't proved, but is checked on every change.
 
 ## What's only tested
 
-- **The confidence figures:** how sure, how often right, the bands, and whether averages that fail the tests are "Justified", "Could be luck" or "Too early to say". Random tournaments are played on the server and on a plain model, in four time zones and two seasons, and these are compared along with the scores and ranks. So are the verdicts on a thousand longer records.
-- **The rest of each reply:** names, dates, statuses, counts of forecasters, and the lists of rulings and clarifications. So is the rounding of the average error.
-- **The rest about seasons:** which one the leaderboard opens on, which ones a record lists, a running one's rank there, the order in which a finished one shows people, and which of its questions are marked. The page picks the winners, as those who are ranked first. It also lists the people under "Whose points", keeps that choice in the address, and works out the form's season points a day.
-- **That no part of a reply depends on a hidden forecast.** Three tests each play a scene twice, and check that nobody else is sent anything different. They change what was forecast, who forecast, and what was forecast on a question that was canceled after its season finished.
-- **That a moderator's valid request is accepted,** and that a wording, a season, a weight or a clarification is saved as it was sent.
-- **Accounts:** signing in, roles, invitations, that a free name is accepted, that data with namesakes starts, and that disabling someone leaves their results alone.
-- **That questions from before seasons** keep their figures, and have no season.
-- **That older data still works** if it has a blank name or title, or a season that finished before anyone could be "Uneven".
-- **Races, stale screens, lost replies and crashes.** Forecasts race a ruling, a rewording and a new weight, rulings race each other, finishing a season races a new question and a correction, and two people or seasons race for a name, in a sample of the possible orders.
-- **Everything on the page.** Scenes use the forms, and read back the tables and charts. Every zone's label is compared with its real offset, "Standing" with the forecast that's scored, and each screen that shows a name or a title is searched for one that isn't set apart. Chromium checks that the longest names and titles fit a laptop and a phone, that a history's chart stays inside its card, that a season's total comes after the name, that a phone's leaderboard has two lines to a person, and that no mark covers the labels of a chart's regions. Colors, and the order in which a tooltip is drawn, were only checked by eye.
+- **The confidence figures are only tested,** as are the other verdicts, that each person is judged on their own forecasts, and how a score is split among someone's forecasts. Random tournaments are played on the server and on a plain model, and their figures are compared.
+- **That no reply hints at a hidden forecast is only tested.** Code that can't open a forecast can still count it or see whose it is. So tests play a scene twice with different forecasts, and check that nobody else is sent anything different.
+- **The proofs rely on some tested code.** It says what day it is in a time zone, whether a season is running, which names count as the same or sort first, and which characters are invisible.
+- **The rest of what the server does is only tested.** That includes accounts and invitations, the names, dates and statuses in replies, and that a moderator's valid request is accepted. It also includes that a finished season's rows agree with its total, and that older data still opens.
+- **Races, stale screens, lost replies and crashes are simulated,** in a sample of the possible orders.
+- **The page is only tested,** apart from a proof that a history's chart keeps to its days. Tests fill in the forms and read back the tables, charts and winners, and Chromium checks that the longest text fits a laptop and a phone. Colors, and the order in which a tooltip is drawn, were only checked by eye.
 
 ## Limits
 
-Admins and whoever runs the server are trusted, and shouldn't compete for a prize. An admin can disable a rival, whose forecasts go on being scored. A moderator who competes can decide a season, since they choose its questions, their weights and their outcomes. Whoever runs the server can read its data folder, including the open forecasts. Its log shows who forecast and when.
+Admins and whoever runs the server are trusted, and shouldn't compete for a prize. An admin can disable a rival, whose forecasts go on being scored. Moderators may compete, but one who does can decide a season, since they choose its questions, their weights and their outcomes. Whoever runs the server can read its data folder, including the open forecasts. Its log shows who forecast and when.
 
-Names are compared ignoring case, accents, spaces and invisible characters. Other look-alikes aren't caught, such as letters from another alphabet, a 1 for an l, or a name that's typed backward and shown right to left. Anyone who is signed in can learn that a name is in use, even by an invitee, by trying to take it.
+Two people can't have the same name, but some look-alikes aren't caught, such as letters from another alphabet, a 1 for an l, or a name that's typed backward and shown right to left. Anyone who is signed in can learn that a name is in use, even by an invitee, by trying to take it.
 
 If a name or a title changes while someone is editing it, Stet's own message quotes the new one. site/catalogs/en.json sets that apart, but can't drop characters from it, so one that's built to break out of an isolate can still turn that sentence around.
 
@@ -108,7 +73,7 @@ The leaderboard is worked out from every forecast on a resolved question. With 3
     stet test --thorough --scripts
     stet accept                       # records the saved types, after they change
 
-Start at src/rows.stet and src/state.stet for the data and its rules, src/access.stet for who sees what, and src/scoring.stet and share/points.stet for the scores. Seasons are in src/seasons.stet and src/season_results.stet. The claims compare the scores with src/daily.stet and src/ledger.stet. The page is in site/src/.
+AGENTS.md says where things are, and what to keep true.
 
 The page uses Stet's look, data tables, tabs, dialogs, menus, toasts, tooltips and combobox. Stet has no charts, so those are drawn here. Questions are cards and a history is a list, and not data tables, since they're read as prose and have one natural order. Seasons are offered in a menu of links, and not in tabs, since there's no limit to how many there are. "Whose points" is the browser's own select, and not the combobox, since it's read in the standings' order and isn't part of a form.
 
