@@ -101,8 +101,9 @@ pub spec fn counted(db: State, season_id: Str) -> List<Counted> {
 pub proof fn all_are_closed(db: State, season_id: Str) {
   require every it in counted(db, season_id) { it.ruling_count > 0 }
   claim every id: Text {
-    if db.questions.row(id) is some(question) and question.season_id() == season_id {
-      not question.is_open()
+    if db.questions.row(id) is some(question)
+        and question.wording.placement?.season_id == season_id {
+      question.rulings.size > 0
     }
   } by {
     prove every it in in_season(db, season_id) { it.1.rulings.size > 0 }

@@ -54,3 +54,6 @@ test "every screen fits its window, with the longest text in every field"
     expect too_wide == []
   })
 }
+
+// `stet eval` looks in this file for the scene to run its lines in.
+pub fn play_for_eval(scene: fn()) { play(scene) }

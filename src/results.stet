@@ -24,9 +24,14 @@ pub data PersonResult {
 pub PersonResult is Entrant {
   fn id(self) -> Str { @person_id }
   fn place(self) -> Int? { @rank }
-  fn set_place(edit self, place: Int?) { @rank = place }
 
-  // `are_ranked` goes by these two as well, so only claims of their own would notice a slip.
+  // The claims on `ranked` call these too, so only claims of their own would notice a slip.
+  fn set_place(edit self, place: Int?) {
+    claim identical(self, PersonResult { ..old self, rank: place })
+
+    @rank = place
+  }
+
   fn shown_name(self) -> Str {
     claim result == @name
 

@@ -114,6 +114,7 @@ pub data FinalStanding {
 
 pub fn FinalStanding.points(self) -> Int { @weighted.points() }
 
+// The field was first saved under that name.
 pub FinalStanding is store.Row { verdict as "judgment" }
 
 // Returns none if there's no such time zone.

@@ -77,6 +77,11 @@ export query one(user: User, db: State, id: Text, picked_id: Text?) -> SeasonPag
       == ledger.weighted_points(db, counted, person_id)
   }
 
+  total = board.standings.first_where(it => it.person_id == person_id)?.points
+  prove if db.finishes.row(id) is none {
+    (total else 0) == ledger.weighted_points(db, counted, person_id)
+  }
+
   SeasonPage {
     id,
     name,
@@ -84,7 +89,7 @@ export query one(user: User, db: State, id: Text, picked_id: Text?) -> SeasonPag
     board,
     person_id,
     questions,
-    total: board.standings.first_where(it => it.person_id == person_id)?.points,
+    total,
     basis: FinishBasis(id, counted),
   }
 }
